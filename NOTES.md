@@ -1,0 +1,24 @@
+# Notes
+
+## Open questions about the spec
+- **What does a note look like?** The spec gives no format, so README.md defines one. If real notes
+  differ, the two readers' parsers and the Python writer have to change.
+- **What if both numberings give the same sequence, but by editing different letters,** as when one
+  A of AAA is deleted? The variant isn't ambiguous, but nobody knows which original position went.
+  We keep both possibilities. A descendant whose sequence depends on the choice is ambiguous.
+- **Can the child of an ambiguous variant settle it?** We say no, since the child's note may be the
+  one with the mistake. The child gets no sequence until its parent has one.
+
+## Rules that must always hold
+1. An edit is applied only when the letter that it claims to replace is really there. A note is
+   applied whole or not at all, and the letters that it doesn't name stay as they were.
+2. If both numberings fit but give different sequences, the variant is marked ambiguous. The reader
+   never guesses, for that variant or for one that descends from it.
+3. Variants are called duplicates only when their full sequences match exactly, and no such pair is
+   missed.
+4. The changes listed for a variant are numbered from the original, and making them to the original
+   gives exactly that variant's sequence.
+5. On simple substitutions, the command gives the same answers as the old Python reader.
+6. No variant goes missing: each one is reported with its sequence, or with why it has none.
+
+## Other rules that a user would notice
