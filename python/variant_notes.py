@@ -1,0 +1,121 @@
+"""The older tool: writes made-up variant notes, and reads the ones that only substitute letters.
+
+    WT: MKTAYIAKQR
+    V1 = WT + K2R A4G
+"""
+
+import random
+import re
+from dataclasses import dataclass
+
+AMINO_ACIDS = "ACDEFGHIKLMNPQRSTVWY"
+
+ORIGINAL_LINE = re.compile(r"([\w.-]+)\s*:(.*)")
+VARIANT_LINE = re.compile(r"([\w.-]+)\s*=\s*([\w.-]+)\s*(?:\+(.*?))?\s*(?:\((?:original|parent)\))?")
+SUBSTITUTION = re.compile(r"([A-Z])0*([1-9][0-9]*)([A-Z])")
+
+
+@dataclass
+class Entry:
+    """What the reader made of a line. With no sequence, it either refused the line or can't read it."""
+
+    name: str
+    sequence: str | None
+    is_supported: bool = True
+
+
+def read_notes(text):
+    """Returns an Entry for each original and variant, in order."""
+    entries = {}
+    for raw_line in text.split("\n"):
+        line = raw_line.partition("#")[0].strip()
+        if original := ORIGINAL_LINE.fullmatch(line):
+            entry = Entry(original[1], "".join(original[2].split()))
+        elif variant := VARIANT_LINE.fullmatch(line):
+            words = re.findall(r"[^\s,/+]+", variant[3] or "")
+            entry = _read_variant(variant[1], entries.get(variant[2]), words)
+        elif line:
+            raise ValueError(f"not a note: {line!r}")
+        else:
+            continue
+        entries[entry.name] = entry
+    return list(entries.values())
+
+
+def _read_variant(name, parent, words):
+    substitutions = [SUBSTITUTION.fullmatch(word) for word in words]
+
+    # Positions shift after an insertion or a deletion, and this reader never learned to follow them.
+    if not all(substitutions) or (parent and not parent.is_supported):
+        return Entry(name, None, is_supported=False)
+    if parent is None or parent.sequence is None:
+        return Entry(name, None)
+
+    letters = list(parent.sequence)
+    for old, position, new in (substitution.groups() for substitution in substitutions):
+        index = int(position) - 1
+        if parent.sequence[index : index + 1] != old:
+            return Entry(name, None)
+        letters[index] = new
+    return Entry(name, "".join(letters))
+
+
+def write_notes(seed, length, count, alphabet=AMINO_ACIDS):
+    """Makes up an original and `count` variants. Returns their notes, and each one's true sequence.
+
+    Like an engineer, it counts from the original or from the parent and doesn't say which.
+    """
+    rng = random.Random(seed)
+    original = "".join(rng.choices(alphabet, k=length))
+    names, lines = ["WT"], [f"WT: {original}"]
+
+    # A chain has a (letter, position in the original) for each letter. An inserted one has no position.
+    chains = [[(letter, index + 1) for index, letter in enumerate(original)]]
+    plans = []
+    for number in range(1, count + 1):
+        if plans and rng.random() < 0.1:
+            parent, replacements = rng.choice(plans)  # Someone makes the same variant again.
+        else:
+            parent = rng.randrange(len(chains))
+            replacements = _choose_replacements(rng, chains[parent], alphabet)
+            plans.append((parent, replacements))
+
+        words = _write_edits(rng, chains[parent], replacements)
+        names.append(f"V{number}")
+        lines.append(f"V{number} = {names[parent]} + {' '.join(words)}")
+        chains.append(_replace(chains[parent], replacements))
+
+    sequences = ["".join(letter for letter, _ in chain) for chain in chains]
+    return "".join(line + "\n" for line in lines), sequences
+
+
+def _choose_replacements(rng, chain, alphabet):
+    """Returns the letters that replace each of a few indexes of the chain."""
+    replacements = {}
+    for index in rng.sample(range(len(chain)), min(rng.randint(1, 3), len(chain))):
+        letter, roll = chain[index][0], rng.random()
+        if roll < 0.15 and len(chain) > 3:  # Three deletions have to leave a letter to edit.
+            replacements[index] = ""
+        elif roll < 0.3:
+            replacements[index] = letter + "".join(rng.choices(alphabet, k=rng.randint(1, 2)))
+        else:
+            replacements[index] = rng.choice(alphabet.replace(letter, ""))
+    return replacements
+
+
+def _write_edits(rng, chain, replacements):
+    from_original = all(chain[index][1] for index in replacements) and rng.random() < 0.5
+    words = []
+    for index, replacement in replacements.items():
+        letter, position = chain[index]
+        words.append(f"{letter}{position if from_original else index + 1}{replacement or 'del'}")
+    rng.shuffle(words)
+    return words
+
+
+def _replace(chain, replacements):
+    child = list(chain)
+    for index in sorted(replacements, reverse=True):
+        positions = [chain[index][1]] + [None] * len(replacements[index])
+        child[index : index + 1] = zip(replacements[index], positions)
+    return child

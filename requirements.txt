@@ -1,0 +1,1 @@
+# files: python/variant_notes.py

@@ -1,0 +1,41 @@
+// These tests call the real Python.
+
+fn answers(notes: Str) -> List<Answer> {
+  :ok(entries) = OldTool.read_notes(notes) else fail NoAnswer {}
+  entries.map(entry => entry.answer)
+}
+
+fn made_up(seed: Int, length: Length, count: Size) -> MadeUp {
+  :ok(written) = OldTool.write_notes(seed, length, count, "AGKM") else fail NoAnswer {}
+  written
+}
+
+test "the old reader follows inherited substitutions" {
+  expect answers("WT: MK TA  # the original\n\nV1 = WT + K2R, A4G\nV2 = V1 + R2S (parent)\n")
+    == [:sequence("MKTA"), :sequence("MRTG"), :sequence("MSTG")]
+}
+
+test "the old reader refuses a letter that isn't there, and what descends from it" {
+  edit_text = each("A2G", "A5G")
+  expect answers("WT: MKTA\nV1 = WT + {edit_text}\nV2 = V1 + M1A")[1..] == [:refused, :refused]
+}
+
+test "the old reader can't follow an insertion or a deletion" {
+  edit_text = each("K2del", "K2KG")
+  expect answers("WT: MKTA\nV1 = WT + {edit_text}\nV2 = V1 + M1A")[1..]
+    == [:unsupported, :unsupported]
+}
+
+test "a seed repeats its notes" {
+  expect made_up(1, 30, 20) == made_up(1, 30, 20)
+  expect made_up(1, 30, 20) != made_up(2, 30, 20)
+}
+
+test "the old reader reads back the substitutions that the writer meant" {
+  written = made_up(each(0..5), each(1, 4, 30), 40)
+  read_back = answers(written.notes)
+  expect read_back.size == 41 and written.sequences.size == 41
+  for at, answer in read_back {
+    expect answer == :unsupported or answer == :sequence(written.sequences[at])
+  }
+}
