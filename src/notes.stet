@@ -1,0 +1,119 @@
+// Reads a file of notes, which has an original or a variant on each line.
+//
+//     WT: MKTAYIAKQR
+//     V1 = WT + K2del A4G
+//     V2 = V1 + Y5F (original)  # The numbering is optional.
+import ./edits { Edits, Letter, Position }
+
+// What a note's positions count from.
+pub type Numbering = original | parent
+
+// `stated` is the numbering that the note says it uses.
+pub data Recipe { parent: Text, edits: Edits, stated: Numbering? }
+pub type Body = original(List<Letter>) | variant(Recipe)
+pub data Note { name: Text, body: Body }
+
+pub type Mistake =
+  | not_a_note
+  | bad_name(Text)
+  | name_reused(Text)
+  | bad_sequence
+  | no_edits
+  | bad_edit(Text)
+  | position_repeated(Position)
+
+pub fn Mistake.message(self) -> Text {
+  match self {
+    :not_a_note => "expected NAME: SEQUENCE or NAME = PARENT + EDITS"
+    :bad_name(name) => "\"{name}\" isn't a name of letters, digits, '_', '-' and '.'"
+    :name_reused(name) => "the name {name} is already taken"
+    :bad_sequence => "expected a sequence of the twenty amino acids' capital letters"
+    :no_edits => "expected an edit after '+'"
+    :bad_edit(word) => "\"{word}\" isn't an edit such as K2R, K2del or K2KGG"
+    :position_repeated(position) => "position {position} is edited twice"
+  }
+}
+
+pub data BadLine { number: Int, mistake: Mistake }
+pub data Unreadable { lines: List<BadLine> }
+
+// Fails with every line that has a mistake, so that they can be mended in one pass.
+pub fn parse(text: Str) -> List<Note> {
+  var notes = List<Note>(), names = Set<Text>(), bad_lines = List<BadLine>()
+  for at, line in text.lines() {
+    content = line.cut('#').0.trim()
+    if content.is_empty() { continue }
+
+    note = parse_line(content) catch mistake {
+      bad_lines.push(BadLine { number: at + 1, mistake })
+      continue
+    }
+
+    if names.has(note.name) {
+      bad_lines.push(BadLine { number: at + 1, mistake: :name_reused(note.name) })
+    }
+
+    names.add(note.name)
+    notes.push(note)
+  }
+
+  if not bad_lines.is_empty() { fail Unreadable { lines: bad_lines } }
+  notes
+}
+
+fn parse_line(line: Str) -> Note {
+  if line.cut('=') is (name, some(recipe)) {
+    return Note { name: parse_name(name), body: :variant(parse_recipe(recipe)) }
+  }
+
+  (name, some(sequence)) = line.cut(':') else fail Mistake.not_a_note
+  Note { name: parse_name(name), body: :original(parse_sequence(sequence)) }
+}
+
+fn parse_name(text: Str) -> Text {
+  name = text.trim()
+  is_valid = name.bytes.all(c => c.is_letter() or c.is_digit() or c is '_' | '-' | '.')
+  if name.is_empty() or not is_valid { fail Mistake.bad_name(name) }
+  name
+}
+
+fn parse_sequence(text: Str) -> List<Letter> {
+  letters =
+    edits.parse_letters(text.bytes.filter(c => not c.is_space())) else fail Mistake.bad_sequence
+
+  if letters.is_empty() { fail Mistake.bad_sequence }
+  letters
+}
+
+fn parse_recipe(text: Str) -> Recipe {
+  (rest, stated) = cut_numbering(text)
+  (parent, edit_list) = rest.cut('+')
+  Recipe {
+    parent: parse_name(parent),
+    edits: if edit_list is some(words) { parse_edits(words) } else { Map() },
+    stated,
+  }
+}
+
+fn cut_numbering(text: Str) -> (Str, Numbering?) {
+  for numbering in Numbering.all {
+    if text.strip_suffix("({numbering.name})") is some(rest) { return (rest, numbering) }
+  }
+
+  (text, none)
+}
+
+const edit_separators = ascii_set(" \t,/+")
+
+fn parse_edits(text: Str) -> Edits {
+  var parsed: Edits = Map()
+  for word in text.split_in(edit_separators) {
+    if word.is_empty() { continue }
+    (position, change) = edits.parse(word) else fail Mistake.bad_edit(word)
+    if parsed.has(position) { fail Mistake.position_repeated(position) }
+    parsed[position] = change
+  }
+
+  if parsed.is_empty() { fail Mistake.no_edits }
+  parsed
+}

@@ -1,0 +1,59 @@
+import ./edits { Edit }
+
+const two_edits: Edits = Map.of_pairs([
+  (2, Edit { letter: 'K', replacement: [] }),
+  (4, Edit { letter: 'A', replacement: ['G'] }),
+])
+
+fn variant(name: Str, parent: Str, changes: Edits, stated: Numbering?) -> Note {
+  Note { name, body: :variant(Recipe { parent, edits: changes, stated }) }
+}
+
+fn mistakes(text: Str) -> List<(Int, Mistake)> {
+  _ = parse(text) catch e { return e.lines.map(line => (line.number, line.mistake)) }
+  []
+}
+
+test "a file has originals, variants, comments and blank lines" {
+  text = "\u{feff}# Round 1\r\nWT: MK TA\r\n\r\nV1 = WT + K2del A4G (parent) # a = b\nV1.b-2=V1"
+  expect parse(text) == [
+    Note { name: "WT", body: :original(['M', 'K', 'T', 'A']) },
+    variant("V1", "WT", two_edits, :parent),
+    variant("V1.b-2", "V1", Map(), none),
+  ]
+}
+
+test "edits are separated in any of the usual ways" {
+  separator = each(" ", "\t", ", ", "/", "+", " + ")
+  expect parse("V1 = WT + A4G{separator}K2del (original)")
+    == [variant("V1", "WT", two_edits, :original)]
+}
+
+expect parse("") == []
+
+test "every bad line is reported, with its number" {
+  text = """
+    WT: MKTA
+    MKTA
+    W T: MKTA
+
+    WT = WT + K2R
+    Lower: mkta
+    Empty:
+    V1 = WT +
+    V2 = + K2R
+    V3 = WT + K2R (guess)
+    V4 = WT + K2R K2del
+    """
+  expect mistakes(text) == [
+    (2, :not_a_note),
+    (3, :bad_name("W T")),
+    (5, :name_reused("WT")),
+    (6, :bad_sequence),
+    (7, :bad_sequence),
+    (8, :no_edits),
+    (9, :bad_name("")),
+    (10, :bad_edit("(guess)")),
+    (11, :position_repeated(2)),
+  ]
+}
