@@ -1,0 +1,122 @@
+// A sequence whose letters remember their positions in the original, and how a note edits one.
+import ./edits { Edit, Edits, Letter, Position }
+import ./notes { Numbering }
+
+// `origin` is the position in the original, which an inserted letter doesn't have.
+pub data Residue { letter: Letter, origin: Position? }
+
+pub type Chain { pub readonly residues: List<Residue> }
+  claim is_in_order(@residues)
+
+// Letters never pass each other, and no two share a position.
+pub spec fn is_in_order(residues: [Residue]) -> Bool {
+  every later in 0..residues.size {
+    every earlier in 0..later { precedes(residues[earlier], residues[later]) }
+  }
+}
+
+pub spec fn precedes(earlier: Residue, later: Residue) -> Bool {
+  if earlier.origin is some(low) and later.origin is some(high) { low < high } else { true }
+}
+
+// An edit claims a letter that isn't there. `found` is none if there's no such position.
+pub data Misfit { position: Position, claimed: Letter, found: Letter? }
+
+pub fn Chain.of_original(letters: [Letter]) -> Chain {
+  claim result.letters() == letters
+  claim every at, residue in result.residues { residue.origin == at + 1 }
+
+  Chain {
+    residues: List.filled_by(letters.size, at => Residue { letter: letters[at], origin: at + 1 }),
+  }
+}
+
+pub fn Chain.letters(self) -> List<Letter> { letters_of(@residues) }
+
+fn letters_of(residues: [Residue]) -> List<Letter> { residues.map(residue => residue.letter) }
+
+fn position_of(residue: Residue, at: Size, numbering: Numbering) -> Position? {
+  match numbering {
+    :original => residue.origin
+    :parent => at + 1
+  }
+}
+
+pub fn Chain.letter_at(self, position: Position, numbering: Numbering) -> Letter? {
+  claim every letter: Letter { (result == letter) == @has(letter, position, numbering) }
+
+  match numbering {
+    :original => @residues.first_where(residue => residue.origin == position)?.letter
+    :parent => @residues.get(position - 1)?.letter
+  }
+}
+
+pub spec fn Chain.has(self, letter: Letter, position: Position, numbering: Numbering) -> Bool {
+  match numbering {
+    :original => any residue in @residues {
+      residue.origin == position and residue.letter == letter
+    }
+    :parent => position <= @residues.size and @residues[position - 1].letter == letter
+  }
+}
+
+pub spec fn Chain.fits(self, note: Edits, numbering: Numbering) -> Bool {
+  every position, change in note { @has(change.letter, position, numbering) }
+}
+
+// The letters of `chain`, with each one that the note names exchanged for its replacement.
+pub spec fn edited(chain: [Residue], note: Edits, numbering: Numbering) -> [Letter] {
+  last = chain.last() else return []
+  before = edited(chain[..chain.size - 1], note, numbering)
+  position = if numbering == :parent { chain.size } else { last.origin else 0 }
+  if position >= 1 and note.get(position) is some(change) {
+    before + change.replacement
+  } else {
+    before + [last.letter]
+  }
+}
+
+// Makes all of a note's edits, or fails with the first Misfit.
+pub fn Chain.apply(self, note: Edits, numbering: Numbering) -> Chain {
+  claim succeeds == @fits(note, numbering)
+  claim if succeeds { result.letters() == edited(@residues, note, numbering) }
+
+  for position, change in note {
+    found = @letter_at(position, numbering)
+    if found != change.letter { fail Misfit { position, claimed: change.letter, found } }
+  }
+
+  var child = List<Residue>()
+  for at, residue in @residues {
+    invariant letters_of(child) == edited(@residues[..at], note, numbering)
+    invariant is_in_order(child)
+    invariant every done in child {
+      every later in at..@residues.size { precedes(done, @residues[later]) }
+    }
+
+    if position_of(residue, at, numbering) is some(position)
+        and note.get(position) is some(change) {
+      child.append(replacement_of(residue, change))
+    } else {
+      child.push(residue)
+    }
+  }
+
+  Chain { residues: child }
+}
+
+// The position stays with the letter if the replacement has it, so M1GGM inserts before the M.
+// Otherwise it goes to the first new letter.
+fn replacement_of(residue: Residue, change: Edit) -> List<Residue> {
+  // No edit is ever made to a letter other than the one that it claims.
+  proved require residue.letter == change.letter
+  claim is_in_order(result)
+  claim every part in result { part.origin is none or part.origin == residue.origin }
+  claim letters_of(result) == change.replacement
+
+  heir = change.replacement.find(residue.letter) else 0
+  List.filled_by(change.replacement.size, at => Residue {
+    letter: change.replacement[at],
+    origin: if at == heir { residue.origin } else { none },
+  })
+}

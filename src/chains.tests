@@ -1,0 +1,49 @@
+import ./helpers { letters, note }
+
+// Shows each letter with its position in the original, as in "M1 G K2".
+fn shown(chain: Chain) -> Text {
+  chain.residues
+    .map(residue => {
+      if residue.origin is some(origin) {
+        "{Char(residue.letter)}{origin}"
+      } else {
+        "{Char(residue.letter)}"
+      }
+    })
+    .join(" ")
+}
+
+fn from_original(words: Str) -> Chain {
+  Chain.of_original(letters("MKTAY")).apply(note(words), :original)
+}
+
+expect shown(from_original("")) == "M1 K2 T3 A4 Y5"
+expect shown(from_original("K2R Y5F")) == "M1 R2 T3 A4 F5"
+expect shown(from_original("M1del Y5del")) == "K2 T3 A4"
+expect shown(from_original("K2KGK")) == "M1 K2 G K T3 A4 Y5"
+expect shown(from_original("M1GGM")) == "G G M1 K2 T3 A4 Y5"
+expect shown(from_original("K2RG")) == "M1 R2 G T3 A4 Y5"
+
+test "an edit doesn't shift the others in its note" {
+  child = Chain.of_original(letters("MKTAY")).apply(note("M1del K2KGG A4S"), each(Numbering.all))
+  expect shown(child) == "K2 G G T3 S4 Y5"
+}
+
+test "the two numberings part after a deletion or an insertion" {
+  parent = from_original("K2del A4AGG")
+  expect shown(parent.apply(note("Y5F"), :original)) == "M1 T3 A4 G G F5"
+  expect shown(parent.apply(note("G5S Y6F"), :parent)) == "M1 T3 A4 G S F5"
+}
+
+test "an edit has to claim the letter that's there now" {
+  parent = from_original("K2del A4G")
+  expect parent.apply(note("M1L A4S"), :original) fails Misfit {
+    position: 4,
+    claimed: 'A',
+    found: some('G'),
+  }
+
+  expect parent.apply(note("K2R"), :original) fails Misfit { position: 2, found: none, .. }
+  expect parent.apply(note("K2R"), :parent) fails Misfit { position: 2, found: some('T'), .. }
+  expect parent.apply(note("Y5F"), :parent) fails Misfit { position: 5, found: none, .. }
+}
