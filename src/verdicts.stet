@@ -1,0 +1,102 @@
+// Decides what one note means, by trying every way to read it.
+//
+// A parent is a list of chains that all have the same letters. It has more than one if an
+// ancestor's note gave the same sequence both ways, as deleting either A of AA does. Which original
+// position survived is then unknown, so a note is tried on each.
+import ./chains { Chain, Misfit, edited }
+import ./edits { Letter }
+import ./notes { Numbering, Recipe }
+
+// A way to read the note that fits, and one that doesn't.
+pub data Reading { numbering: Numbering, chain: Chain }
+pub data Refusal { numbering: Numbering, misfit: Misfit }
+
+pub type Verdict = resolved(List<Reading>) | ambiguous(List<Reading>) | mismatched(List<Refusal>)
+
+pub spec fn can_read(recipe: Recipe, parent: Chain, numbering: Numbering) -> Bool {
+  (recipe.stated is none or recipe.stated == numbering) and parent.fits(recipe.edits, numbering)
+}
+
+// Whether some way to read the note fits, and gives these letters.
+pub spec fn can_give(recipe: Recipe, parents: [Chain], letters: [Letter]) -> Bool {
+  any parent in parents {
+    any numbering: Numbering {
+      can_read(recipe, parent, numbering)
+        and edited(parent.residues, recipe.edits, numbering) == letters
+    }
+  }
+}
+
+pub fn judge(recipe: Recipe, parents: [Chain]) -> Verdict {
+  // It's a mismatch exactly when no way to read the note fits.
+  claim (result is :mismatched(_)) == every parent in parents {
+    every numbering: Numbering { not can_read(recipe, parent, numbering) }
+  }
+
+  // A sequence is never a guess: every way that fits gives it.
+  claim if result is :resolved(readings) {
+    readings.size > 0 and every reading in readings {
+      can_give(recipe, parents, reading.chain.letters()) and every parent in parents {
+        every numbering: Numbering {
+          if can_read(recipe, parent, numbering) {
+            edited(parent.residues, recipe.edits, numbering) == reading.chain.letters()
+          }
+        }
+      }
+    }
+  }
+
+  // It's ambiguous only if two ways fit and give different sequences.
+  claim if result is :ambiguous(readings) {
+    (every reading in readings { can_give(recipe, parents, reading.chain.letters()) })
+      and any reading in readings { reading.chain.letters() != readings[0].chain.letters() }
+  }
+
+  var readings = List<Reading>(), refusals = List<Refusal>()
+  for at, parent in parents {
+    invariant every done in parents[..at] { has_every_reading(readings, recipe, done) }
+    invariant every reading in readings { can_give(recipe, parents, reading.chain.letters()) }
+
+    readings.append(readings_of(recipe, parent, edit refusals))
+  }
+
+  if readings.is_empty() { return :mismatched(refusals) }
+  first = readings[0].chain.letters()
+  if readings.all(reading => reading.chain.letters() == first) {
+    :resolved(readings)
+  } else {
+    :ambiguous(readings)
+  }
+}
+
+spec fn has_every_reading(readings: [Reading], recipe: Recipe, parent: Chain) -> Bool {
+  every numbering: Numbering {
+    if can_read(recipe, parent, numbering) {
+      any reading in readings {
+        reading.chain.letters() == edited(parent.residues, recipe.edits, numbering)
+      }
+    }
+  }
+}
+
+// Returns the ways to read the note that fit one chain, and adds the others to `refusals`.
+fn readings_of(recipe: Recipe, parent: Chain, edit refusals: List<Refusal>) -> List<Reading> {
+  claim has_every_reading(result, recipe, parent)
+  claim every reading in result {
+    can_read(recipe, parent, reading.numbering)
+      and reading.chain.letters() == edited(parent.residues, recipe.edits, reading.numbering)
+  }
+
+  var readings = List<Reading>()
+  for numbering in Numbering.all {
+    if recipe.stated is some(stated) and stated != numbering { continue }
+    chain = parent.apply(recipe.edits, numbering) catch misfit {
+      refusals.push_unique(Refusal { numbering, misfit })
+      continue
+    }
+
+    readings.push(Reading { numbering, chain })
+  }
+
+  readings
+}

@@ -1,0 +1,36 @@
+import ./edits { letters_text }
+import ./helpers { letters, note }
+
+// Judges a note whose parent is `original` without its K2.
+fn verdict(original: Str, words: Str, stated: Numbering? = none) -> Text {
+  parent = Chain.of_original(letters(original)).apply(note("K2del"), :original)
+  match judge(Recipe { parent: "V1", edits: note(words), stated }, [parent]) {
+    :resolved(readings) => "resolved: {shown(readings)}"
+    :ambiguous(readings) => "ambiguous: {shown(readings)}"
+    :mismatched(refusals) =>
+      "mismatched: {refusals.map(refusal => refusal.numbering.name).join(", ")}"
+  }
+}
+
+fn shown(readings: [Reading]) -> Text {
+  readings.map(reading => "{reading.numbering} {letters_text(reading.chain.letters())}").join(", ")
+}
+
+expect verdict("MKTAY", "A4G") == "resolved: original MTGY"
+expect verdict("MKTAY", "A3G") == "resolved: parent MTGY"
+expect verdict("MKTAY", "M1G") == "resolved: original GTAY, parent GTAY"
+expect verdict("MKTAY", "W3G") == "mismatched: original, parent"
+
+test "two numberings that fit are ambiguous only if their sequences differ" {
+  expect verdict("MKAAY", "A3G") == "ambiguous: original MGAY, parent MAGY"
+  expect verdict("MKAAY", "A3del") == "resolved: original MAY, parent MAY"
+}
+
+test "one note can't mix the numberings" {
+  expect verdict("MKTAY", "T2S Y5F") == "mismatched: original, parent"
+}
+
+test "a note that states its numbering is read only that way" {
+  expect verdict("MKAAY", "A3G", :parent) == "resolved: parent MAGY"
+  expect verdict("MKTAY", "A3G", :original) == "mismatched: original"
+}
