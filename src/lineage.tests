@@ -1,0 +1,173 @@
+import ./edits { letters_text }
+import ./old_tool { OldTool }
+
+// An outcome's kind, and its sequences in alphabetical order.
+fn summary(outcome: Outcome) -> Text {
+  match outcome {
+    :original(letters) => letters_text(letters)
+    :resolved(candidate) => letters_text(candidate.letters)
+    :ambiguous(candidates) =>
+      candidates.map(each => letters_text(each.letters)).sorted().join(" or ")
+    :mismatched(_) => "mismatched"
+    :blocked(_) => "blocked"
+    :orphaned(_) => "orphaned"
+  }
+}
+
+fn summaries(lines: [Str]) -> List<Text> {
+  follow(notes.parse(lines.join("\n"))).map(variant => summary(variant.outcome))
+}
+
+test "positions are followed through generations of insertions and deletions" {
+  expect summaries([
+    "WT: MKTAYW",
+    "V1 = WT + M1MGGS",
+    "V2 = V1 + T3del",
+    "V3 = V2 + G3P Y7F",
+    "V4 = V3 + F5H W6del",
+  ]) == ["MKTAYW", "MGGSKTAYW", "MGGSKAYW", "MGPSKAFW", "MGPSKAH"]
+}
+
+test "a variant with no sequence blocks its descendants, and nothing else" {
+  expect summaries([
+    "WT: MKAAY",
+    "V1 = WT + K2del",
+    "V2 = V1 + A3G",
+    "V3 = V2 + M1L",
+    "V4 = V3 + L1I",
+    "V5 = V1 + M1L",
+  ]) == ["MKAAY", "MAAY", "MAGY or MGAY", "blocked", "blocked", "LAAY"]
+}
+
+test "a parent has to come first, so a cycle can't be followed" {
+  expect summaries(["A = B", "B = A", "C = C"]) == ["orphaned", "blocked", "orphaned"]
+}
+
+test "a descendant that depends on which of two equal letters was deleted is ambiguous" {
+  // V2 lost either A4 or A5. So the original's A5 may be gone, or may be V2's third letter.
+  start: List<Str> = ["WT: MKTAAAY", "V1 = WT + K2del", "V2 = V1 + A4del"]
+  expect summaries(start + ["V3 = V2 + A5G"])[3] == "MTGAY"
+  expect summaries(start + ["V3 = V2 + A4G"])[3] == "MTAGY or MTGAY"
+  expect summaries(start + ["V3 = V2 + Y7F"])[3] == "MTAAF"
+}
+
+test "a made-up variant gets the sequence that Python's writer meant, or no sequence" {
+  alphabet = each("AG", "AGKM", "ACDEFGHIKLMNPQRSTVWY")
+  :ok(written) = OldTool.write_notes(each(0..8), each(5, 60), 150, alphabet) else fail NoAnswer {}
+  for at, variant in follow(notes.parse(written.notes)) {
+    meant = written.sequences[at]
+    match variant.outcome {
+      :original(_) | :resolved(_) => expect summary(variant.outcome) == meant
+      :ambiguous(candidates) => expect candidates.any(each => letters_text(each.letters) == meant)
+      else => expect variant.outcome is :blocked(_)
+    }
+  }
+}
+
+// The model keeps one world for every choice of numbering along a lineage. With two letters and a
+// short original, both numberings often fit.
+
+table Change    | claimed: u8 | replacement: Str | position_goes_to: Int {
+  substitute    | 'A'         | "G"              | 0
+  restore       | 'G'         | "A"              | 0
+  delete        | 'A'         | ""               | 0
+  delete_other  | 'G'         | ""               | 0
+  double        | 'A'         | "AA"             | 0
+  insert_after  | 'A'         | "AG"             | 0
+  insert_before | 'A'         | "GA"             | 1
+}
+
+type Spot = Int where 1 <= it <= 7
+type Generations = Int where 1 <= it <= 3
+data Step { back: Generations, first: (Spot, Change), second: (Spot, Change)?, stated: Numbering? }
+type Steps = List<Step> where it.size <= 12
+
+// Each letter with its position in the original, or 0.
+type World = List<(u8, Int)>
+
+fn model_apply(world: World, changes: [(Spot, Change)], numbering: Numbering) -> World? {
+  var targets = List<(Int, Change)>()
+  for (spot, change) in changes {
+    at = if numbering == :parent { spot - 1 } else { try world.find_where(cell => cell.1 == spot) }
+    if (try world.get(at)).0 != change.claimed { return none }
+    targets.push((at, change))
+  }
+
+  var child = world
+  for (at, change) in targets.sorted_by(target => -target.0) {
+    (_, origin) = child.remove(at)
+    for offset, letter in change.replacement.bytes {
+      child.insert(
+        at + offset,
+        (letter, if offset == change.position_goes_to { origin } else { 0 }),
+      )
+    }
+  }
+
+  child
+}
+
+fn model_step(
+  parents: [World],
+  changes: [(Spot, Change)],
+  stated: Numbering?,
+) -> (Text, List<World>) {
+  if parents.is_empty() { return ("blocked", []) }
+  var worlds = List<World>()
+  for numbering in Numbering.all.filter(each => each == (stated else each)) {
+    worlds.append(parents.filter_map(parent => model_apply(parent, changes, numbering)))
+  }
+
+  sequences = Set.of(worlds.map(world => world.map(cell => "{Char(cell.0)}").join(""))).keys()
+  if sequences.is_empty() { return ("mismatched", []) }
+  (sequences.sorted().join(" or "), if sequences.size == 1 { worlds } else { [] })
+}
+
+fn check_against_model(original: Str, steps: [Step]) {
+  var lines: List<Text> = ["V0: {original}"], expected: List<Text> = [original]
+  var worlds: List<List<World>> = [[List.filled_by(original.size, at => (original[at], at + 1))]]
+  for step in steps {
+    var changes: List<(Spot, Change)> = [step.first]
+    if step.second is some(second) and second.0 != step.first.0 { changes.push(second) }
+    words = changes.map(((spot, change)) => {
+      "{Char(change.claimed)}{spot}{if change.replacement == "" { "del" } else { change.replacement }}"
+    })
+
+    parent = max(lines.size - step.back, 0)
+    tag: Text = if step.stated is some(numbering) { "({numbering})" } else { "" }
+    lines.push("V{lines.size} = V{parent} + {words.join(" ")} {tag}")
+    (outcome, children) = model_step(worlds[parent], changes, step.stated)
+    expected.push(outcome)
+    worlds.push(children)
+  }
+
+  expect summaries(lines.map(line => line[..])) == expected
+}
+
+test "lineages agree with a model that tries every history" (steps: Steps) {
+  check_against_model(each("AAAAAA", "GAAAGA"), steps)
+}
+
+test "every short lineage agrees with the model" {
+  first = (each(1, 3), each(Change.delete, Change.double))
+  for second in every_step() {
+    for third in every_step() {
+      check_against_model("AAAAGA", [
+        Step { back: 1, first, second: none, stated: none },
+        second,
+        third,
+      ])
+    }
+  }
+}
+
+fn every_step() -> List<Step> {
+  var steps = List<Step>()
+  for spot in 1..=7 {
+    for change in Change.all {
+      steps.push(Step { back: 1, first: (spot, change), second: none, stated: none })
+    }
+  }
+
+  steps
+}
