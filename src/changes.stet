@@ -1,0 +1,61 @@
+// Restates all that a variant has inherited as one note, numbered from the original.
+import ./chains { Chain, Residue, edited }
+import ./edits { Edit, Edits, Position }
+
+// Cuts the variant into one piece for each position of the original, and returns an edit for each
+// piece that isn't just the original's letter, in order.
+pub fn since(original: Chain, variant: Chain) -> Edits {
+  require original.residues.size > 0
+
+  // Here the original is the parent, so the positions are its own.
+  claim original.fits(result, :parent)
+  claim edited(original.residues, result, :parent) == variant.letters()
+  claim every _, change in result { change.replacement != [change.letter] }
+
+  letters = variant.letters()
+  var changes: Edits = Map(), start: Size = 0
+  for at, residue in original.residues {
+    invariant start <= letters.size and (at < original.residues.size or start == letters.size)
+    invariant every done, _ in changes { done <= at }
+    invariant original.fits(changes, :parent)
+    invariant edited(original.residues[..at], changes, :parent) == letters[..start]
+
+    position = at + 1
+    end = if position == original.residues.size {
+      letters.size
+    } else {
+      piece_end(variant.residues, start, position)
+    }
+
+    piece = letters[start..end]
+    if piece != [residue.letter] {
+      spec before = changes
+      changes[position] = Edit { letter: residue.letter, replacement: piece }
+      proof later_edits_are_ignored(original.residues[..at], before, changes)
+    }
+
+    start = end
+  }
+
+  changes
+}
+
+// A position's piece runs up to the next letter that comes from later in the original, so inserted
+// letters go with the surviving position before them.
+fn piece_end(residues: [Residue], start: Size, position: Position) -> Size {
+  require start <= residues.size
+  claim start <= result <= residues.size
+
+  length =
+    residues[start..].find_where(residue => residue.origin is some(origin) and origin > position)
+  if length is some(found) { start + found } else { residues.size }
+}
+
+proof fn later_edits_are_ignored(residues: [Residue], fewer: Edits, more: Edits) {
+  require every position in 1..=residues.size { fewer.get(position) == more.get(position) }
+  claim edited(residues, fewer, :parent) == edited(residues, more, :parent)
+
+  if residues.size > 0 {
+    later_edits_are_ignored(residues[..residues.size - 1], fewer, more)
+  }
+}

@@ -1,0 +1,33 @@
+import ./helpers { letters, note }
+
+// Applies notes in turn, each counted from its parent.
+fn changes_after(generations: [Str]) -> Text {
+  original = Chain.of_original(letters("MKTAYW"))
+  var variant = original
+  for words in generations { variant = variant.apply(note(words), :parent) }
+  since(original, variant).map((position, change) => edits.shorthand(position, change)).join(" ")
+}
+
+expect changes_after(["Y5F K2R"]) == "K2R Y5F"
+expect changes_after(["K2del", "A3G", "T2del", "W4WH"]) == "K2del T3del A4G W6WH"
+expect changes_after(["M1GGM", "K4R"]) == "M1GGM K2R"
+
+test "later edits to a position, or to what was inserted after it, merge into one" {
+  expect changes_after(["K2R", "R2S"]) == "K2S"
+  expect changes_after(["K2KGG", "G4S", "K2R"]) == "K2RGS"
+  expect changes_after(["T3TGG", "T3del"]) == "K2KGG T3del"
+}
+
+test "an edit that's undone isn't a change" {
+  expect changes_after(["K2R", "R2K"]) == ""
+  expect changes_after(["K2KG", "G3del"]) == ""
+}
+
+test "a letter that's deleted and inserted again is a new letter" {
+  expect changes_after(["T3del", "K2KT"]) == "K2KT T3del"
+}
+
+test "every letter of the original may go" {
+  expect changes_after(["M1MG", "M1del K3del T4del A5del Y6del W7del"])
+    == "M1G K2del T3del A4del Y5del W6del"
+}
