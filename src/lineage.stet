@@ -5,9 +5,13 @@ import ./edits { Edits, Letter }
 import ./notes { Note, Numbering, Recipe }
 import ./verdicts { Reading, Refusal }
 
-// A sequence that a note can mean, the numberings that give it, and how it differs from the
-// original.
-pub data Candidate { letters: List<Letter>, numberings: List<Numbering>, changes: Edits }
+// A sequence that a note can mean.
+pub data Candidate {
+  letters: List<Letter>,
+  numberings: List<Numbering>,  // The ones that give these letters.
+  original: Text,               // The name of the original that it descends from.
+  changes: Edits,               // How it differs from that original.
+}
 
 pub type Outcome =
   | original(List<Letter>)
@@ -27,8 +31,10 @@ pub fn Variant.sequence(self) -> [Letter]? {
   }
 }
 
+data Original { name: Text, chain: Chain }
+
 // What a variant's children start from.
-data Heritage { original: Frozen<Chain>, chains: List<Chain> }
+data Heritage { original: Frozen<Original>, chains: List<Chain> }
 
 pub fn follow(all_notes: [Note]) -> List<Variant> {
   claim result.size == all_notes.size
@@ -37,7 +43,7 @@ pub fn follow(all_notes: [Note]) -> List<Variant> {
   var variants = List<Variant>(), heritages = Map<Text, Heritage?>()
   for note in all_notes {
     (outcome, heritage) = match note.body {
-      :original(letters) => begin(letters)
+      :original(letters) => begin(note.name, letters)
       :variant(recipe) => derive(recipe, heritages)
     }
 
@@ -48,9 +54,9 @@ pub fn follow(all_notes: [Note]) -> List<Variant> {
   variants
 }
 
-fn begin(letters: [Letter]) -> (Outcome, Heritage?) {
+fn begin(name: Str, letters: [Letter]) -> (Outcome, Heritage?) {
   chain = Chain.of_original(letters)
-  (:original(letters), Heritage { original: Frozen.of(chain), chains: [chain] })
+  (:original(letters), Heritage { original: Frozen.of(Original { name, chain }), chains: [chain] })
 }
 
 fn derive(recipe: Recipe, heritages: Map<Text, Heritage?>) -> (Outcome, Heritage?) {
@@ -77,17 +83,18 @@ fn derive(recipe: Recipe, heritages: Map<Text, Heritage?>) -> (Outcome, Heritage
 }
 
 // The readings all give the same letters, so the first one's changes will do for them all.
-fn candidate_of(readings: [Reading], original: Chain) -> Candidate {
+fn candidate_of(readings: [Reading], original: Original) -> Candidate {
   require readings.size > 0
   claim result.letters == readings[0].chain.letters()
-  claim original.fits(result.changes, :parent)
-  claim edited(original.residues, result.changes, :parent) == result.letters
+  claim original.chain.fits(result.changes, :parent)
+  claim edited(original.chain.residues, result.changes, :parent) == result.letters
 
   Candidate {
     letters: readings[0].chain.letters(),
     numberings: Numbering.all.filter(numbering => {
       readings.any(reading => reading.numbering == numbering)
     }),
-    changes: changes.since(original, readings[0].chain),
+    original: original.name,
+    changes: changes.since(original.chain, readings[0].chain),
   }
 }

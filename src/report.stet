@@ -1,0 +1,51 @@
+// Words what the `read` command prints.
+import ./duplicates
+import ./edits { letters_text }
+import ./lineage { Candidate, Outcome, Variant }
+import ./verdicts { Refusal }
+
+// A paragraph for each variant, and then a line for each group of duplicates.
+pub fn text(variants: [Variant]) -> Text {
+  var report = ""
+  for variant in variants { report.add("{variant.name}: {describe(variant.outcome)}\n") }
+
+  groups = duplicates.find(variants)
+  if groups.is_empty() { report.add("no duplicates\n") }
+  for group in groups {
+    report.add("duplicates: {group.map(at => variants[at].name).join(" ")}\n")
+  }
+
+  report
+}
+
+fn describe(outcome: Outcome) -> Text {
+  match outcome {
+    :original(letters) => "original\n  sequence: {letters_text(letters)}\n"
+    :resolved(candidate) => "resolved, {describe_candidate(candidate, indent: "  ")}"
+    :ambiguous(candidates) => "ambiguous\n"
+      + candidates.map(each => "  {describe_candidate(each, indent: "    ")}").join("")
+    :mismatched(refusals) => "mismatched\n" + refusals.map(describe_refusal).join("")
+    :blocked(parent) => "blocked\n  its parent {parent} has no sequence\n"
+    :orphaned(parent) => "orphaned\n  its parent {parent} isn't on an earlier line\n"
+  }
+}
+
+fn describe_candidate(candidate: Candidate, indent: Str) -> Text {
+  numberings = candidate.numberings.map(numbering => "the {numbering}").join(" or ")
+  words = candidate.changes.map((position, change) => edits.shorthand(position, change))
+  changes: Text = if words.is_empty() { "none" } else { words.join(" ") }
+  "counting from {numberings}\n"
+    + "{indent}changes from {candidate.original}: {changes}\n"
+    + "{indent}sequence: {letters_text(candidate.letters)}\n"
+}
+
+fn describe_refusal(refusal: Refusal) -> Text {
+  misfit = refusal.misfit
+  problem = if misfit.found is some(found) {
+    "position {misfit.position} has {Char(found)}, not {Char(misfit.claimed)}"
+  } else {
+    "no letter has position {misfit.position}"
+  }
+
+  "  counting from the {refusal.numbering}, {problem}\n"
+}
