@@ -2,6 +2,7 @@
 import cli
 import io
 import system
+import ./comparison
 import ./lineage { Variant }
 import ./notes
 import ./report
@@ -10,7 +11,8 @@ import ./report
 data Options { command: Command }
 
 type Command =
-  | read(file: cli.FileOrDash)  // print each variant's sequence and changes, and the duplicates
+  | read(file: cli.FileOrDash)     // print each variant's sequence and changes, and the duplicates
+  | compare(file: cli.FileOrDash)  // check the simple substitutions against the old Python reader
 
 Options is cli.Cli { command as "COMMAND" }
 
@@ -18,6 +20,7 @@ table Trouble     | exit_code: u8 {
   needs_attention | 1
   bad_input       | 2
   output_lost     | 3
+  old_tool_broke  | 3
 }
 
 data Failure { trouble: Trouble, messages: List<Text> }
@@ -52,9 +55,21 @@ fn read(file: cli.FileOrDash) {
   }
 }
 
+fn compare(file: cli.FileOrDash) {
+  text = read_text(file)
+  variants = read_variants(text)
+  compared = comparison.with_old_reader(text, variants) catch e {
+    fail failure(:old_tool_broke, e.message)
+  }
+
+  print(compared.report())
+  if not compared.differences.is_empty() { fail failure(:needs_attention, "the readers differ") }
+}
+
 fn run(command: Command) {
   match command {
     :read(file) => read(file)
+    :compare(file) => compare(file)
   }
 }
 

@@ -1,6 +1,7 @@
 // These tests run the real main on a simulated machine.
 import tasks
 import server/scenarios { CommandResult, run_command, write_file }
+import ./old_tool { Entry, OldTool }
 
 const every_outcome = """
   WT: MKTAAYW
@@ -98,6 +99,30 @@ test "notes that can't be read print nothing, and exit with 2" with scenarios {
     write_file("latin", [0xe9])
     expect run_command("read latin")
       == CommandResult { exit_code: 2, stderr: "variants: the notes aren't UTF-8\n" }
+  })
+}
+
+test "compare counts the cases on which the readers agree" with scenarios {
+  with_tool(() => {
+    expect run_command("compare notes")
+      == CommandResult { stdout: "same: 3, different: 0, beyond the old reader: 7\n" }
+  })
+}
+
+test "compare shows each difference, and exits with 1" with scenarios {
+  OldTool.read_notes.answer_next(:ok([
+    Entry { name: "WT", answer: :sequence("MK") },
+    Entry { name: "A", answer: :refused },
+    Entry { name: "B", answer: :sequence("MG") },
+  ]))
+  with_tool(() => {
+    expect run_command("compare -", input: "WT: MK\nA = WT + K2R\nB = WT + A2G") == CommandResult {
+      exit_code: 1,
+      stdout: "A: differs\n  old: no sequence\n  new: MR\n\n"
+        + "B: differs\n  old: MG\n  new: no sequence\n\n"
+        + "same: 1, different: 2, beyond the old reader: 0\n",
+      stderr: "variants: the readers differ\n",
+    }
   })
 }
 

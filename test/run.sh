@@ -23,6 +23,9 @@ expect_exit 0 "$PROGRAM" read notes
 expect_text out 'changes from WT: K2del A4G'
 expect_text out 'duplicates: V2 V3'
 
+expect_exit 0 "$PROGRAM" compare notes
+expect_text out 'same: 1, different: 0, beyond the old reader: 3'
+
 expect_exit 2 "$PROGRAM" read missing
 expect_text err 'no such file or folder'
 
