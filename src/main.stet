@@ -5,6 +5,7 @@ import system
 import ./comparison
 import ./lineage { Variant }
 import ./notes
+import ./old_tool { Length, OldTool }
 import ./report
 
 // Reads notes that describe enzyme variants as a parent and a few edits.
@@ -13,8 +14,16 @@ data Options { command: Command }
 type Command =
   | read(file: cli.FileOrDash)     // print each variant's sequence and changes, and the duplicates
   | compare(file: cli.FileOrDash)  // check the simple substitutions against the old Python reader
+  | sample(Sample)                 // have the old Python tool make up some notes
+
+data Sample {
+  seed: Int = 1,         // the same seed gives the same notes
+  length: Length = 275,  // letters in the original
+  count: Size = 20,      // variants to make up
+}
 
 Options is cli.Cli { command as "COMMAND" }
+Sample is cli.Cli
 
 table Trouble     | exit_code: u8 {
   needs_attention | 1
@@ -66,10 +75,22 @@ fn compare(file: cli.FileOrDash) {
   if not compared.differences.is_empty() { fail failure(:needs_attention, "the readers differ") }
 }
 
+fn sample(options: Sample) {
+  :ok(made_up) = OldTool.write_notes(
+    options.seed,
+    options.length,
+    options.count,
+    "ACDEFGHIKLMNPQRSTVWY",
+  ) else fail failure(:old_tool_broke, "the old writer didn't answer")
+
+  print(made_up.notes)
+}
+
 fn run(command: Command) {
   match command {
     :read(file) => read(file)
     :compare(file) => compare(file)
+    :sample(options) => sample(options)
   }
 }
 

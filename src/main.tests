@@ -126,6 +126,16 @@ test "compare shows each difference, and exits with 1" with scenarios {
   })
 }
 
+test "sample writes notes that both readers take" with scenarios {
+  with_tool(() => {
+    written = run_command("sample --seed 7 --length 40 --count 30")
+    lines = written.stdout.lines()
+    expect written.exit_code == 0 and lines.size == 31 and lines[0].size == "WT: ".size + 40
+    expect run_command("compare -", input: written.stdout).exit_code == 0
+    expect run_command("sample --length 0").exit_code == 2
+  })
+}
+
 test "damaged notes don't crash or hang the reader" (position: u16, new_byte: u8?) {
   var input = copy every_outcome.bytes
   index = Int(position) % input.size
