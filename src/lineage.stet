@@ -1,7 +1,7 @@
 // Follows a file's notes from the top, handing each variant's edits down to its children.
 import ./chains { Chain, edited }
 import ./changes
-import ./edits { Edits, Letter }
+import ./edits { Edits, Letter, Position }
 import ./notes { Note, Numbering, Recipe }
 import ./verdicts { Reading, Refusal }
 
@@ -40,11 +40,12 @@ pub fn follow(all_notes: [Note]) -> List<Variant> {
   claim result.size == all_notes.size
   claim every at, note in all_notes { result[at].name == note.name }
 
+  named = positions_named_by_descendants(all_notes)
   var variants = List<Variant>(), heritages = Map<Text, Heritage?>()
   for note in all_notes {
     (outcome, heritage) = match note.body {
       :original(letters) => begin(note.name, letters)
-      :variant(recipe) => derive(recipe, heritages)
+      :variant(recipe) => derive(recipe, heritages, named[note.name])
     }
 
     heritages[note.name] = heritage
@@ -59,7 +60,11 @@ fn begin(name: Str, letters: [Letter]) -> (Outcome, Heritage?) {
   (:original(letters), Heritage { original: Frozen.of(Original { name, chain }), chains: [chain] })
 }
 
-fn derive(recipe: Recipe, heritages: Map<Text, Heritage?>) -> (Outcome, Heritage?) {
+fn derive(
+  recipe: Recipe,
+  heritages: Map<Text, Heritage?>,
+  named: Set<Position>,
+) -> (Outcome, Heritage?) {
   // A variant has something to hand down only if it's resolved.
   claim (result.0 is :resolved(_)) == (result.1 is not none)
 
@@ -68,7 +73,7 @@ fn derive(recipe: Recipe, heritages: Map<Text, Heritage?>) -> (Outcome, Heritage
 
   match verdicts.judge(recipe, parent.chains) {
     :resolved(readings) => {
-      chains = Set.of(readings.map(reading => reading.chain)).keys()
+      chains = distinct_chains(readings, named)
       (
         :resolved(candidate_of(readings, parent.original)),
         Heritage { original: parent.original, chains },
@@ -97,4 +102,34 @@ fn candidate_of(readings: [Reading], original: Original) -> Candidate {
     original: original.name,
     changes: changes.since(original.chain, readings[0].chain),
   }
+}
+
+// For each name, the positions that its descendants' notes may count from the original.
+fn positions_named_by_descendants(all_notes: [Note]) -> Map<Text, Set<Position>> {
+  var named = Map.of(all_notes, note => (note.name, Set<Position>()))
+  for note in reverse all_notes {
+    :variant(recipe) = note.body else continue
+    var positions = copy named[note.name]
+    if recipe.stated != :parent { positions.extend(recipe.edits.keys()) }
+    if edit named.get(recipe.parent) is some(above) { above.add_all(positions) }
+  }
+
+  named
+}
+
+// Drops each chain that no descendant could tell from an earlier one, because it has every `named`
+// position in the same place. Otherwise each note that fits both ways could double the chains.
+fn distinct_chains(readings: [Reading], named: Set<Position>) -> List<Chain> {
+  var chains = List<Chain>(), seen = Set<List<(Position, Size)>>()
+  for reading in readings {
+    var places = List<(Position, Size)>()
+    for at, residue in reading.chain.residues {
+      if residue.origin is some(origin) and named.has(origin) { places.push((origin, at)) }
+    }
+
+    if not seen.has(places) { chains.push(reading.chain) }
+    seen.add(places)
+  }
+
+  chains
 }

@@ -51,6 +51,27 @@ test "a descendant that depends on which of two equal letters was deleted is amb
   expect summaries(start + ["V3 = V2 + Y7F"])[3] == "MTAAF"
 }
 
+test "a doubt is kept for a later generation that depends on it" {
+  expect summaries([
+    "WT: MKTAAAY",
+    "V1 = WT + K2del",
+    "V2 = V1 + A4del",
+    "V3 = V2 + M1L",
+    "V4 = V3 + T2S (parent)",
+    "V5 = V4 + A4G (original)",
+    "V6 = V4 + A5G (original)",
+  ])[5..] == ["LSGAY", "LSGAY"]
+}
+
+test "forty generations that each fit both ways don't each double the work" {
+  var text = "V0: MK{"A".repeat(300)}\nV1 = V0 + K2del\n"
+  for generation in 2..=40 {
+    text.add("V{generation} = V{generation - 1} + A{generation * 5}del\n")
+  }
+
+  expect summaries(text.lines())[40] == "M" + "A".repeat(261)
+}
+
 test "a made-up variant gets the sequence that Python's writer meant, or no sequence" {
   alphabet = each("AG", "AGKM", "ACDEFGHIKLMNPQRSTVWY")
   :ok(written) = OldTool.write_notes(each(0..8), each(5, 60), 150, alphabet) else fail NoAnswer {}
