@@ -68,6 +68,14 @@ fn derive(
   // A variant has something to hand down only if it's resolved.
   claim (result.0 is :resolved(_)) == (result.1 is not none)
 
+  // The sequence that's reported is one that the note gives, and is the one that children start
+  // from.
+  claim if result.0 is :resolved(candidate) and result.1 is some(heritage) {
+    heritages.get(recipe.parent) is some(some(parent))
+      and verdicts.can_give(recipe, parent.chains, candidate.letters)
+      and every chain in heritage.chains { chain.letters() == candidate.letters }
+  }
+
   known = heritages.get(recipe.parent) else return (:orphaned(recipe.parent), none)
   parent = known else return (:blocked(recipe.parent), none)
 
@@ -120,6 +128,10 @@ fn positions_named_by_descendants(all_notes: [Note]) -> Map<Text, Set<Position>>
 // Drops each chain that no descendant could tell from an earlier one, because it has every `named`
 // position in the same place. Otherwise each note that fits both ways could double the chains.
 fn distinct_chains(readings: [Reading], named: Set<Position>) -> List<Chain> {
+  claim every chain in result {
+    any reading in readings { reading.chain == chain }
+  }
+
   var chains = List<Chain>(), seen = Set<List<(Position, Size)>>()
   for reading in readings {
     var places = List<(Position, Size)>()
