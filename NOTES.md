@@ -22,3 +22,20 @@
 6. No variant goes missing: each one is reported with its sequence, or with why it has none.
 
 ## Other rules that a user would notice
+- A claimed letter is checked against the parent, in either numbering. After A4G, a child writes G4S.
+- An inserted letter has no position in the original, so only a note that counts from the parent can
+  edit it. That includes a letter that was deleted and later inserted again.
+- An edit's position stays with the first copy of the claimed letter in its replacement, or else
+  goes to the replacement's first letter.
+- A note that states its numbering is read only that way, even if only the other would fit.
+- In a list of changes, inserted letters go with the surviving position before them, or with
+  position 1 if there's none.
+- Changes follow a variant's history, so duplicates may list different ones. If a note gives the
+  same sequence both ways, the changes are those from counting from the original.
+- A file may have several originals. Duplicates are found across all of them, and an original can
+  be one. A variant with no sequence is nobody's duplicate.
+- `NAME = PARENT`, with no edits, is the parent under another name.
+- Names are case-sensitive, and made of ASCII letters, digits, `_`, `-` and `.`.
+- A malformed line, a reused name or a position that's edited twice in one note refuses the whole
+  file, and each such line is listed.
+- `compare` counts originals too, and counts a note that both readers refuse as the same.
