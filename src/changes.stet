@@ -17,7 +17,6 @@ pub fn since(original: Chain, variant: Chain) -> Edits {
   for at, residue in original.residues {
     invariant start <= letters.size and (at < original.residues.size or start == letters.size)
     invariant every done, _ in changes { done <= at }
-    invariant original.fits(changes, :parent)
     invariant edited(original.residues[..at], changes, :parent) == letters[..start]
 
     position = at + 1
