@@ -93,8 +93,8 @@ Proved, for a whole file:
 
 Only tested:
 - That each letter keeps the right original position from one generation to the next, and that the
-  right parent is found. These are compared with a model that tries every history, and with the
-  sequences that the Python writer meant.
+  right parent and original are found. These are compared with a model that tries every history,
+  and with the sequences that the Python writer meant.
 - Which of several equivalent lists of changes is given, and which numberings are named.
 - Parsing, printing, agreement with the Python reader, and all of the Python.
 
