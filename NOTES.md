@@ -31,7 +31,9 @@
 - In a list of changes, inserted letters go with the surviving position before them, or with
   position 1 if there's none.
 - Changes follow a variant's history, so duplicates may list different ones. If a note gives the
-  same sequence both ways, the changes are those from counting from the original.
+  same sequence both ways, the changes are those from counting from the original. If that leaves a
+  choice, the same goes for its parent's note, and so on up. An ambiguous variant's sequences are
+  listed in that order too.
 - A file may have several originals. Duplicates are found across all of them, and an original can
   be one. A variant with no sequence is nobody's duplicate.
 - `NAME = PARENT`, with no edits, is the parent under another name.

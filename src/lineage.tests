@@ -18,6 +18,25 @@ fn summaries(lines: [Str]) -> List<Text> {
   follow(notes.parse(lines.join("\n"))).map(variant => summary(variant.outcome))
 }
 
+// Like `summary`, but each sequence comes in the order given, with its numberings and its changes.
+fn detail(outcome: Outcome) -> Text {
+  match outcome {
+    :resolved(candidate) => shown(candidate)
+    :ambiguous(candidates) => "ambiguous: {candidates.map(shown).join(" or ")}"
+    else => summary(outcome)
+  }
+}
+
+fn shown(candidate: Candidate) -> Text {
+  words = candidate.changes.map((position, change) => edits.shorthand(position, change))
+  listed: Text = if words.is_empty() { "none" } else { words.join(" ") }
+  "{letters_text(candidate.letters)} by {candidate.numberings}, {candidate.original} + {listed}"
+}
+
+fn details(lines: [Str]) -> List<Text> {
+  follow(notes.parse(lines.join("\n"))).map(variant => detail(variant.outcome))
+}
+
 test "positions are followed through generations of insertions and deletions" {
   expect summaries([
     "WT: MKTAYW",
@@ -61,6 +80,22 @@ test "a doubt is kept for a later generation that depends on it" {
     "V5 = V4 + A4G (original)",
     "V6 = V4 + A5G (original)",
   ])[5..] == ["LSGAY", "LSGAY"]
+}
+
+test "a note that gives one sequence both ways lists the changes counted from the original" {
+  // V3 can count from the original only if V2 counted from its parent, and so left A4 alone.
+  expect details([
+    "WT: MKTAAAY",
+    "V1 = WT + K2del",
+    "V2 = V1 + A4del",
+    "V3 = V2 + A4del",
+    "Renamed = V3",
+  ])[2..]
+    == [
+      "MTAAY by [original, parent], WT + K2del A4del",
+      "MTAY by [original, parent], WT + K2del A4del A5del",
+      "MTAY by [original, parent], WT + K2del A4del A5del",
+    ]
 }
 
 test "forty generations that each fit both ways don't each double the work" {
@@ -128,20 +163,53 @@ fn model_apply(world: World, changes: [(Spot, Change)], numbering: Numbering) ->
   child
 }
 
+fn model_letters(world: World) -> Text { world.map(cell => "{Char(cell.0)}").join("") }
+
+// An inserted letter goes with the surviving position before it, or with position 1.
+fn model_changes(original: Str, world: World) -> Text {
+  var pieces = List<Text>.filled(original.size, ""), owner = 1
+  for (letter, origin) in world {
+    if origin != 0 { owner = origin }
+    pieces[owner - 1].add("{Char(letter)}")
+  }
+
+  var words = List<Text>()
+  for at, piece in pieces {
+    letter = original[at..at + 1]
+    if piece != letter {
+      words.push("{letter}{at + 1}{if piece == "" { "del" } else { piece }}")
+    }
+  }
+
+  if words.is_empty() { "none" } else { words.join(" ") }
+}
+
+// Returns what `detail` should say of the variant, and the worlds that its children start from.
+// Worlds that count from the original come first, and a sequence's changes are its first world's.
 fn model_step(
+  original: Str,
   parents: [World],
   changes: [(Spot, Change)],
   stated: Numbering?,
 ) -> (Text, List<World>) {
   if parents.is_empty() { return ("blocked", []) }
-  var worlds = List<World>()
-  for numbering in Numbering.all.filter(each => each == (stated else each)) {
-    worlds.append(parents.filter_map(parent => model_apply(parent, changes, numbering)))
+  var ways = List<(Numbering, World)>()
+  for numbering in [Numbering.original, :parent] {
+    if numbering != (stated else numbering) { continue }
+    for parent in parents {
+      if model_apply(parent, changes, numbering) is some(world) { ways.push((numbering, world)) }
+    }
   }
 
-  sequences = Set.of(worlds.map(world => world.map(cell => "{Char(cell.0)}").join(""))).keys()
-  if sequences.is_empty() { return ("mismatched", []) }
-  (sequences.sorted().join(" or "), if sequences.size == 1 { worlds } else { [] })
+  if ways.is_empty() { return ("mismatched", []) }
+  meanings = Set.of(ways.map(way => model_letters(way.1))).keys().map(sequence => {
+    giving = ways.filter(way => model_letters(way.1) == sequence)
+    numberings = Set.of(giving.map(way => way.0)).keys()
+    "{sequence} by {numberings}, V0 + {model_changes(original, giving[0].1)}"
+  })
+
+  if meanings.size > 1 { return ("ambiguous: {meanings.join(" or ")}", []) }
+  (meanings[0], ways.map(way => way.1))
 }
 
 fn check_against_model(original: Str, steps: [Step]) {
@@ -157,12 +225,12 @@ fn check_against_model(original: Str, steps: [Step]) {
     parent = max(lines.size - step.back, 0)
     tag: Text = if step.stated is some(numbering) { "({numbering})" } else { "" }
     lines.push("V{lines.size} = V{parent} + {words.join(" ")} {tag}")
-    (outcome, children) = model_step(worlds[parent], changes, step.stated)
+    (outcome, children) = model_step(original, worlds[parent], changes, step.stated)
     expected.push(outcome)
     worlds.push(children)
   }
 
-  expect summaries(lines.map(line => line[..])) == expected
+  expect details(lines.map(line => line[..])) == expected
 }
 
 test "lineages agree with a model that tries every history" (steps: Steps) {

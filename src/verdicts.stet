@@ -52,13 +52,10 @@ pub fn judge(recipe: Recipe, parents: [Chain]) -> Verdict {
       and any reading in readings { reading.chain.letters() != readings[0].chain.letters() }
   }
 
-  var readings = List<Reading>(), refusals = List<Refusal>()
-  for at, parent in parents {
-    invariant every done in parents[..at] { has_every_reading(readings, recipe, done) }
-    invariant every reading in readings { can_give(recipe, parents, reading.chain.letters()) }
-
-    readings.append(readings_of(recipe, parent, edit refusals))
-  }
+  // The first reading of a sequence supplies its changes, so those from the original all go first.
+  var refusals = List<Refusal>()
+  var readings = readings_of(recipe, parents, :original, edit refusals)
+  readings.append(readings_of(recipe, parents, :parent, edit refusals))
 
   if readings.is_empty() { return :mismatched(refusals) }
   first = readings[0].chain.letters()
@@ -69,27 +66,34 @@ pub fn judge(recipe: Recipe, parents: [Chain]) -> Verdict {
   }
 }
 
-spec fn has_every_reading(readings: [Reading], recipe: Recipe, parent: Chain) -> Bool {
-  every numbering: Numbering {
-    if can_read(recipe, parent, numbering) {
-      any reading in readings {
-        reading.chain.letters() == edited(parent.residues, recipe.edits, numbering)
-      }
-    }
+spec fn has_reading(
+  readings: [Reading],
+  recipe: Recipe,
+  parent: Chain,
+  numbering: Numbering,
+) -> Bool {
+  any reading in readings {
+    reading.chain.letters() == edited(parent.residues, recipe.edits, numbering)
   }
 }
 
-// Returns the ways to read the note that fit one chain, and adds the others to `refusals`.
-fn readings_of(recipe: Recipe, parent: Chain, edit refusals: List<Refusal>) -> List<Reading> {
-  claim has_every_reading(result, recipe, parent)
-  claim every reading in result {
-    can_read(recipe, parent, reading.numbering)
-      and reading.chain.letters() == edited(parent.residues, recipe.edits, reading.numbering)
+// Reads the note in one numbering on each chain that it fits, and adds the others to `refusals`.
+fn readings_of(
+  recipe: Recipe,
+  parents: [Chain],
+  numbering: Numbering,
+  edit refusals: List<Refusal>,
+) -> List<Reading> {
+  claim every parent in parents {
+    if can_read(recipe, parent, numbering) { has_reading(result, recipe, parent, numbering) }
   }
 
+  claim every reading in result { can_give(recipe, parents, reading.chain.letters()) }
+
+  if recipe.stated is some(stated) and stated != numbering { return [] }
+
   var readings = List<Reading>()
-  for numbering in Numbering.all {
-    if recipe.stated is some(stated) and stated != numbering { continue }
+  for parent in parents {
     chain = parent.apply(recipe.edits, numbering) catch misfit {
       refusals.push_unique(Refusal { numbering, misfit })
       continue
