@@ -76,10 +76,58 @@ pub spec fn edited(chain: [Residue], note: Edits, numbering: Numbering) -> [Lett
   }
 }
 
+// What `edited` gives, but with each letter's position in the original.
+pub spec fn tracked(chain: [Residue], note: Edits, numbering: Numbering) -> [Residue] {
+  last = chain.last() else return []
+  before = tracked(chain[..chain.size - 1], note, numbering)
+  if edit_to(last, chain.size, note, numbering) is some(change) {
+    before + successors(last, change.replacement)
+  } else {
+    before + [last]
+  }
+}
+
+// The edit that a note makes to the residue at `place` in its chain, counting from 1.
+pub spec fn edit_to(residue: Residue, place: Int, note: Edits, numbering: Numbering) -> Edit? {
+  position = if numbering == :parent { place } else { residue.origin else 0 }
+  if position >= 1 { note.get(position) } else { none }
+}
+
+pub spec fn successors(residue: Residue, replacement: [Letter]) -> [Residue] {
+  range_list(0, replacement.size).map(at => Residue {
+    letter: replacement[at],
+    origin: if is_heir(residue.letter, replacement, at) { residue.origin } else { none },
+  })
+}
+
+// A position goes to the first copy of its letter, or to the first new letter if there's no copy.
+pub spec fn is_heir(letter: Letter, replacement: [Letter], at: Int) -> Bool {
+  if replacement.has(letter) {
+    replacement.get(at) == letter and every earlier in 0..at { replacement[earlier] != letter }
+  } else {
+    at == 0
+  }
+}
+
 // Makes all of a note's edits, or fails with the first Misfit.
 pub fn Chain.apply(self, note: Edits, numbering: Numbering) -> Chain {
   claim succeeds == @fits(note, numbering)
   claim if succeeds { result.letters() == edited(@residues, note, numbering) }
+  claim if succeeds { result.residues == tracked(@residues, note, numbering) }
+
+  // A letter that the note doesn't name keeps its position in the original.
+  claim if succeeds {
+    every at, residue in @residues {
+      if edit_to(residue, at + 1, note, numbering) is none { result.residues.has(residue) }
+    }
+  }
+
+  // No position is made up, so one that was deleted never comes back.
+  claim if succeeds {
+    every residue in result.residues {
+      residue.origin is none or any source in @residues { source.origin == residue.origin }
+    }
+  }
 
   for position, change in note {
     found = @letter_at(position, numbering)
@@ -89,6 +137,7 @@ pub fn Chain.apply(self, note: Edits, numbering: Numbering) -> Chain {
   var child = List<Residue>()
   for at, residue in @residues {
     invariant letters_of(child) == edited(@residues[..at], note, numbering)
+    invariant child == tracked(@residues[..at], note, numbering)
     invariant every done in child {
       every later in at..@residues.size { precedes(done, @residues[later]) }
     }
@@ -112,6 +161,7 @@ fn replacement_of(residue: Residue, change: Edit) -> List<Residue> {
   claim is_in_order(result)
   claim every part in result { part.origin is none or part.origin == residue.origin }
   claim letters_of(result) == change.replacement
+  claim result == successors(residue, change.replacement)
 
   heir = change.replacement.find(residue.letter) else 0
   List.filled_by(change.replacement.size, at => Residue {
