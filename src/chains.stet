@@ -78,6 +78,8 @@ pub spec fn edited(chain: [Residue], note: Edits, numbering: Numbering) -> [Lett
 
 // What `edited` gives, but with each letter's position in the original.
 pub spec fn tracked(chain: [Residue], note: Edits, numbering: Numbering) -> [Residue] {
+  claim result.map(residue => residue.letter) == edited(chain, note, numbering)
+
   last = chain.last() else return []
   before = tracked(chain[..chain.size - 1], note, numbering)
   if edit_to(last, chain.size, note, numbering) is some(change) {

@@ -3,7 +3,7 @@
 // A parent is a list of chains that all have the same letters. It has more than one if an
 // ancestor's note gave the same sequence both ways, as deleting either A of AA does. Which original
 // position survived is then unknown, so a note is tried on each.
-import ./chains { Chain, Misfit, edited }
+import ./chains { Chain, Misfit, edited, tracked }
 import ./edits { Letter }
 import ./notes { Numbering, Recipe }
 
@@ -27,7 +27,45 @@ pub spec fn can_give(recipe: Recipe, parents: [Chain], letters: [Letter]) -> Boo
   }
 }
 
+// Whether the note fits `parent` in this numbering, and turns it into `child`.
+pub spec fn leads_to(recipe: Recipe, parent: Chain, numbering: Numbering, child: Chain) -> Bool {
+  claim if result {
+    child.letters() == edited(parent.residues, recipe.edits, numbering)
+  }
+
+  can_read(recipe, parent, numbering)
+    and child.residues == tracked(parent.residues, recipe.edits, numbering)
+}
+
+pub spec fn are_all_readings(readings: [Reading], recipe: Recipe, parents: [Chain]) -> Bool {
+  (every reading in readings { is_reading(reading, recipe, parents) }) and every parent in parents {
+    every numbering: Numbering {
+      if can_read(recipe, parent, numbering) { has_reading(readings, recipe, parent, numbering) }
+    }
+  }
+}
+
+pub spec fn is_reading(reading: Reading, recipe: Recipe, parents: [Chain]) -> Bool {
+  any parent in parents { leads_to(recipe, parent, reading.numbering, reading.chain) }
+}
+
+pub spec fn has_reading(
+  readings: [Reading],
+  recipe: Recipe,
+  parent: Chain,
+  numbering: Numbering,
+) -> Bool {
+  any reading in readings {
+    reading.numbering == numbering and leads_to(recipe, parent, numbering, reading.chain)
+  }
+}
+
 pub fn judge(recipe: Recipe, parents: [Chain]) -> Verdict {
+  // Every way to read the note that fits is kept, with its numbering and positions, and no other.
+  claim if result is :resolved(readings) | :ambiguous(readings) {
+    are_all_readings(readings, recipe, parents)
+  }
+
   // It's a mismatch exactly when no way to read the note fits.
   claim (result is :mismatched(_)) == every parent in parents {
     every numbering: Numbering { not can_read(recipe, parent, numbering) }
@@ -66,17 +104,6 @@ pub fn judge(recipe: Recipe, parents: [Chain]) -> Verdict {
   }
 }
 
-spec fn has_reading(
-  readings: [Reading],
-  recipe: Recipe,
-  parent: Chain,
-  numbering: Numbering,
-) -> Bool {
-  any reading in readings {
-    reading.chain.letters() == edited(parent.residues, recipe.edits, numbering)
-  }
-}
-
 // Reads the note in one numbering on each chain that it fits, and adds the others to `refusals`.
 fn readings_of(
   recipe: Recipe,
@@ -88,7 +115,7 @@ fn readings_of(
     if can_read(recipe, parent, numbering) { has_reading(result, recipe, parent, numbering) }
   }
 
-  claim every reading in result { can_give(recipe, parents, reading.chain.letters()) }
+  claim every reading in result { is_reading(reading, recipe, parents) }
 
   if recipe.stated is some(stated) and stated != numbering { return [] }
 
