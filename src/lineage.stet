@@ -1,4 +1,5 @@
 // Follows a file's notes from the top, handing each variant's edits down to its children.
+import ./ancestry
 import ./chains { Chain, edited }
 import ./changes
 import ./edits { Edits, Letter, Position }
@@ -40,15 +41,22 @@ pub fn follow(all_notes: [Note]) -> List<Variant> {
   claim result.size == all_notes.size
   claim every at, note in all_notes { result[at].name == note.name }
 
-  named = positions_named_by_descendants(all_notes)
-  var variants = List<Variant>(), heritages = Map<Text, Heritage?>()
-  for note in all_notes {
+  parents = ancestry.parents(all_notes)
+  named = ancestry.positions_named_by_descendants(all_notes, parents)
+  var variants = List<Variant>(), heritages = List<Heritage?>()
+  for at, note in all_notes {
     (outcome, heritage) = match note.body {
       :original(letters) => begin(note.name, letters)
-      :variant(recipe) => derive(recipe, heritages, named[note.name])
+      :variant(recipe) => match parents[at] {
+        none => (:orphaned(recipe.parent), none)
+        some(parent) => match heritages[parent] {
+          none => (:blocked(recipe.parent), none)
+          some(inherited) => derive(recipe, inherited, named[at])
+        }
+      }
     }
 
-    heritages[note.name] = heritage
+    heritages.push(heritage)
     variants.push(Variant { name: note.name, outcome })
   }
 
@@ -60,24 +68,16 @@ fn begin(name: Str, letters: [Letter]) -> (Outcome, Heritage?) {
   (:original(letters), Heritage { original: Frozen.of(Original { name, chain }), chains: [chain] })
 }
 
-fn derive(
-  recipe: Recipe,
-  heritages: Map<Text, Heritage?>,
-  named: Set<Position>,
-) -> (Outcome, Heritage?) {
+fn derive(recipe: Recipe, parent: Heritage, named: Set<Position>) -> (Outcome, Heritage?) {
   // A variant has something to hand down only if it's resolved.
   claim (result.0 is :resolved(_)) == (result.1 is not none)
 
   // The sequence that's reported is one that the note gives, and is the one that children start
   // from.
   claim if result.0 is :resolved(candidate) and result.1 is some(heritage) {
-    heritages.get(recipe.parent) is some(some(parent))
-      and verdicts.can_give(recipe, parent.chains, candidate.letters)
+    verdicts.can_give(recipe, parent.chains, candidate.letters)
       and every chain in heritage.chains { chain.letters() == candidate.letters }
   }
-
-  known = heritages.get(recipe.parent) else return (:orphaned(recipe.parent), none)
-  parent = known else return (:blocked(recipe.parent), none)
 
   match verdicts.judge(recipe, parent.chains) {
     :resolved(readings) => {
@@ -110,19 +110,6 @@ fn candidate_of(readings: [Reading], original: Original) -> Candidate {
     original: original.name,
     changes: changes.since(original.chain, readings[0].chain),
   }
-}
-
-// For each name, the positions that its descendants' notes may count from the original.
-fn positions_named_by_descendants(all_notes: [Note]) -> Map<Text, Set<Position>> {
-  var named = Map.of(all_notes, note => (note.name, Set<Position>()))
-  for note in reverse all_notes {
-    :variant(recipe) = note.body else continue
-    var positions = copy named[note.name]
-    if recipe.stated != :parent { positions.extend(recipe.edits.keys()) }
-    if edit named.get(recipe.parent) is some(above) { above.add_all(positions) }
-  }
-
-  named
 }
 
 // Drops each chain that no descendant could tell from an earlier one, because it has every `named`

@@ -1,0 +1,45 @@
+// Works out how a file's notes are related. Each is known by its index in the file.
+import ./edits { Position }
+import ./notes { Note }
+
+// The earlier note that a variant names as its parent.
+pub spec fn parent_of(all_notes: [Note], at: Int) -> Int? {
+  claim if result is some(parent) { 0 <= parent < at < all_notes.size }
+
+  :variant(recipe) = (try all_notes.get(at)).body else return none
+  all_notes[..at].find_last_where(note => note.name == recipe.parent)
+}
+
+pub fn parents(all_notes: [Note]) -> List<Size?> {
+  claim result.size == all_notes.size
+  claim every at, parent in result { parent == parent_of(all_notes, at) }
+
+  var found = List<Size?>(), earlier = Map<Str, Size>()
+  for at, note in all_notes {
+    invariant every name: Str {
+      earlier.get(name) == all_notes[..at].find_last_where(each => each.name == name)
+    }
+
+    found.push(if note.body is :variant(recipe) { earlier.get(recipe.parent) } else { none })
+    earlier[note.name] = at
+  }
+
+  found
+}
+
+// For each note, the positions that its descendants' notes may count from the original.
+pub fn positions_named_by_descendants(
+  all_notes: [Note],
+  parent_indexes: [Size?],
+) -> List<Set<Position>> {
+  var named = List.filled(all_notes.size, Set<Position>())
+  for at, note in reverse all_notes {
+    :variant(recipe) = note.body else continue
+    parent = parent_indexes[at] else continue
+    var positions = copy named[at]
+    if recipe.stated != :parent { positions.extend(recipe.edits.keys()) }
+    named[parent].add_all(positions)
+  }
+
+  named
+}
