@@ -10,6 +10,13 @@ pub spec fn parent_of(all_notes: [Note], at: Int) -> Int? {
   all_notes[..at].find_last_where(note => note.name == recipe.parent)
 }
 
+// The note at the top of a lineage, which is an original unless a parent is missing.
+pub spec fn root_of(all_notes: [Note], at: Int) -> Int {
+  decreases at
+
+  if parent_of(all_notes, at) is some(parent) { root_of(all_notes, parent) } else { at }
+}
+
 pub fn parents(all_notes: [Note]) -> List<Size?> {
   claim result.size == all_notes.size
   claim every at, parent in result { parent == parent_of(all_notes, at) }
