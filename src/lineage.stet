@@ -3,6 +3,7 @@ import ./ancestry { parent_of, root_of }
 import ./chains { Chain, edited }
 import ./changes
 import ./edits { Edits, Letter, Position }
+import ./histories
 import ./notes { Note, Numbering, Recipe }
 import ./verdicts { Reading, Refusal, can_give }
 
@@ -175,7 +176,7 @@ fn derive(recipe: Recipe, parent: Heritage, named: Set<Position>) -> (Outcome, H
 
   match verdicts.judge(recipe, parent.chains) {
     :resolved(readings) => {
-      chains = distinct_chains(readings, named)
+      chains = histories.distinct_chains(readings, named)
       (
         :resolved(candidate_of(readings, parent.original)),
         Heritage { original: parent.original, chains },
@@ -231,25 +232,4 @@ fn candidate_of(readings: [Reading], original: Original) -> Candidate {
     original: original.name,
     changes: changes.since(original.chain, readings[0].chain),
   }
-}
-
-// Drops each chain that no descendant could tell from an earlier one, because it has every `named`
-// position in the same place. Otherwise each note that fits both ways could double the chains.
-fn distinct_chains(readings: [Reading], named: Set<Position>) -> List<Chain> {
-  claim every chain in result {
-    any reading in readings { reading.chain == chain }
-  }
-
-  var chains = List<Chain>(), seen = Set<List<(Position, Size)>>()
-  for reading in readings {
-    var places = List<(Position, Size)>()
-    for at, residue in reading.chain.residues {
-      if residue.origin is some(origin) and named.has(origin) { places.push((origin, at)) }
-    }
-
-    if not seen.has(places) { chains.push(reading.chain) }
-    seen.add(places)
-  }
-
-  chains
 }

@@ -1,0 +1,97 @@
+// A history is one way that a variant could have come about, with a numbering chosen for each note
+// in its lineage. Their number can double with each generation, so only those that a descendant
+// could tell apart are kept.
+import ./chains { Chain, Residue, edit_to, edited, successors, tracked }
+import ./edits { Edits, Position }
+import ./verdicts { Reading }
+
+// Whether two chains have the same letters, and every `named` position in the same place.
+pub spec fn are_alike(a: [Residue], b: [Residue], named: Set<Position>) -> Bool {
+  a.size == b.size and every at in 0..a.size { looks_like(a[at], b[at], named) }
+}
+
+pub spec fn looks_like(a: Residue, b: Residue, named: Set<Position>) -> Bool {
+  a.letter == b.letter and (a.origin == b.origin or not (is_named(a, named) or is_named(b, named)))
+}
+
+pub spec fn is_named(residue: Residue, named: Set<Position>) -> Bool {
+  residue.origin is some(origin) and named.has(origin)
+}
+
+pub spec fn has_alike(kept: [Chain], chain: Chain, named: Set<Position>) -> Bool {
+  any each in kept { are_alike(chain.residues, each.residues, named) }
+}
+
+// Drops each chain that no descendant could tell from an earlier one, because it has every `named`
+// position in the same place.
+pub fn distinct_chains(readings: [Reading], named: Set<Position>) -> List<Chain> {
+  proved require every reading in readings {
+    reading.chain.letters() == readings[0].chain.letters()
+  }
+
+  claim every chain in result {
+    any reading in readings { reading.chain == chain }
+  }
+
+  claim every reading in readings { has_alike(result, reading.chain, named) }
+
+  var chains = List<Chain>(), seen = Set<List<(Position, Size)>>()
+  for at, reading in readings {
+    invariant every chain in chains {
+      any each in readings { each.chain == chain }
+    }
+
+    invariant every places in seen {
+      any chain in chains { are_places(places, chain, named) }
+    }
+
+    invariant every done in readings[..at] { has_alike(chains, done.chain, named) }
+
+    places = places_of(reading.chain, named)
+    prove every chain in chains {
+      if are_places(places, chain, named) {
+        are_alike(reading.chain.residues, chain.residues, named)
+      }
+    } by {
+      same_places_are_alike(places, reading.chain, chain, named)
+    }
+
+    if not seen.has(places) { chains.push(reading.chain) }
+    seen.add(places)
+  }
+
+  chains
+}
+
+// Each `named` position that the chain still has, with its index there.
+fn places_of(chain: Chain, named: Set<Position>) -> List<(Position, Size)> {
+  claim are_places(result, chain, named)
+
+  var places = List<(Position, Size)>()
+  for at, residue in chain.residues {
+    if residue.origin is some(origin) and named.has(origin) { places.push((origin, at)) }
+  }
+
+  places
+}
+
+spec fn are_places(places: [(Position, Size)], chain: Chain, named: Set<Position>) -> Bool {
+  (every place in places {
+    chain.residues.get(place.1) is some(residue) and residue.origin == place.0
+  })
+    and every at, residue in chain.residues {
+      if is_named(residue, named) {
+        any place in places { place.1 == at }
+      }
+    }
+}
+
+proof fn same_places_are_alike(
+  places: [(Position, Size)],
+  a: Chain,
+  b: Chain,
+  named: Set<Position>,
+) {
+  require a.letters() == b.letters(), are_places(places, a, named), are_places(places, b, named)
+  claim are_alike(a.residues, b.residues, named)
+}
