@@ -1,6 +1,6 @@
 // Works out how a file's notes are related. Each is known by its index in the file.
 import ./edits { Position }
-import ./notes { Note }
+import ./notes { Note, Recipe }
 
 // The earlier note that a variant names as its parent.
 pub spec fn parent_of(all_notes: [Note], at: Int) -> Int? {
@@ -34,13 +34,38 @@ pub fn parents(all_notes: [Note]) -> List<Size?> {
   found
 }
 
+// Whether `above` has each position that a note, or anything `below` it, may count from the
+// original.
+pub spec fn covers(above: Set<Position>, recipe: Recipe, below: Set<Position>) -> Bool {
+  (every position in below { above.has(position) })
+    and (recipe.stated == :parent or every position, _ in recipe.edits { above.has(position) })
+}
+
+pub spec fn is_passed_up(all_notes: [Note], named: [Set<Position>], at: Int) -> Bool {
+  require 0 <= at < all_notes.size == named.size
+
+  if all_notes[at].body is :variant(recipe) and parent_of(all_notes, at) is some(parent) {
+    covers(named[parent], recipe, named[at])
+  } else {
+    true
+  }
+}
+
 // For each note, the positions that its descendants' notes may count from the original.
 pub fn positions_named_by_descendants(
   all_notes: [Note],
   parent_indexes: [Size?],
 ) -> List<Set<Position>> {
+  proved require parent_indexes.size == all_notes.size
+  proved require every at, parent in parent_indexes { parent == parent_of(all_notes, at) }
+  claim result.size == all_notes.size
+  claim every at in 0..all_notes.size { is_passed_up(all_notes, result, at) }
+
   var named = List.filled(all_notes.size, Set<Position>())
   for at, note in reverse all_notes {
+    invariant named.size == all_notes.size
+    invariant every done in at..all_notes.size { is_passed_up(all_notes, named, done) }
+
     :variant(recipe) = note.body else continue
     parent = parent_indexes[at] else continue
     var positions = copy named[at]

@@ -1,9 +1,51 @@
 // A history is one way that a variant could have come about, with a numbering chosen for each note
 // in its lineage. Their number can double with each generation, so only those that a descendant
 // could tell apart are kept.
+part proofs/histories
+
+import ./ancestry { covers, parent_of }
 import ./chains { Chain, Residue, edit_to, edited, successors, tracked }
-import ./edits { Edits, Position }
-import ./verdicts { Reading }
+import ./edits { Edits, Letter, Position }
+import ./notes { Note, Numbering, Recipe }
+import ./verdicts { Reading, are_all_readings, can_read, has_reading, leads_to }
+
+// Whether some choice of numberings fits every note from the original down to this one, and ends in
+// `chain`. It's what the notes mean, whichever histories the code keeps.
+pub spec fn is_history(all_notes: [Note], at: Int, chain: Chain) -> Bool {
+  decreases at
+
+  note = all_notes.get(at) else return false
+  match note.body {
+    :original(letters) => chain.letters() == letters
+      and every index, residue in chain.residues { residue.origin == index + 1 }
+    :variant(recipe) => parent_of(all_notes, at) is some(parent) and any before: Chain {
+      is_history(all_notes, parent, before)
+        and any numbering: Numbering { leads_to(recipe, before, numbering, chain) }
+    }
+  }
+}
+
+// Whether a variant's note, read in this numbering, turns some history of its parent into
+// `letters`.
+pub spec fn can_mean(all_notes: [Note], at: Int, numbering: Numbering, letters: [Letter]) -> Bool {
+  parent_of(all_notes, at) is some(parent)
+    and all_notes[at].body is :variant(recipe)
+    and any before: Chain {
+      is_history(all_notes, parent, before) and gives(recipe, before, numbering, letters)
+    }
+}
+
+pub spec fn gives(recipe: Recipe, parent: Chain, numbering: Numbering, letters: [Letter]) -> Bool {
+  can_read(recipe, parent, numbering)
+    and edited(parent.residues, recipe.edits, numbering) == letters
+}
+
+// Whether the `kept` chains are all histories of a note, and every history is like one of them.
+pub spec fn stand_for_all(kept: [Chain], all_notes: [Note], at: Int, named: Set<Position>) -> Bool {
+  (every chain in kept { is_history(all_notes, at, chain) }) and every chain: Chain {
+    if is_history(all_notes, at, chain) { has_alike(kept, chain, named) }
+  }
+}
 
 // Whether two chains have the same letters, and every `named` position in the same place.
 pub spec fn are_alike(a: [Residue], b: [Residue], named: Set<Position>) -> Bool {
@@ -20,6 +62,29 @@ pub spec fn is_named(residue: Residue, named: Set<Position>) -> Bool {
 
 pub spec fn has_alike(kept: [Chain], chain: Chain, named: Set<Position>) -> Bool {
   any each in kept { are_alike(chain.residues, each.residues, named) }
+}
+
+// Whether `children` all come from `parents`, and have one like each chain that does.
+pub spec fn are_children(
+  children: [Chain],
+  recipe: Recipe,
+  parents: [Chain],
+  named: Set<Position>,
+) -> Bool {
+  (every child in children {
+    any parent in parents {
+      any numbering: Numbering { leads_to(recipe, parent, numbering, child) }
+    }
+  })
+    and every parent in parents {
+      every numbering: Numbering {
+        if can_read(recipe, parent, numbering) {
+          any child in children {
+            are_alike(tracked(parent.residues, recipe.edits, numbering), child.residues, named)
+          }
+        }
+      }
+    }
 }
 
 // Drops each chain that no descendant could tell from an earlier one, because it has every `named`
@@ -84,14 +149,4 @@ spec fn are_places(places: [(Position, Size)], chain: Chain, named: Set<Position
         any place in places { place.1 == at }
       }
     }
-}
-
-proof fn same_places_are_alike(
-  places: [(Position, Size)],
-  a: Chain,
-  b: Chain,
-  named: Set<Position>,
-) {
-  require a.letters() == b.letters(), are_places(places, a, named), are_places(places, b, named)
-  claim are_alike(a.residues, b.residues, named)
 }

@@ -1,0 +1,125 @@
+// Why the histories that are dropped are never missed.
+part of histories
+
+proof fn same_places_are_alike(
+  places: [(Position, Size)],
+  a: Chain,
+  b: Chain,
+  named: Set<Position>,
+) {
+  require a.letters() == b.letters(), are_places(places, a, named), are_places(places, b, named)
+  claim are_alike(a.residues, b.residues, named)
+}
+
+// A note can't tell alike chains apart, and nor can its descendants tell what it makes of them.
+proof fn alike_chains_read_alike(
+  recipe: Recipe,
+  numbering: Numbering,
+  a: Chain,
+  b: Chain,
+  above: Set<Position>,
+  below: Set<Position>,
+) {
+  require covers(above, recipe, below), are_alike(a.residues, b.residues, above)
+  require can_read(recipe, a, numbering)
+  claim can_read(recipe, b, numbering)
+  claim are_alike(
+    tracked(a.residues, recipe.edits, numbering),
+    tracked(b.residues, recipe.edits, numbering),
+    below,
+  )
+  claim edited(a.residues, recipe.edits, numbering) == edited(b.residues, recipe.edits, numbering)
+
+  edits_keep_alike(recipe.edits, numbering, a.residues, b.residues, above, below)
+}
+
+proof fn edits_keep_alike(
+  note: Edits,
+  numbering: Numbering,
+  a: [Residue],
+  b: [Residue],
+  above: Set<Position>,
+  below: Set<Position>,
+) {
+  require every position in below { above.has(position) }
+  require numbering == :parent or every position, _ in note { above.has(position) }
+  require are_alike(a, b, above)
+  claim are_alike(tracked(a, note, numbering), tracked(b, note, numbering), below)
+  claim edited(a, note, numbering) == edited(b, note, numbering)
+
+  if a.size > 0 {
+    last = a.size - 1
+    edits_keep_alike(note, numbering, a[..last], b[..last], above, below)
+    prove looks_like(a[last], b[last], below)
+    prove edit_to(a[last], a.size, note, numbering) == edit_to(b[last], b.size, note, numbering)
+    if edit_to(a[last], a.size, note, numbering) is some(change) {
+      prove are_alike(
+        successors(a[last], change.replacement),
+        successors(b[last], change.replacement),
+        below,
+      )
+    }
+  }
+}
+
+// The readings of the chains that were kept give just the sequences that all the histories would.
+pub proof fn kept_chains_mean_the_same(
+  all_notes: [Note],
+  at: Int,
+  recipe: Recipe,
+  parent: Int,
+  kept: [Chain],
+  above: Set<Position>,
+  below: Set<Position>,
+  numbering: Numbering,
+  letters: [Letter],
+) {
+  require parent_of(all_notes, at) == parent,
+    all_notes[at].body is :variant(own) and identical(own, recipe)
+  require covers(above, recipe, below), stand_for_all(kept, all_notes, parent, above)
+  claim can_mean(all_notes, at, numbering, letters)
+    == any chain in kept { gives(recipe, chain, numbering, letters) }
+
+  prove every before: Chain {
+    every chain in kept {
+      if gives(recipe, before, numbering, letters)
+          and are_alike(before.residues, chain.residues, above) {
+        gives(recipe, chain, numbering, letters)
+      }
+    }
+  } by {
+    alike_chains_read_alike(recipe, numbering, before, chain, above, below)
+  }
+}
+
+// Dropping chains in one generation loses nothing in the next.
+pub proof fn children_stand_for_all(
+  all_notes: [Note],
+  at: Int,
+  recipe: Recipe,
+  parent: Int,
+  kept: [Chain],
+  children: [Chain],
+  above: Set<Position>,
+  below: Set<Position>,
+) {
+  require parent_of(all_notes, at) == parent,
+    all_notes[at].body is :variant(own) and identical(own, recipe)
+  require covers(above, recipe, below), stand_for_all(kept, all_notes, parent, above)
+  require are_children(children, recipe, kept, below)
+  claim stand_for_all(children, all_notes, at, below)
+
+  prove every before: Chain {
+    every numbering: Numbering {
+      every child: Chain {
+        if is_history(all_notes, parent, before) and leads_to(recipe, before, numbering, child) {
+          has_alike(children, child, below)
+        }
+      }
+    }
+  } by {
+    if kept.first_where(chain => are_alike(before.residues, chain.residues, above)) is some(chain) {
+      alike_chains_read_alike(recipe, numbering, before, chain, above, below)
+    }
+  }
+}
