@@ -1,9 +1,11 @@
 // Follows a file's notes from the top, handing each variant's edits down to its children.
+part lineage_rules, proofs/lineage
+
 import ./ancestry { parent_of, root_of }
 import ./chains { Chain, edited }
 import ./changes
 import ./edits { Edits, Letter, Position }
-import ./histories
+import ./histories { are_children, can_mean, gives, is_history, stand_for_all }
 import ./notes { Note, Numbering, Recipe }
 import ./verdicts { Reading, Refusal, can_give }
 
@@ -33,64 +35,6 @@ pub fn Variant.sequence(self) -> [Letter]? {
   }
 }
 
-pub spec fn Outcome.candidates(self) -> [Candidate] {
-  match self {
-    :resolved(candidate) => [candidate]
-    :ambiguous(candidates) => candidates
-    else => []
-  }
-}
-
-// A note is judged exactly when the parent that it names is on an earlier line and has a sequence.
-pub spec fn has_right_kind(all_notes: [Note], variants: [Variant], at: Int) -> Bool {
-  require 0 <= at < variants.size <= all_notes.size
-
-  outcome = variants[at].outcome
-  match all_notes[at].body {
-    :original(letters) => outcome is :original(reported) and reported == letters
-    :variant(recipe) => match parent_of(all_notes, at) {
-      none => outcome is :orphaned(name) and name == recipe.parent
-      some(parent) => if variants[parent].sequence() is none {
-        outcome is :blocked(name) and name == recipe.parent
-      } else {
-        outcome is :resolved(_) | :ambiguous(_) | :mismatched(_)
-      }
-    }
-  }
-}
-
-// Whether the note fits the sequence that's reported for its parent, and turns it into `letters`.
-pub spec fn comes_from_parent(
-  all_notes: [Note],
-  variants: [Variant],
-  at: Int,
-  letters: [Letter],
-) -> Bool {
-  require 0 <= at < variants.size <= all_notes.size
-
-  all_notes[at].body is :variant(recipe)
-    and parent_of(all_notes, at) is some(parent)
-    and variants[parent].sequence() is some(reported)
-    and any chain: Chain {
-      chain.letters() == reported and can_give(recipe, [chain], letters)
-    }
-}
-
-// Whether a candidate names the original at the top of its lineage, and has the changes from it.
-pub spec fn comes_from_original(all_notes: [Note], at: Int, candidate: Candidate) -> Bool {
-  all_notes.get(root_of(all_notes, at)) is some(root)
-    and root.body is :original(letters)
-    and candidate.original == root.name
-    and any chain: Chain {
-      chain.letters() == letters and is_rebuilt_from(candidate, chain)
-    }
-}
-
-pub spec fn is_rebuilt_from(candidate: Candidate, original: Chain) -> Bool {
-  original.fits(candidate.changes, :parent)
-    and edited(original.residues, candidate.changes, :parent) == candidate.letters
-}
-
 data Original { name: Text, chain: Chain }
 
 // What a variant's children start from.
@@ -107,19 +51,33 @@ pub fn follow(all_notes: [Note]) -> List<Variant> {
     }
   }
 
+  // A variant is resolved if its histories give one sequence, ambiguous if they give more, and
+  // mismatched if it has no history.
+  claim every at, variant in result {
+    variant.outcome is :blocked(_) or has_every_meaning(all_notes, at, variant.outcome.candidates())
+  }
+
+  claim every variant in result {
+    if variant.outcome is :ambiguous(candidates) { are_rivals(candidates) }
+  }
+
+  // A sequence is never a guess, whichever numbering each ancestor's note was written in.
+  claim every at, variant in result {
+    if variant.sequence() is some(letters) {
+      (any chain: Chain { is_history(all_notes, at, chain) }) and every chain: Chain {
+        if is_history(all_notes, at, chain) { chain.letters() == letters }
+      }
+    }
+  }
+
   parents = ancestry.parents(all_notes)
   named = ancestry.positions_named_by_descendants(all_notes, parents)
   var variants = List<Variant>(), heritages = List<Heritage?>()
   for at, note in all_notes {
     invariant variants.size == at and heritages.size == at
-    invariant every done in 0..at { variants[done].name == all_notes[done].name }
-    invariant every done in 0..at { hands_down(all_notes, done, variants[done], heritages[done]) }
-    invariant every done in 0..at { has_right_kind(all_notes, variants, done) }
+    invariant every done in 0..at { is_reported_rightly(all_notes, variants, done) }
     invariant every done in 0..at {
-      every candidate in variants[done].outcome.candidates() {
-        comes_from_parent(all_notes, variants, done, candidate.letters)
-          and comes_from_original(all_notes, done, candidate)
-      }
+      hands_down(all_notes, done, variants[done], heritages[done], named[done])
     }
 
     (outcome, heritage) = match note.body {
@@ -128,7 +86,11 @@ pub fn follow(all_notes: [Note]) -> List<Variant> {
         none => (:orphaned(recipe.parent), none)
         some(parent) => match heritages[parent] {
           none => (:blocked(recipe.parent), none)
-          some(inherited) => derive(recipe, inherited, named[at])
+          some(inherited) => {
+            derived = derive(recipe, inherited, named[at])
+            proof holds_for_every_history(all_notes, named, at, inherited.chains, derived)
+            derived
+          }
         }
       }
     }
@@ -138,16 +100,6 @@ pub fn follow(all_notes: [Note]) -> List<Variant> {
   }
 
   variants
-}
-
-spec fn hands_down(all_notes: [Note], at: Int, variant: Variant, handed: Heritage?) -> Bool {
-  heritage = handed else return variant.sequence() is none
-  variant.sequence() is some(letters)
-    and (every chain in heritage.chains { chain.letters() == letters })
-    and all_notes.get(root_of(all_notes, at)) is some(root)
-    and root.body is :original(first)
-    and heritage.original.name == root.name
-    and heritage.original.chain.letters() == first
 }
 
 fn begin(name: Str, letters: [Letter]) -> (Outcome, Heritage?) {
@@ -172,6 +124,12 @@ fn derive(recipe: Recipe, parent: Heritage, named: Set<Position>) -> (Outcome, H
     can_give(recipe, parent.chains, candidate.letters)
       and candidate.original == parent.original.name
       and is_rebuilt_from(candidate, parent.original.chain)
+  }
+
+  claim if result.0 is :ambiguous(candidates) { are_rivals(candidates) }
+  claim are_meanings(result.0.candidates(), recipe, parent.chains)
+  claim if result.1 is some(heritage) {
+    heritage.chains.size > 0 and are_children(heritage.chains, recipe, parent.chains, named)
   }
 
   match verdicts.judge(recipe, parent.chains) {
@@ -202,17 +160,6 @@ fn candidates_of(readings: [Reading], original: Original) -> List<Candidate> {
   candidates = by_sequence.map((_, alike) => candidate_of(alike, original))
   prove every at, group in by_sequence.entry_list() { candidates[at].letters == group.key }
   candidates
-}
-
-spec fn sums_up(candidate: Candidate, readings: [Reading], original: Original) -> Bool {
-  candidate.original == original.name
-    and is_rebuilt_from(candidate, original.chain)
-    and (any reading in readings { reading.chain.letters() == candidate.letters })
-    and every numbering: Numbering {
-      candidate.numberings.has(numbering) == any reading in readings {
-        reading.numbering == numbering and reading.chain.letters() == candidate.letters
-      }
-    }
 }
 
 // The readings all give the same letters, so the first one's changes will do for them all.

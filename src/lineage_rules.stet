@@ -1,0 +1,83 @@
+// The terms in which `follow` states its claims about a whole file.
+part of lineage
+
+pub spec fn Outcome.candidates(self) -> [Candidate] {
+  match self {
+    :resolved(candidate) => [candidate]
+    :ambiguous(candidates) => candidates
+    else => []
+  }
+}
+
+// A note is judged exactly when the parent that it names is on an earlier line and has a sequence.
+pub spec fn has_right_kind(all_notes: [Note], variants: [Variant], at: Int) -> Bool {
+  require 0 <= at < variants.size <= all_notes.size
+
+  outcome = variants[at].outcome
+  match all_notes[at].body {
+    :original(letters) => outcome is :original(reported) and reported == letters
+    :variant(recipe) => match parent_of(all_notes, at) {
+      none => outcome is :orphaned(name) and name == recipe.parent
+      some(parent) => if variants[parent].sequence() is none {
+        outcome is :blocked(name) and name == recipe.parent
+      } else {
+        outcome is :resolved(_) | :ambiguous(_) | :mismatched(_)
+      }
+    }
+  }
+}
+
+// Whether the note fits the sequence that's reported for its parent, and turns it into `letters`.
+pub spec fn comes_from_parent(
+  all_notes: [Note],
+  variants: [Variant],
+  at: Int,
+  letters: [Letter],
+) -> Bool {
+  require 0 <= at < variants.size <= all_notes.size
+
+  all_notes[at].body is :variant(recipe)
+    and parent_of(all_notes, at) is some(parent)
+    and variants[parent].sequence() is some(reported)
+    and any chain: Chain {
+      chain.letters() == reported and can_give(recipe, [chain], letters)
+    }
+}
+
+// Whether a candidate names the original at the top of its lineage, and has the changes from it.
+pub spec fn comes_from_original(all_notes: [Note], at: Int, candidate: Candidate) -> Bool {
+  all_notes.get(root_of(all_notes, at)) is some(root)
+    and root.body is :original(letters)
+    and candidate.original == root.name
+    and any chain: Chain {
+      chain.letters() == letters and is_rebuilt_from(candidate, chain)
+    }
+}
+
+pub spec fn is_rebuilt_from(candidate: Candidate, original: Chain) -> Bool {
+  original.fits(candidate.changes, :parent)
+    and edited(original.residues, candidate.changes, :parent) == candidate.letters
+}
+
+// The candidates are just the sequences that some history gives, each with the numberings that do.
+pub spec fn has_every_meaning(all_notes: [Note], at: Int, candidates: [Candidate]) -> Bool {
+  (every candidate in candidates {
+    candidate.numberings.size > 0 and every numbering: Numbering {
+      candidate.numberings.has(numbering) == can_mean(all_notes, at, numbering, candidate.letters)
+    }
+  })
+    and every numbering: Numbering {
+      every letters: List<Letter> {
+        if can_mean(all_notes, at, numbering, letters) {
+          any candidate in candidates { candidate.letters == letters }
+        }
+      }
+    }
+}
+
+// Whether there are several candidates, and no two have the same sequence.
+pub spec fn are_rivals(candidates: [Candidate]) -> Bool {
+  candidates.size >= 2 and every later in 0..candidates.size {
+    every earlier in 0..later { candidates[earlier].letters != candidates[later].letters }
+  }
+}

@@ -1,0 +1,116 @@
+// What `follow` knows of each note that it has passed, and how that carries on to the next.
+part of lineage
+
+spec fn is_reported_rightly(all_notes: [Note], variants: [Variant], at: Int) -> Bool {
+  require 0 <= at < variants.size <= all_notes.size
+
+  outcome = variants[at].outcome
+  variants[at].name == all_notes[at].name
+    and has_right_kind(all_notes, variants, at)
+    and (outcome is :blocked(_) or has_every_meaning(all_notes, at, outcome.candidates()))
+    and (outcome is not :ambiguous(_) or are_rivals(outcome.candidates()))
+    and every candidate in outcome.candidates() {
+      comes_from_parent(all_notes, variants, at, candidate.letters)
+        and comes_from_original(all_notes, at, candidate)
+    }
+}
+
+// A variant hands something down exactly if it has a sequence: its histories, and its original.
+spec fn hands_down(
+  all_notes: [Note],
+  at: Int,
+  variant: Variant,
+  handed: Heritage?,
+  named: Set<Position>,
+) -> Bool {
+  heritage = handed else return variant.sequence() is none
+  variant.sequence() is some(letters)
+    and heritage.chains.size > 0
+    and (every chain in heritage.chains { chain.letters() == letters })
+    and stand_for_all(heritage.chains, all_notes, at, named)
+    and all_notes.get(root_of(all_notes, at)) is some(root)
+    and root.body is :original(first)
+    and heritage.original.name == root.name
+    and heritage.original.chain.letters() == first
+}
+
+// Whether some reading gives the candidate's letters, and it names the numberings of those that do.
+spec fn sums_up(candidate: Candidate, readings: [Reading], original: Original) -> Bool {
+  candidate.original == original.name
+    and is_rebuilt_from(candidate, original.chain)
+    and (any reading in readings { reading.chain.letters() == candidate.letters })
+    and every numbering: Numbering {
+      candidate.numberings.has(numbering) == any reading in readings {
+        reading.numbering == numbering and reading.chain.letters() == candidate.letters
+      }
+    }
+}
+
+// What `has_every_meaning` says of a parent's histories, said of just these chains.
+spec fn are_meanings(candidates: [Candidate], recipe: Recipe, parents: [Chain]) -> Bool {
+  (every candidate in candidates {
+    candidate.numberings.size > 0 and every numbering: Numbering {
+      candidate.numberings.has(numbering)
+        == any parent in parents { gives(recipe, parent, numbering, candidate.letters) }
+    }
+  })
+    and every parent in parents {
+      every numbering: Numbering {
+        if verdicts.can_read(recipe, parent, numbering) {
+          any candidate in candidates { gives(recipe, parent, numbering, candidate.letters) }
+        }
+      }
+    }
+}
+
+// What `derive` found from the chains that were kept is true of all the parent's histories.
+proof fn holds_for_every_history(
+  all_notes: [Note],
+  named: [Set<Position>],
+  at: Int,
+  kept: [Chain],
+  derived: (Outcome, Heritage?),
+) {
+  require 0 <= at < all_notes.size == named.size, ancestry.is_passed_up(all_notes, named, at)
+  require all_notes[at].body is :variant(recipe)
+    and parent_of(all_notes, at) is some(parent)
+    and stand_for_all(kept, all_notes, parent, named[parent])
+    and are_meanings(derived.0.candidates(), recipe, kept)
+    and if derived.1 is some(heritage) { are_children(heritage.chains, recipe, kept, named[at]) }
+  claim has_every_meaning(all_notes, at, derived.0.candidates())
+  claim if derived.1 is some(heritage) { stand_for_all(heritage.chains, all_notes, at, named[at]) }
+
+  :variant(recipe) = all_notes[at].body else return
+  parent = parent_of(all_notes, at) else return
+  prove every numbering: Numbering {
+    every letters: List<Letter> {
+      can_mean(all_notes, at, numbering, letters)
+        == any chain in kept { gives(recipe, chain, numbering, letters) }
+    }
+  } by {
+    histories.kept_chains_mean_the_same(
+      all_notes,
+      at,
+      recipe,
+      parent,
+      kept,
+      named[parent],
+      named[at],
+      numbering,
+      letters,
+    )
+  }
+
+  if derived.1 is some(heritage) {
+    histories.children_stand_for_all(
+      all_notes,
+      at,
+      recipe,
+      parent,
+      kept,
+      heritage.chains,
+      named[parent],
+      named[at],
+    )
+  }
+}
