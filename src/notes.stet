@@ -15,6 +15,7 @@ pub data Note { name: Text, body: Body }
 
 pub type Mistake =
   | not_a_note
+  | lone_return
   | bad_name(Text)
   | name_reused(Text)
   | bad_sequence
@@ -25,6 +26,7 @@ pub type Mistake =
 pub fn Mistake.message(self) -> Text {
   match self {
     :not_a_note => "expected NAME: SEQUENCE or NAME = PARENT + EDITS"
+    :lone_return => "a comment runs on past a carriage return; end each line with LF or CR LF"
     :bad_name(name) => "\"{name}\" isn't a name of letters, digits, '_', '-' and '.'"
     :name_reused(name) => "the name {name} is already taken"
     :bad_sequence => "expected a sequence of the twenty amino acids' capital letters"
@@ -41,6 +43,11 @@ pub data Unreadable { lines: List<BadLine> }
 pub fn parse(text: Str) -> List<Note> {
   var notes = List<Note>(), names = Set<Text>(), bad_lines = List<BadLine>()
   for at, line in text.lines() {
+    if may_hide_a_note(line) {
+      bad_lines.push(BadLine { number: at + 1, mistake: :lone_return })
+      continue
+    }
+
     content = line.cut('#').0.trim()
     if content.is_empty() { continue }
 
@@ -59,6 +66,11 @@ pub fn parse(text: Str) -> List<Note> {
 
   if not bad_lines.is_empty() { fail Unreadable { lines: bad_lines } }
   notes
+}
+
+// An editor shows what follows a lone CR as a new line, but here it would be part of the comment.
+fn may_hide_a_note(line: Str) -> Bool {
+  line.cut('#').1 is some(comment) and comment.trim_end().has('\r')
 }
 
 fn parse_line(line: Str) -> Note {
