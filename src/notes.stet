@@ -39,16 +39,69 @@ pub fn Mistake.message(self) -> Text {
 pub data BadLine { number: Int, mistake: Mistake }
 pub data Unreadable { lines: List<BadLine> }
 
+// Whether a line has anything but white space before its comment.
+pub spec fn has_note(line: [u8]) -> Bool {
+  any at, byte in line {
+    byte is not ' ' | '\t' | '\n' | '\r' | 0x0c | '#' and not line[..at].has('#')
+  }
+}
+
+// Whether a line is malformed, or has a note whose name an earlier one took.
+spec fn is_bad(lines: [Str], at: Int) -> Bool {
+  line = lines.get(at) else return false
+  if may_hide_a_note(line) { return true }
+  if not has_note(line) { return false }
+  note = note_on(line) else return true
+  any earlier in lines[..at] { note_on(earlier)?.name == note.name }
+}
+
+spec fn note_on(line: Str) -> Note? {
+  if has_note(line) and not may_hide_a_note(line) and parse_line(content_of(line)) returns note {
+    note
+  } else {
+    none
+  }
+}
+
 // Fails with every line that has a mistake, so that they can be mended in one pass.
 pub fn parse(text: Str) -> List<Note> {
+  // Each line that has a note becomes that note, in order.
+  claim if succeeds {
+    result.size == text.lines().count(line => has_note(line))
+      and result == text.lines().filter_map(line => note_on(line))
+  }
+
+  // Or else the file is refused, for its bad lines and no others.
+  claim fails == any at in 0..text.lines().size { is_bad(text.lines(), at) }
+  claim if fails Unreadable(refusal) {
+    every at in 0..text.lines().size {
+      is_bad(text.lines(), at) == any bad in refusal.lines { bad.number == at + 1 }
+    }
+  }
+
   var notes = List<Note>(), names = Set<Text>(), bad_lines = List<BadLine>()
-  for at, line in text.lines() {
+  lines = text.lines()
+  for at, line in lines {
+    invariant notes == lines[..at].filter_map(each => note_on(each))
+    invariant every name: Text {
+      names.has(name) == any earlier in lines[..at] { note_on(earlier)?.name == name }
+    }
+
+    invariant every bad in bad_lines { 1 <= bad.number <= at and is_bad(lines, bad.number - 1) }
+    invariant every done in 0..at {
+      if is_bad(lines, done) {
+        any bad in bad_lines { bad.number == done + 1 }
+      }
+    }
+
+    invariant if bad_lines.is_empty() { notes.size == lines[..at].count(each => has_note(each)) }
+
     if may_hide_a_note(line) {
       bad_lines.push(BadLine { number: at + 1, mistake: :lone_return })
       continue
     }
 
-    content = line.cut('#').0.trim()
+    content = content_of(line)
     if content.is_empty() { continue }
 
     note = parse_line(content) catch mistake {
@@ -64,8 +117,18 @@ pub fn parse(text: Str) -> List<Note> {
     notes.push(note)
   }
 
-  if not bad_lines.is_empty() { fail Unreadable { lines: bad_lines } }
+  if not bad_lines.is_empty() {
+    prove is_bad(lines, bad_lines[0].number - 1)
+    fail Unreadable { lines: bad_lines }
+  }
+
   notes
+}
+
+fn content_of(line: Str) -> Str {
+  claim result.is_empty() == not has_note(line)
+
+  line.cut('#').0.trim()
 }
 
 // An editor shows what follows a lone CR as a new line, but here it would be part of the comment.
@@ -74,6 +137,12 @@ fn may_hide_a_note(line: Str) -> Bool {
 }
 
 fn parse_line(line: Str) -> Note {
+  // The name is the one that's written, and only a line with = is a variant.
+  claim if succeeds {
+    result.name == line.cut(if line.has('=') { '=' } else { ':' }).0.trim()
+      and (result.body is :variant(_)) == line.has('=')
+  }
+
   if line.cut('=') is (name, some(recipe)) {
     return Note { name: parse_name(name), body: :variant(parse_recipe(recipe)) }
   }
