@@ -11,12 +11,17 @@ pub data Edit { letter: Letter, replacement: List<Letter> }
 pub type Edits = Map<Position, Edit>
 
 pub fn parse_letters(text: [u8]) -> List<Letter>? {
+  claim (result is none) == any byte in text { Letter.of(byte) is none }
+  claim if result is some(letters) { letters == text }
+
   var letters = List<Letter>()
   for byte in text { letters.push(try Letter.of(byte)) }
   letters
 }
 
 pub fn letters_text(letters: [Letter]) -> Text {
+  claim result.bytes == letters
+
   var text = ""
   for letter in letters { text.push(letter) }
   text

@@ -187,8 +187,19 @@ fn cut_numbering(text: Str) -> (Str, Numbering?) {
 const edit_separators = ascii_set(" \t,/+")
 
 fn parse_edits(text: Str) -> Edits {
+  // No word is skipped or overwritten, so a note is never applied in part.
+  claim if succeeds {
+    words = text.split_in(edit_separators)
+    result.size == words.count(word => not word.is_empty())
+      and every word in words { word.is_empty() or has_edit(result, word) }
+  }
+
   var parsed: Edits = Map()
-  for word in text.split_in(edit_separators) {
+  words = text.split_in(edit_separators)
+  for at, word in words {
+    invariant parsed.size == words[..at].count(done => not done.is_empty())
+    invariant every done in words[..at] { done.is_empty() or has_edit(parsed, done) }
+
     if word.is_empty() { continue }
     (position, change) = edits.parse(word) else fail Mistake.bad_edit(word)
     if parsed.has(position) { fail Mistake.position_repeated(position) }
@@ -197,4 +208,8 @@ fn parse_edits(text: Str) -> Edits {
 
   if parsed.is_empty() { fail Mistake.no_edits }
   parsed
+}
+
+spec fn has_edit(parsed: Edits, word: Str) -> Bool {
+  edits.parse(word) is some((position, change)) and parsed.get(position) == change
 }
