@@ -1,7 +1,7 @@
 // Compares this reader with the old Python one, on the cases that the old one can read.
 import ./edits { letters_text }
 import ./lineage { Variant }
-import ./old_tool { OldTool }
+import ./old_tool { Entry, OldTool }
 
 // A reader that refused the note has no sequence.
 pub data Difference { name: Text, old_sequence: Text?, new_sequence: Text? }
@@ -24,6 +24,30 @@ pub fn with_old_reader(notes: Str, variants: [Variant]) -> Comparison {
   if entries.map(entry => entry.name) != variants.map(variant => variant.name) {
     fail Breakdown.other_names
   }
+
+  tally(entries, variants)
+}
+
+// Whether the old reader could read a note, and made something else of it.
+spec fn differs(entry: Entry, variant: Variant) -> Bool {
+  match entry.answer {
+    :sequence(old_letters) =>
+      not (variant.sequence() is some(letters) and letters == old_letters.bytes)
+    :refused => variant.sequence() is not none
+    :unsupported => false
+  }
+}
+
+fn tally(entries: [Entry], variants: [Variant]) -> Comparison {
+  require entries.size == variants.size
+  claim result.agreed + result.skipped + result.differences.size == variants.size
+
+  // No difference is hidden or made up, and only what the old reader can't read is skipped.
+  claim result.differences.map(difference => difference.name)
+    == range_list(0, variants.size)
+      .filter(at => differs(entries[at], variants[at]))
+      .map(at => variants[at].name)
+  claim result.skipped == entries.count(entry => entry.answer == :unsupported)
 
   var comparison = Comparison { agreed: 0, skipped: 0, differences: [] }
   for at, variant in variants {

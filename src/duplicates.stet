@@ -22,6 +22,13 @@ pub fn find(variants: [Variant]) -> List<List<Size>> {
     every at in 1..group.size { group[at - 1] < group[at] }
   }
 
+  // A sequence has only one group.
+  claim every later in 0..result.size {
+    every earlier in 0..later {
+      not are_identical(variants[result[earlier][0]], variants[result[later][0]])
+    }
+  }
+
   // No pair is missed.
   claim every b in 0..variants.size {
     every a in 0..b {

@@ -6,8 +6,11 @@ import ./verdicts { Refusal }
 
 // A paragraph for each variant, and then a line for each group of duplicates.
 pub fn text(variants: [Variant]) -> Text {
+  // No variant is left out, repeated or moved.
+  claim variants.flat_map(variant => paragraph(variant).bytes).is_prefix_of(result.bytes)
+
   var report = ""
-  for variant in variants { report.add("{variant.name}: {describe(variant.outcome)}\n") }
+  for variant in variants { report.add(paragraph(variant)) }
 
   groups = duplicates.find(variants)
   if groups.is_empty() { report.add("no duplicates\n") }
@@ -16,6 +19,12 @@ pub fn text(variants: [Variant]) -> Text {
   }
 
   report
+}
+
+fn paragraph(variant: Variant) -> Text {
+  claim result.starts_with("{variant.name}: ")
+
+  "{variant.name}: {describe(variant.outcome)}\n"
 }
 
 fn describe(outcome: Outcome) -> Text {
