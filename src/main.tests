@@ -77,6 +77,14 @@ test "read reports every variant, and exits with 1 if any has no sequence" with 
   })
 }
 
+test "one variant with no sequence, for any reason, is enough for exit code 1" with scenarios {
+  recipe = each("V1 + A3G", "V1 + W3G", "Missing")
+  with_tool(() => {
+    ran = run_command("read -", input: "WT: MKAAY\nV1 = WT + K2del\nV2 = {recipe}")
+    expect ran.exit_code == 1 and ran.stderr == "variants: no sequence for 1 variant\n"
+  })
+}
+
 test "read takes standard input" with scenarios {
   with_tool(() => {
     expect run_command("read -", input: "WT: MK")
@@ -123,6 +131,34 @@ test "compare shows each difference, and exits with 1" with scenarios {
         + "same: 1, different: 2, beyond the old reader: 0\n",
       stderr: "variants: the readers differ\n",
     }
+  })
+}
+
+test "one difference is enough for exit code 1" with scenarios {
+  OldTool.read_notes.answer_next(:ok([Entry { name: "WT", answer: :sequence("MR") }]))
+  with_tool(() => {
+    expect run_command("compare -", input: "WT: MK") == CommandResult {
+      exit_code: 1,
+      stdout: "WT: differs\n  old: MR\n  new: MK\n\nsame: 0, different: 1, beyond the old reader: 0\n",
+      stderr: "variants: the readers differ\n",
+    }
+  })
+}
+
+test "if Python gives no usable answer, nothing is printed and the code is 3" with scenarios {
+  OldTool.read_notes.answer_next(:malformed)
+  OldTool.read_notes.answer_next(:ok([Entry { name: "Other", answer: :sequence("MK") }]))
+  OldTool.write_notes.answer_next(:malformed)
+  with_tool(() => {
+    expect run_command("compare -", input: "WT: MK")
+      == CommandResult { exit_code: 3, stderr: "variants: the old reader didn't answer\n" }
+    expect run_command("compare -", input: "WT: MK") == CommandResult {
+      exit_code: 3,
+      stderr: "variants: the old reader found different names in the notes\n",
+    }
+
+    expect run_command("sample")
+      == CommandResult { exit_code: 3, stderr: "variants: the old writer didn't answer\n" }
   })
 }
 

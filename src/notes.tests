@@ -30,6 +30,7 @@ test "edits are separated in any of the usual ways" {
 }
 
 expect parse("") == []
+expect parse("v_1: MK\nV_1 = v_1").map(note => note.name) == ["v_1", "V_1"]
 
 test "every bad line is reported, with its number" {
   text = """

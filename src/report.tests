@@ -25,3 +25,54 @@ test "the printed changes, read as a note on the original, give the printed sequ
 
   expect checked >= 20
 }
+
+// Returns the paragraph on a child of V2, which lost either the original's A4 or its A6.
+fn paragraph_on_child(words: Str) -> Text {
+  written = "WT: MKKAAAAAY\nV1 = WT + K2del K3del\nV2 = V1 + A4del\nV3 = V2 + {words}"
+  paragraph(lineage.follow(notes.parse(written))[3])
+}
+
+test "an ambiguous variant shows every sequence, even if there are more than two" {
+  expect paragraph_on_child("A5G") == """
+    V3: ambiguous
+      counting from the original
+        changes from WT: K2del K3del A4del A5G
+        sequence: MGAAAY
+      counting from the original
+        changes from WT: K2del K3del A5G A6del
+        sequence: MAGAAY
+      counting from the parent
+        changes from WT: K2del K3del A4del A8G
+        sequence: MAAAGY
+
+
+    """
+}
+
+test "a mismatched variant shows the first wrong edit in each history, and no reason twice" {
+  expect paragraph_on_child("W4G W2G") == """
+    V3: mismatched
+      counting from the original, no letter has position 4
+      counting from the original, position 4 has A, not W
+      counting from the parent, position 4 has A, not W
+
+
+    """
+}
+
+test "the printed duplicates are just the names whose printed sequences match" {
+  :ok(written) = OldTool.write_notes(each(0..4), 5, 100, "AG") else fail NoAnswer {}
+  paragraphs = report_on(written.notes).split_text("\n\n").map(each => "{each}")
+
+  var names_by_sequence = Map<Text, List<Text>>()
+  for shown in paragraphs[..101] {
+    (name, some(rest)) = shown.cut(':') else panic("a paragraph has no name")
+    if rest.starts_with(" original") or rest.starts_with(" resolved") {
+      names_by_sequence.get_or_insert(shown.cut_last(':').1 else "", []).push(name)
+    }
+  }
+
+  groups = names_by_sequence.values().filter(names => names.size > 1)
+  expect groups.size > 2 and groups.any(names => names.size > 2)
+  expect paragraphs[101..] == [groups.map(names => "duplicates: {names.join(" ")}\n").join("")]
+}
