@@ -117,6 +117,13 @@ pub fn Chain.apply(self, note: Edits, numbering: Numbering) -> Chain {
   claim if succeeds { result.letters() == edited(@residues, note, numbering) }
   claim if succeeds { result.residues == tracked(@residues, note, numbering) }
 
+  // The reason that's given for a misfit is true.
+  claim if fails Misfit(misfit) {
+    note.get(misfit.position)?.letter == misfit.claimed
+      and misfit.found == @letter_at(misfit.position, numbering)
+      and misfit.found != misfit.claimed
+  }
+
   // A letter that the note doesn't name keeps its position in the original.
   claim if succeeds {
     every at, residue in @residues {
