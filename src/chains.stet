@@ -153,6 +153,8 @@ pub fn Chain.apply(self, note: Edits, numbering: Numbering) -> Chain {
 
     if position_of(residue, at, numbering) is some(position)
         and note.get(position) is some(change) {
+      // The first loop found the claimed letter at this position, and no other residue has it.
+      prove @has(change.letter, position, numbering)
       child.append(replacement_of(residue, change))
     } else {
       child.push(residue)
