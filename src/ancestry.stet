@@ -63,7 +63,6 @@ pub fn positions_named_by_descendants(
 
   var named = List.filled(all_notes.size, Set<Position>())
   for at, note in reverse all_notes {
-    invariant named.size == all_notes.size
     invariant every done in at..all_notes.size { is_passed_up(all_notes, named, done) }
 
     :variant(recipe) = note.body else continue

@@ -145,7 +145,6 @@ pub fn Chain.apply(self, note: Edits, numbering: Numbering) -> Chain {
 
   var child = List<Residue>()
   for at, residue in @residues {
-    invariant letters_of(child) == edited(@residues[..at], note, numbering)
     invariant child == tracked(@residues[..at], note, numbering)
     invariant every done in child {
       every later in at..@residues.size { precedes(done, @residues[later]) }

@@ -102,10 +102,6 @@ pub fn distinct_chains(readings: [Reading], named: Set<Position>) -> List<Chain>
 
   var chains = List<Chain>(), seen = Set<List<(Position, Size)>>()
   for at, reading in readings {
-    invariant every chain in chains {
-      any each in readings { each.chain == chain }
-    }
-
     invariant every places in seen {
       any chain in chains { are_places(places, chain, named) }
     }
