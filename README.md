@@ -79,26 +79,47 @@ Edits are separated by spaces, commas, `/` or `+`.
 All the edits in a note use one numbering and are made at once, so they don't shift each other.
 
 ## What's proved, and what's only tested
+A *history* of a variant is a choice of numbering for each note from its original down to it, such
+that all those notes fit. The proofs are about calls that finish, so they don't rule out a panic or
+running out of memory.
+
 Proved, for one note and its parent:
 - The note is applied exactly when every letter that it claims is there, and it changes only the
-  letters that it names.
-- It's resolved only if every way that fits gives the same sequence, ambiguous only if two give
-  different ones, and mismatched exactly when none fits.
-- Making the listed changes to the original gives the variant's sequence.
+  letters that it names. If it doesn't fit, the edit that's blamed claims a letter that isn't there.
+- Every other letter keeps its position in the original. An edited letter's position goes to the
+  first copy of it in the replacement, or else to the first new letter. No position is made up.
 
-Proved, for a whole file:
-- Each note gets one outcome, in order, and only an original or a resolved variant hands a sequence down.
-- Variants are grouped as duplicates only if their whole sequences are known and equal, and every
-  such pair is in a group.
+Proved, for a whole file of notes, however many generations it has:
+- Each note gets one outcome, in order. A variant is orphaned exactly when its parent isn't on an
+  earlier line, and blocked exactly when that parent has no sequence.
+- Any other variant gets exactly the sequences that its histories give, with the numberings that
+  give each. It's resolved if there's one, ambiguous if there are more, and mismatched if there's none.
+  So no sequence is a guess, although the program keeps only some of the histories.
+- Each of those sequences is what the note makes of the sequence that's reported for its parent.
+- Each names the original at the top of its own lineage, and making the listed changes to that
+  original gives the sequence.
+- Variants are grouped as duplicates only if their whole sequences are known and equal. Every such
+  pair is in a group, and no sequence has two groups.
+
+Proved, on the way in and out:
+- Each line that has anything but white space before its comment becomes one note, in order, under
+  the name that's written there. Otherwise the file is refused, with the number of every line that's
+  malformed or reuses a name, and no others.
+- Each word in a list of edits becomes an edit of its own, or the line is malformed.
+- The report of `read` begins with a paragraph for each variant, in order, headed by its name.
+- Given the old reader's answers, `compare` finds exactly the variants on which the two differ, and
+  skips only those that the old reader says are beyond it.
 
 Only tested:
-- That each letter keeps the right original position from one generation to the next, and that the
-  right parent and original are found. These are compared with a model that tries every history,
-  and with the sequences that the Python writer meant.
-- Which of several equivalent lists of changes is given, and which numberings are named.
-- Parsing, printing, agreement with the Python reader, and all of the Python.
+- Which of several equivalent lists of changes is given, and the order of the changes and of an
+  ambiguous variant's sequences. These are compared with a model that tries every history.
+- Which lines count as malformed, and reading an original's letters, a parent's name, a stated
+  numbering or a single edit out of a line.
+- Which reasons a mismatched variant is given, the rest of what's printed, the exit codes, and that
+  each command passes its file through these steps.
+- That the two readers do agree on substitutions, and all of the Python.
 
 `read` takes about a second and 600 MB for 100,000 variants of 275 letters. The costly case is a
 lineage with dozens of generations that each insert or delete in the same long run of one letter
-without stating their numbering, since the possible histories multiply: 45 such generations took
-300 MB, and many more can run out of memory. Stating the numbering avoids that.
+without stating their numbering, since the possible histories multiply: 40 deletions in a run of
+120 took 1.2 GB, and more can run out of memory. Stating the numbering avoids that.

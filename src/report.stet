@@ -6,7 +6,7 @@ import ./verdicts { Refusal }
 
 // A paragraph for each variant, and then a line for each group of duplicates.
 pub fn text(variants: [Variant]) -> Text {
-  // No variant is left out, repeated or moved.
+  // No variant is left out or moved.
   claim variants.flat_map(variant => paragraph(variant).bytes).is_prefix_of(result.bytes)
 
   var report = ""
