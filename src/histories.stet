@@ -102,6 +102,8 @@ pub fn distinct_chains(readings: [Reading], named: Set<Position>) -> List<Chain>
 
   var chains = List<Chain>(), seen = Set<List<(Position, Size)>>()
   for at, reading in readings {
+    // The letters are the same throughout, so only the places can set two chains apart.
+    invariant every chain in chains { chain.letters() == readings[0].chain.letters() }
     invariant every places in seen {
       any chain in chains { are_places(places, chain, named) }
     }
