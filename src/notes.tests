@@ -66,3 +66,8 @@ test "a comment can't swallow the notes after a lone carriage return" {
   // Nothing is hidden if the line ends there anyway.
   expect parse("WT: MKT # a\r\r\nV1 = WT # b\r").map(note => note.name) == ["WT", "V1"]
 }
+
+test "a comment can't swallow the notes after a word processor's line break" {
+  expect mistakes("WT: MKT\nV1 = WT + K2R # first\u{2028}V2 = WT + K2R\n").map(bad => bad.0) == [2]
+  expect mistakes("WT: MKT # Round 1\u{0b}V1 = WT + K2R\n").map(bad => bad.0) == [1]
+}
