@@ -1,3 +1,4 @@
+import extra/ucd/breaks
 import ./edits { Edit }
 
 const two_edits: Edits = Map.of_pairs([
@@ -70,4 +71,53 @@ test "a comment can't swallow the notes after a lone carriage return" {
 test "a comment can't swallow the notes after a word processor's line break" {
   expect mistakes("WT: MKT\nV1 = WT + K2R # first\u{2028}V2 = WT + K2R\n").map(bad => bad.0) == [2]
   expect mistakes("WT: MKT # Round 1\u{0b}V1 = WT + K2R\n").map(bad => bad.0) == [1]
+}
+
+// Unicode's own tables say where a line ends, so that these tests share no list with the code.
+fn ends_a_line(char: Char) -> Bool {
+  breaks.line_segments("a{char}b").any(part => {
+    part.break_kind == :mandatory
+      and part.offset + part.text.size + part.trailing_space.size == 1 + char.utf8_size()
+  })
+}
+
+// The first 65,536 code points, which include every line ending.
+fn first_plane() -> List<Char> {
+  List.filled_by(0x10000, code => u32(code)).filter_map(code => Char.of(code))
+}
+
+fn names_read(text: Str) -> List<Text>? {
+  parse(text).map(note => note.name) catch _ { none }
+}
+
+test "a comment may hold any character, unless it ends a line" {
+  for char in first_plane() {
+    names = names_read("WT: MKT # a{char}V1 = WT")
+    if char == '\n' {
+      expect names == ["WT", "V1"]
+    } else if ends_a_line(char) {
+      expect names is none
+    } else {
+      expect names == ["WT"]
+    }
+  }
+}
+
+test "however its lines end, a file is refused or has all its notes read" {
+  endings = first_plane().filter(ends_a_line)
+  expect endings.size == 7
+
+  lines: List<Str> = ["# é", "WT: MKT", "V1 = WT + K2R #", "V2 = V1 # a # b", ""]
+  for first in lines {
+    for second in lines {
+      if first == second { continue }
+      expected = parse("{first}\n{second}\n")
+      for between in endings {
+        for last in endings {
+          found = parse("{first}{between}{second}{last}") catch _ { continue }
+          expect found == expected
+        }
+      }
+    }
+  }
 }
