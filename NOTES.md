@@ -40,6 +40,6 @@
 - Names are case-sensitive, and made of ASCII letters, digits, `_`, `-` and `.`.
 - A malformed line, a reused name or a position that's edited twice in one note refuses the whole
   file, and each such line is listed.
-- Lines end with LF or CR LF. A comment that runs on past a lone CR is malformed, since it could
-  hide a note.
+- Lines end with LF or CR LF. A comment that runs on past any other line break (a lone CR, a
+  vertical tab, a form feed, U+0085, U+2028 or U+2029) is malformed, since it could hide a note.
 - `compare` counts originals too, and counts a note that both readers refuse as the same.

@@ -15,7 +15,7 @@ pub data Note { name: Text, body: Body }
 
 pub type Mistake =
   | not_a_note
-  | lone_return
+  | break_in_comment
   | bad_name(Text)
   | name_reused(Text)
   | bad_sequence
@@ -26,7 +26,7 @@ pub type Mistake =
 pub fn Mistake.message(self) -> Text {
   match self {
     :not_a_note => "expected NAME: SEQUENCE or NAME = PARENT + EDITS"
-    :lone_return => "a comment runs on past a carriage return; end each line with LF or CR LF"
+    :break_in_comment => "a comment runs on past a line break; end each line with LF or CR LF"
     :bad_name(name) => "\"{name}\" isn't a name of letters, digits, '_', '-' and '.'"
     :name_reused(name) => "the name {name} is already taken"
     :bad_sequence => "expected a sequence of the twenty amino acids' capital letters"
@@ -97,7 +97,7 @@ pub fn parse(text: Str) -> List<Note> {
     invariant if bad_lines.is_empty() { notes.size == lines[..at].count(each => has_note(each)) }
 
     if may_hide_a_note(line) {
-      bad_lines.push(BadLine { number: at + 1, mistake: :lone_return })
+      bad_lines.push(BadLine { number: at + 1, mistake: :break_in_comment })
       continue
     }
 
@@ -131,9 +131,13 @@ fn content_of(line: Str) -> Str {
   line.cut('#').0.trim()
 }
 
-// An editor shows what follows a lone CR as a new line, but here it would be part of the comment.
+// All that ends a line in Unicode, apart from LF.
+const other_line_breaks: List<Text> = ["\r", "\u{0b}", "\u{0c}", "\u{85}", "\u{2028}", "\u{2029}"]
+
+// An editor may show what follows one as a new line, but here it would be part of the comment.
 fn may_hide_a_note(line: Str) -> Bool {
-  line.cut('#').1 is some(comment) and comment.trim_end().has('\r')
+  comment = line.cut('#').1 else return false
+  other_line_breaks.any(ending => comment.cut_text(ending).1 is some(rest) and not rest.is_blank())
 }
 
 fn parse_line(line: Str) -> Note {

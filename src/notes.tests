@@ -61,8 +61,8 @@ test "every bad line is reported, with its number" {
 }
 
 test "a comment can't swallow the notes after a lone carriage return" {
-  expect mistakes("# Round 1\rWT: MKT\rV1 = WT + K2R\r") == [(1, :lone_return)]
-  expect mistakes("WT: MKT\nV1 = WT + K2R #\rV2 = V1\n") == [(2, :lone_return)]
+  expect mistakes("# Round 1\rWT: MKT\rV1 = WT + K2R\r") == [(1, :break_in_comment)]
+  expect mistakes("WT: MKT\nV1 = WT + K2R #\rV2 = V1\n") == [(2, :break_in_comment)]
 
   // Nothing is hidden if the line ends there anyway.
   expect parse("WT: MKT # a\r\r\nV1 = WT # b\r").map(note => note.name) == ["WT", "V1"]
