@@ -1,3 +1,4 @@
+import sim
 import ./notes
 import ./old_tool { Entry }
 
@@ -34,4 +35,9 @@ test "the readers agree on any substitutions" (lines: List<(Parent, List<Substit
 test "an old reader that loses a line isn't compared" {
   OldTool.read_notes.answer_next(:ok([Entry { name: "WT", answer: :sequence("MK") }]))
   expect compared("WT: MK\nA = WT") fails :other_names
+}
+
+test "an exception in the real Python is no answer" {
+  sim.allow_panics(1)
+  expect with_old_reader("not a note", []) fails :no_answer
 }
