@@ -1,7 +1,8 @@
 // These tests run the real main on a simulated machine.
+import sim
 import tasks
 import server/scenarios { CommandResult, run_command, write_file }
-import ./old_tool { Entry, OldTool }
+import ./old_tool { Entry, Length, OldTool }
 
 const every_outcome = """
   WT: MKTAAYW
@@ -159,6 +160,35 @@ test "if Python gives no usable answer, nothing is printed and the code is 3" wi
 
     expect run_command("sample")
       == CommandResult { exit_code: 3, stderr: "variants: the old writer didn't answer\n" }
+  })
+}
+
+// A call of the real Python panics too, if it raises an exception or its process ends.
+type DeadPython {}
+
+DeadPython is OldTool {
+  fn read_notes(self, _notes: Str) -> OldTool.read_notes { panic("Python died") }
+
+  fn write_notes(
+    self,
+    _seed: Int,
+    _length: Length,
+    _count: Size,
+    _alphabet: Str,
+  ) -> OldTool.write_notes {
+    panic("Python died")
+  }
+}
+
+test "if Python dies, each command that needs it exits with 3"
+    with scenarios, OldTool = DeadPython {} {
+  sim.allow_panics(2)
+  with_tool(() => {
+    expect run_command("compare notes")
+      == CommandResult { exit_code: 3, stderr: "variants: the old reader didn't answer\n" }
+    expect run_command("sample")
+      == CommandResult { exit_code: 3, stderr: "variants: the old writer didn't answer\n" }
+    expect run_command("read notes").stdout == every_outcome_report
   })
 }
 
