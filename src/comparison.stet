@@ -1,7 +1,7 @@
 // Compares this reader with the old Python one, on the cases that the old one can read.
 import ./edits { letters_text }
 import ./lineage { Variant }
-import ./old_tool { Entry, OldTool }
+import ./old_tool { Entry }
 
 // A reader that refused the note has no sequence.
 pub data Difference { name: Text, old_sequence: Text?, new_sequence: Text? }
@@ -20,7 +20,7 @@ pub fn with_old_reader(notes: Str, variants: [Variant]) -> Comparison {
   }
 
   // The old reader doesn't know about byte-order marks.
-  :ok(entries) = OldTool.read_notes(notes.trim_prefix("\u{feff}")) else fail Breakdown.no_answer
+  entries = old_tool.read(notes.trim_prefix("\u{feff}")) else fail Breakdown.no_answer
   if entries.map(entry => entry.name) != variants.map(variant => variant.name) {
     fail Breakdown.other_names
   }

@@ -1,6 +1,5 @@
-import sim
 import ./notes
-import ./old_tool { Entry }
+import ./old_tool { Entry, OldTool }
 
 fn compared(text: Str) -> Comparison { with_old_reader(text, lineage.follow(notes.parse(text))) }
 
@@ -38,6 +37,5 @@ test "an old reader that loses a line isn't compared" {
 }
 
 test "an exception in the real Python is no answer" {
-  sim.allow_panics(1)
   expect with_old_reader("not a note", []) fails :no_answer
 }

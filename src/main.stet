@@ -5,7 +5,7 @@ import system
 import ./comparison
 import ./lineage { Variant }
 import ./notes
-import ./old_tool { Length, OldTool }
+import ./old_tool { Length }
 import ./report
 
 // Reads notes that describe enzyme variants as a parent and a few edits.
@@ -76,12 +76,8 @@ fn compare(file: cli.FileOrDash) {
 }
 
 fn sample(options: Sample) {
-  :ok(made_up) = OldTool.write_notes(
-    options.seed,
-    options.length,
-    options.count,
-    "ACDEFGHIKLMNPQRSTVWY",
-  ) else fail failure(:old_tool_broke, "the old writer didn't answer")
+  made_up = old_tool.write(options.seed, options.length, options.count, "ACDEFGHIKLMNPQRSTVWY")
+    else fail failure(:old_tool_broke, "the old writer didn't answer")
 
   print(made_up.notes)
 }

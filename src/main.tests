@@ -1,4 +1,5 @@
 // These tests run the real main on a simulated machine.
+import glue
 import sim
 import tasks
 import server/scenarios { CommandResult, run_command, write_file }
@@ -163,7 +164,23 @@ test "if Python gives no usable answer, nothing is printed and the code is 3" wi
   })
 }
 
-// A call of the real Python panics too, if it raises an exception or its process ends.
+test "an exception in Python is shown, and the code is 3" with scenarios {
+  OldTool.read_notes.answer_next(:failed(glue.LibraryError { message: "ValueError: no" }))
+  OldTool.write_notes.answer_next(:failed(glue.LibraryError { message: "MemoryError" }))
+  with_tool(() => {
+    expect run_command("compare notes") == CommandResult {
+      exit_code: 3,
+      stderr: "variants: Python raised ValueError: no\nvariants: the old reader didn't answer\n",
+    }
+
+    expect run_command("sample") == CommandResult {
+      exit_code: 3,
+      stderr: "variants: Python raised MemoryError\nvariants: the old writer didn't answer\n",
+    }
+  })
+}
+
+// A call of the real Python panics too, if its process ends.
 type DeadPython {}
 
 DeadPython is OldTool {

@@ -1,4 +1,7 @@
 // The older Python tool, python/variant_notes.py. old_tool.py answers the port by calling it.
+import glue
+import system
+import tasks
 
 // `unsupported` is for a variant that has or inherits an insertion or a deletion.
 pub type Answer = sequence(Text) | refused | unsupported
@@ -10,9 +13,37 @@ pub data MadeUp { notes: Text, sequences: List<Text> }
 pub type Length = Int where it >= 1, "has to be at least 1"
 
 pub port OldTool {
-  read_notes(notes: Str) readonly within forever -> List<Entry>
+  read_notes(notes: Str) readonly within forever -> ok(List<Entry>) | failed(glue.LibraryError)
 
   // The alphabet needs at least two letters.
   write_notes(seed: Int, length: Length, count: Size, alphabet: Str) readonly within forever
-    -> MadeUp
+    -> ok(MadeUp) | failed(glue.LibraryError)
+}
+
+pub fn read(notes: Str) -> List<Entry>? {
+  ask(() => match OldTool.read_notes(notes) {
+    :ok(entries) => entries
+    :failed(exception) => fail exception
+    else => none
+  })
+}
+
+pub fn write(seed: Int, length: Length, count: Size, alphabet: Str) -> MadeUp? {
+  ask(() => match OldTool.write_notes(seed, length, count, alphabet) {
+    :ok(made_up) => made_up
+    :failed(exception) => fail exception
+    else => none
+  })
+}
+
+// There's no answer if Python raises an exception, or if its process ends, which makes the call
+// panic. The runtime logs a panic itself.
+fn ask<T: Copy + Owned>(call: concurrent fn() -> T? fails glue.LibraryError) -> T? {
+  tasks.isolated(f: call) catch e {
+    if e is glue.LibraryError(exception) {
+      Log.line("variants: Python raised {system.unquoted_line(exception.message)}")
+    }
+
+    none
+  }
 }
