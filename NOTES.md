@@ -8,6 +8,22 @@
   We keep both possibilities. A descendant whose sequence depends on the choice is ambiguous.
 - **Can the child of an ambiguous variant settle it?** We say no, since the child's note may be the
   one with the mistake. The child gets no sequence until its parent has one.
+- **Can a child settle which of two equal letters went?** Today it can. If V2 lost either A4 or A5,
+  then `V2 + A4G (original)` is resolved, even where V2's changes say A4del. So is a sibling with
+  A5G, although both letters can't have survived. We could flag such children instead.
+- **Should there be a limit on those possibilities?** They can double with each such note, and about
+  twenty in one lineage take gigabytes (README.md). If memory runs out, there's no report at all. One
+  note can really mean that many sequences, so the only full cure is to give up on a variant at some
+  limit, and ask for its ancestors' numbering. The spec has no such outcome, so there's no limit.
+- **Might someone write `K2DEL` for a deletion, or `A4GLY` for glycine?** These are all amino acids'
+  letters, so today the K becomes DEL and the A becomes GLY, with no warning. We could refuse such
+  words, but then those real replacements would need another spelling.
+- **Might a note that counts from the original also claim the original's letter,** as with A3S after
+  A3G? We say no. But if that note happens to fit counting from the parent, it's resolved that way,
+  and edits another A with no warning. We could call it ambiguous.
+- **Do real notes have anything that only the old reader takes?** It accepts letters such as X, names
+  such as Δ1, no-break spaces, a reused name and a position that's edited twice. The command refuses
+  those files, so `compare` can't check them.
 
 ## Rules that must always hold
 1. An edit is applied only when the letter that it claims to replace is really there. A note is
@@ -18,7 +34,8 @@
    missed.
 4. The changes listed for a variant are numbered from the original, and making them to the original
    gives exactly that variant's sequence.
-5. On simple substitutions, the command gives the same answers as the old Python reader.
+5. On simple substitutions, the command gives the same answers as the old Python reader, in any file
+   that it doesn't refuse as malformed.
 6. No variant goes missing: each one is reported with its sequence, or with why it has none.
 
 ## Other rules that a user would notice
@@ -37,9 +54,10 @@
 - A file may have several originals. Duplicates are found across all of them, and an original can
   be one. A variant with no sequence is nobody's duplicate.
 - `NAME = PARENT`, with no edits, is the parent under another name.
+- A note may delete every letter. The variant is then resolved, with an empty sequence.
 - Names are case-sensitive, and made of ASCII letters, digits, `_`, `-` and `.`.
 - A malformed line, a reused name or a position that's edited twice in one note refuses the whole
-  file, and each such line is listed.
+  file, and each such line is listed. A malformed line doesn't take a name.
 - Lines end with LF or CR LF. A comment that runs on past any other line break (a lone CR, a
   vertical tab, a form feed, U+0085, U+2028 or U+2029) is malformed, since it could hide a note.
 - `compare` counts originals too, and counts a note that both readers refuse as the same.

@@ -50,7 +50,8 @@ Given this notes.txt:
 
     duplicates: V2 V3
 
-To settle V4, end its note with `(original)` or `(parent)`.
+To settle V4, end its note with `(original)` or `(parent)`. If several sequences count the same way,
+the doubt is in an ancestor's insertion or deletion, so state that note's numbering too.
 
 | A variant is | When |
 |-|-|
@@ -104,7 +105,7 @@ Proved, for a whole file of notes, however many generations it has:
 Proved, on the way in and out:
 - Each line that has anything but white space before its comment becomes one note, in order, under
   the name that's written there. Otherwise the file is refused, with the number of every line that's
-  malformed or reuses a name, and no others.
+  malformed or reuses a well-formed line's name, and no others.
 - Each word in a list of edits becomes an edit of its own, or the line is malformed.
 - The report of `read` begins with a paragraph for each variant, in order, headed by its name.
 - Given the old reader's answers, `compare` finds exactly the variants on which the two differ, and
@@ -113,13 +114,18 @@ Proved, on the way in and out:
 Only tested:
 - Which of several equivalent lists of changes is given, and the order of the changes and of an
   ambiguous variant's sequences. These are compared with a model that tries every history.
-- Which lines count as malformed, and reading an original's letters, a parent's name, a stated
-  numbering or a single edit out of a line.
+- Which lines count as malformed, including a comment that could hide a note.
+- Cutting a line into its comment, an original's letters, a parent's name, a list of edits and a
+  stated numbering, and reading a single edit.
 - Which reasons a mismatched variant is given, the rest of what's printed, the exit codes, and that
   each command passes its file through these steps.
 - That the two readers do agree on substitutions, and all of the Python.
 
-`read` takes about a second and 600 MB for 100,000 variants of 275 letters. The costly case is a
-lineage with dozens of generations that each insert or delete in the same long run of one letter
-without stating their numbering, since the possible histories multiply: 40 deletions in a run of
-120 took 1.2 GB, and more can run out of memory. Stating the numbering avoids that.
+## Time and memory
+`read` takes about a second and 600 MB for 100,000 variants of 275 letters. Two kinds of lineage cost
+far more, and if memory runs out there's no report.
+- A note that inserts or deletes among equal letters, even just two, may give the same sequence in
+  both numberings. Each such note can double the histories, if later notes name those positions. In
+  a 275-letter enzyme, 16 of them in one lineage took 1.2 GB, and 19 took 4 GB and 12 seconds.
+  Stating their numbering avoids that.
+- A single line of 10,000 generations that each name a different position took 2 GB.
