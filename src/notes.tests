@@ -1,4 +1,4 @@
-import extra/ucd/breaks
+import unicode
 import ./edits { Edit }
 
 const two_edits: Edits = Map.of_pairs([
@@ -75,10 +75,7 @@ test "a comment can't swallow the notes after a word processor's line break" {
 
 // Unicode's own tables say where a line ends, so that these tests share no list with the code.
 fn ends_a_line(char: Char) -> Bool {
-  breaks.line_segments("a{char}b").any(part => {
-    part.break_kind == :mandatory
-      and part.offset + part.text.size + part.trailing_space.size == 1 + char.utf8_size()
-  })
+  char.is_space() and char != '\t' and unicode.category(char) != :space_separator
 }
 
 // The first 65,536 code points, which include every line ending.
