@@ -227,3 +227,18 @@ test "damaged notes don't crash or hang the reader" (position: u16, new_byte: u8
     report.text(read_variants(input.utf8_lossy())).size catch _ { 0 }
   })
 }
+
+test "a word isn't read as letters" with scenarios {
+  with_tool(() => {
+    written = "WT: MKTAAYW\nV1 = WT + K2DEL\nV2 = WT + A4GLY\nV3 = WT + K2INSGG\n"
+    ran = run_command("read -", input: written)
+    expect ran.exit_code == 2 and ran.stdout == ""
+
+    messages = ran.stderr.lines()
+    expect messages.size == 3
+    for at, word in ["K2DEL", "A4GLY", "K2INSGG"] {
+      expect messages[at].starts_with("variants: line {at + 2}: \"{word}\"")
+      expect messages[at].contains("delins")
+    }
+  })
+}
