@@ -5,3 +5,15 @@ pub fn letters(text: Str) -> List<Letter> { edits.parse_letters(text) else panic
 pub fn note(words: Str) -> Edits {
   Map.of_pairs(words.words().map(word => edits.parse(word) else panic("bad edit")))
 }
+
+// Every run of the twenty letters that's this long.
+pub fn all_runs(size: Int) -> List<Text> {
+  if size == 0 { return [""] }
+  all_runs(size - 1).flat_map(start => "ACDEFGHIKLMNPQRSTVWY".bytes.map(c => "{start}{Char(c)}"))
+}
+
+// Whether a replacement has to be written with delins. This shares no list with the code.
+pub fn needs_delins(replacement: Str) -> Bool {
+  whole = "ALA ARG ASN ASP CYS GLN GLY HIS ILE LYS MET PHE SER TER THR TRP TYR VAL"
+  replacement.first_bytes(3) is "DEL" | "INS" or whole.words().has(replacement)
+}

@@ -1,5 +1,6 @@
 import unicode
 import ./edits { Edit }
+import ./helpers { all_runs, letters, needs_delins }
 
 const two_edits: Edits = Map.of_pairs([
   (2, Edit { letter: 'K', replacement: [] }),
@@ -28,6 +29,21 @@ test "edits are separated in any of the usual ways" {
   separator = each(" ", "\t", ", ", "/", "+", " + ")
   expect parse("V1 = WT + A4G{separator}K2del (original)")
     == [variant("V1", "WT", two_edits, :original)]
+}
+
+test "a replacement is read as its letters, unless it's a word with no delins before it" {
+  for run in all_runs(each(1..=4)) {
+    meant: Edits = Map.of_pairs([(2, Edit { letter: 'K', replacement: letters(run) })])
+    plain = "V1 = WT + K2{run}"
+    if needs_delins(run) {
+      [(1, mistake)] = mistakes(plain) else panic("{plain} was accepted")
+      expect mistake.message().contains("\"K2{run}\"") and mistake.message().contains("delins")
+    } else {
+      expect parse(plain) == [variant("V1", "WT", meant, none)]
+    }
+
+    expect parse("V1 = WT + K2delins{run}") == [variant("V1", "WT", meant, none)]
+  }
 }
 
 expect parse("") == []

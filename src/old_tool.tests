@@ -1,4 +1,5 @@
 // These tests call the real Python.
+import ./helpers { all_runs, needs_delins }
 
 fn answers(notes: Str) -> List<Answer> {
   :ok(entries) = OldTool.read_notes(notes) else fail NoAnswer {}
@@ -37,5 +38,17 @@ test "the old reader reads back the substitutions that the writer meant" {
   expect read_back.size == 41 and written.sequences.size == 41
   for at, answer in read_back {
     expect answer == :unsupported or answer == :sequence(written.sequences[at])
+  }
+}
+
+test "the writer uses delins for each word, and for nothing else" {
+  // It replaces a letter with at most three, so it can spell a word from that word's own letters.
+  for word in all_runs(3).filter(run => needs_delins(run)) {
+    :ok(written) = OldTool.write_notes(1, 12, 1000, word) else fail NoAnswer {}
+    expect written.notes.contains("delins{word}")
+    for edit_text in written.notes.lines()[1..].flat_map(line => line.words().list()[4..]) {
+      spelled = edit_text[edit_text.skip(1, ascii_set("0123456789"))..]
+      expect spelled.starts_with("delins") == needs_delins(spelled.trim_prefix("delins"))
+    }
   }
 }

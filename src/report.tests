@@ -1,3 +1,4 @@
+import ./helpers { all_runs, needs_delins }
 import ./notes
 import ./old_tool { OldTool }
 
@@ -24,6 +25,19 @@ test "the printed changes, read as a note on the original, give the printed sequ
   }
 
   expect checked >= 20
+}
+
+test "changes that spell a word are printed with delins, and read back" {
+  for start in all_runs(3) {
+    run = start + each("", "G")
+
+    // No note has the whole word. It only comes together in the list of changes.
+    written = "WT: MKT\nV1 = WT + K2{run[..2]}\nV2 = V1 + {run[1..2]}3delins{run[1..]} (parent)"
+    changes = "K2{if needs_delins(run) { "delins" } else { "" }}{run}"
+    printed = "  changes from WT: {changes}\n  sequence: M{run}T\n"
+    expect report_on(written).contains(printed)
+    expect report_on("WT: MKT\nAgain = WT + {changes}").contains(printed)
+  }
 }
 
 // Returns the paragraph on a child of V2, which lost either the original's A4 or its A6.
