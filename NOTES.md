@@ -15,9 +15,6 @@
   twenty in one lineage take gigabytes (README.md). If memory runs out, there's no report at all. One
   note can really mean that many sequences, so the only full cure is to give up on a variant at some
   limit, and ask for its ancestors' numbering. The spec has no such outcome, so there's no limit.
-- **Might someone write `K2DEL` for a deletion, or `A4GLY` for glycine?** These are all amino acids'
-  letters, so today the K becomes DEL and the A becomes GLY, with no warning. We could refuse such
-  words, but then those real replacements would need another spelling.
 - **Might a note that counts from the original also claim the original's letter,** as with A3S after
   A3G? We say no. But if that note happens to fit counting from the parent, it's resolved that way,
   and edits another A with no warning. We could call it ambiguous.
@@ -32,8 +29,8 @@
    never guesses, for that variant or for one that descends from it.
 3. Variants are called duplicates only when their full sequences match exactly, and no such pair is
    missed.
-4. The changes listed for a variant are numbered from the original, and making them to the original
-   gives exactly that variant's sequence.
+4. The changes printed for a variant are numbered from the original. Written as a note on that
+   original, they're accepted and give exactly that variant's sequence.
 5. On simple substitutions, the command gives the same answers as the old Python reader, in any file
    that it doesn't refuse as malformed.
 6. No variant goes missing: each one is reported with its sequence, or with why it has none.
@@ -43,7 +40,7 @@
 - An inserted letter has no position in the original, so only a note that counts from the parent can
   edit it. That includes a letter that was deleted and later inserted again.
 - An edit's position stays with the first copy of the claimed letter in its replacement, or else
-  goes to the replacement's first letter.
+  goes to the replacement's first letter. It's the same with `delins`.
 - A note that states its numbering is read only that way, even if only the other would fit.
 - In a list of changes, inserted letters go with the surviving position before them, or with
   position 1 if there's none.
@@ -53,7 +50,8 @@
   listed in that order too.
 - A file may have several originals. Duplicates are found across all of them, and an original can
   be one. A variant with no sequence is nobody's duplicate.
-- `NAME = PARENT`, with no edits, is the parent under another name.
+- `NAME = PARENT`, with no edits, is the parent under another name. That's also the note for
+  changes that are printed as `none`.
 - A note may delete every letter. The variant is then resolved, with an empty sequence.
 - Names are case-sensitive, and made of ASCII letters, digits, `_`, `-` and `.`.
 - A malformed line, a reused name or a position that's edited twice in one note refuses the whole

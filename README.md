@@ -76,8 +76,14 @@ Edits are separated by spaces, commas, `/` or `+`.
 | `K2KGG` | GG is inserted after it. |
 | `K2GGK` | GG is inserted before it. |
 | `K2RGG` | It becomes R, and GG is inserted after that. |
+| `K2delinsDEL` | It becomes D, E and L. Any one or more letters may follow `delins`. |
 
 All the edits in a note use one numbering and are made at once, so they don't shift each other.
+
+`K2DEL` and `A4GLY` are malformed, since they could be words or letters. That goes for any
+replacement that begins with DEL or INS, or is exactly ALA, ARG, ASN, ASP, CYS, GLN, GLY, HIS, ILE,
+LYS, MET, PHE, SER, TER, THR, TRP, TYR or VAL. If you mean the letters, use `delins`. Lists of
+changes and `sample` use it just for those.
 
 ## What's proved, and what's only tested
 A *history* of a variant is a choice of numbering for each note from its original down to it, such

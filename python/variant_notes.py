@@ -14,6 +14,9 @@ ORIGINAL_LINE = re.compile(r"([\w.-]+)\s*:(.*)")
 VARIANT_LINE = re.compile(r"([\w.-]+)\s*=\s*([\w.-]+)\s*(?:\+(.*?))?\s*(?:\((?:original|parent)\))?")
 SUBSTITUTION = re.compile(r"([A-Z])0*([1-9][0-9]*)([A-Z])")
 
+# Letters that look like a word, which a note may only have after "delins".
+WORD = re.compile(r"(DEL|INS).*|ALA|ARG|ASN|ASP|CYS|GLN|GLY|HIS|ILE|LYS|MET|PHE|SER|TER|THR|TRP|TYR|VAL")
+
 
 @dataclass
 class Entry:
@@ -108,7 +111,8 @@ def _write_edits(rng, chain, replacements):
     words = []
     for index, replacement in replacements.items():
         letter, position = chain[index]
-        words.append(f"{letter}{position if from_original else index + 1}{replacement or 'del'}")
+        spelled = "delins" + replacement if WORD.fullmatch(replacement) else replacement or "del"
+        words.append(f"{letter}{position if from_original else index + 1}{spelled}")
     rng.shuffle(words)
     return words
 

@@ -23,6 +23,8 @@ expect shown(from_original("M1del Y5del")) == "K2 T3 A4"
 expect shown(from_original("K2KGK")) == "M1 K2 G K T3 A4 Y5"
 expect shown(from_original("M1GGM")) == "G G M1 K2 T3 A4 Y5"
 expect shown(from_original("K2RG")) == "M1 R2 G T3 A4 Y5"
+expect shown(from_original("K2delinsDEL")) == "M1 D2 E L T3 A4 Y5"
+expect shown(from_original("Y5delinsGLY")) == "M1 K2 T3 A4 G L Y5"
 
 test "an edit doesn't shift the others in its note" {
   child = Chain.of_original(letters("MKTAY")).apply(note("M1del K2KGG A4S"), each(Numbering.all))

@@ -1,4 +1,5 @@
 // The shorthand for one change: K2R substitutes, K2del deletes, and K2KGG inserts GG after the K.
+// K2delinsDEL replaces the K with D, E and L.
 
 // The one-letter code of one of the twenty standard amino acids.
 pub type Letter = u8 where it is 'A' | 'C'..='I' | 'K'..='N' | 'P'..='T' | 'V' | 'W' | 'Y'
@@ -27,25 +28,59 @@ pub fn letters_text(letters: [Letter]) -> Text {
   text
 }
 
+// These are runs of amino acids' letters too, so only `delins` shows that the letters are meant.
+const instructions: List<Text> = ["DEL", "INS"]
+
+const three_letter_codes: List<Text> = [
+  "ALA", "ARG", "ASN", "ASP", "CYS", "GLN", "GLY", "HIS", "ILE",
+  "LYS", "MET", "PHE", "SER", "TER", "THR", "TRP", "TYR", "VAL",
+]
+
+fn looks_like_a_word(replacement: [u8]) -> Bool {
+  instructions.any(word => replacement.starts_with(word))
+    or three_letter_codes.any(code => replacement == code.bytes)
+}
+
+pub type Flaw = not_an_edit | needs_delins
+
 const digits = ascii_set("0123456789")
 
-pub fn parse(word: [u8]) -> (Position, Edit)? {
-  letter = try Letter.of(try word.first())
+pub fn parse(word: [u8]) -> (Position, Edit) {
+  first = word.first() else fail Flaw.not_an_edit
+  letter = Letter.of(first) else fail Flaw.not_an_edit
   digits_end = word.skip(1, digits)
-  position = try Position.of(try word[1..digits_end].parse_digits(10))
-  rest = word[digits_end..]
-  if rest.is_empty() { return none }
+  number = word[1..digits_end].parse_digits(10) else fail Flaw.not_an_edit
+  position = Position.of(number) else fail Flaw.not_an_edit
+  (position, Edit { letter, replacement: parse_replacement(word[digits_end..]) })
+}
 
-  replacement: List<Letter> = if rest == "del".bytes { [] } else { try parse_letters(rest) }
-  (position, Edit { letter, replacement })
+fn parse_replacement(text: [u8]) -> List<Letter> {
+  // No letter is lost or added, and a word is taken for letters only after `delins`.
+  claim if succeeds {
+    if result.is_empty() {
+      text == "del".bytes
+    } else {
+      text == "delins".bytes + result or (text == result and not looks_like_a_word(result))
+    }
+  }
+
+  if text == "del".bytes { return [] }
+  if looks_like_a_word(text) { fail Flaw.needs_delins }
+
+  letters = parse_letters(text.strip_prefix("delins") else text) else fail Flaw.not_an_edit
+  if letters.is_empty() { fail Flaw.not_an_edit }
+  letters
 }
 
 pub fn shorthand(position: Position, change: Edit) -> Text {
-  replacement: Text = if change.replacement.is_empty() {
-    "del"
-  } else {
-    letters_text(change.replacement)
-  }
+  "{Char(change.letter)}{position}{replacement_text(change.replacement)}"
+}
 
-  "{Char(change.letter)}{position}{replacement}"
+fn replacement_text(replacement: [Letter]) -> Text {
+  // Whatever is printed is accepted, and means the same letters.
+  claim parse_replacement(result) returns letters and letters == replacement
+
+  if replacement.is_empty() { return "del" }
+  plain = letters_text(replacement)
+  if looks_like_a_word(plain) { "delins" + plain } else { plain }
 }

@@ -3,7 +3,7 @@ import ./edits { Edits, Letter }
 pub fn letters(text: Str) -> List<Letter> { edits.parse_letters(text) else panic("bad letters") }
 
 pub fn note(words: Str) -> Edits {
-  Map.of_pairs(words.words().map(word => edits.parse(word) else panic("bad edit")))
+  Map.of_pairs(words.words().map(word => edits.parse(word) catch _ { panic("bad edit") }))
 }
 
 // Every run of the twenty letters that's this long.

@@ -242,3 +242,44 @@ test "a word isn't read as letters" with scenarios {
     }
   })
 }
+
+test "delins spells any letters, and is printed only where it's needed" with scenarios {
+  written = """
+    WT: MKTAAYW
+    V1 = WT + K2delinsDEL
+    V2 = WT + K2DE
+    V3 = V2 + E3EL
+    V4 = WT + K2delinsR A4GLYS
+    V5 = WT + A4delinsALA
+    """
+  printed = """
+    WT: original
+      sequence: MKTAAYW
+
+    V1: resolved, counting from the original or the parent
+      changes from WT: K2delinsDEL
+      sequence: MDELTAAYW
+
+    V2: resolved, counting from the original or the parent
+      changes from WT: K2DE
+      sequence: MDETAAYW
+
+    V3: resolved, counting from the parent
+      changes from WT: K2delinsDEL
+      sequence: MDELTAAYW
+
+    V4: resolved, counting from the original or the parent
+      changes from WT: K2R A4GLYS
+      sequence: MRTGLYSAYW
+
+    V5: resolved, counting from the original or the parent
+      changes from WT: A4delinsALA
+      sequence: MKTALAAYW
+
+    duplicates: V1 V3
+
+    """
+  with_tool(() => {
+    expect run_command("read -", input: written) == CommandResult { stdout: printed }
+  })
+}

@@ -21,6 +21,7 @@ pub type Mistake =
   | bad_sequence
   | no_edits
   | bad_edit(Text)
+  | needs_delins(Text)
   | position_repeated(Position)
 
 pub fn Mistake.message(self) -> Text {
@@ -32,6 +33,9 @@ pub fn Mistake.message(self) -> Text {
     :bad_sequence => "expected a sequence of the twenty amino acids' capital letters"
     :no_edits => "expected an edit after '+'"
     :bad_edit(word) => "\"{word}\" isn't an edit such as K2R, K2del or K2KGG"
+    :needs_delins(word) =>
+      "\"{word}\" looks like a word; write an edit such as K2del, K2KGG or A4G, "
+        + "or put delins after the position if you mean those letters"
     :position_repeated(position) => "position {position} is edited twice"
   }
 }
@@ -205,7 +209,13 @@ fn parse_edits(text: Str) -> Edits {
     invariant every done in words[..at] { done.is_empty() or has_edit(parsed, done) }
 
     if word.is_empty() { continue }
-    (position, change) = edits.parse(word) else fail Mistake.bad_edit(word)
+    (position, change) = edits.parse(word) catch flaw {
+      fail match flaw {
+        :not_an_edit => Mistake.bad_edit(word)
+        :needs_delins => Mistake.needs_delins(word)
+      }
+    }
+
     if parsed.has(position) { fail Mistake.position_repeated(position) }
     parsed[position] = change
   }
@@ -215,5 +225,5 @@ fn parse_edits(text: Str) -> Edits {
 }
 
 spec fn has_edit(parsed: Edits, word: Str) -> Bool {
-  edits.parse(word) is some((position, change)) and parsed.get(position) == change
+  edits.parse(word) returns (position, change) and parsed.get(position) == change
 }

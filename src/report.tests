@@ -28,13 +28,14 @@ test "the printed changes, read as a note on the original, give the printed sequ
 }
 
 test "changes that spell a word are printed with delins, and read back" {
+  ending = each("", "G")
   for start in all_runs(3) {
-    run = start + each("", "G")
+    run = start + ending
 
     // No note has the whole word. It only comes together in the list of changes.
-    written = "WT: MKT\nV1 = WT + K2{run[..2]}\nV2 = V1 + {run[1..2]}3delins{run[1..]} (parent)"
-    changes = "K2{if needs_delins(run) { "delins" } else { "" }}{run}"
-    printed = "  changes from WT: {changes}\n  sequence: M{run}T\n"
+    written = "WT: MKT\nV1 = WT + M1{run[..2]}\nV2 = V1 + {run[1..2]}2delins{run[1..]} (parent)"
+    changes = "M1{if needs_delins(run) { "delins" } else { "" }}{run}"
+    printed = "  changes from WT: {changes}\n  sequence: {run}KT\n"
     expect report_on(written).contains(printed)
     expect report_on("WT: MKT\nAgain = WT + {changes}").contains(printed)
   }
