@@ -283,3 +283,13 @@ test "delins spells any letters, and is printed only where it's needed" with sce
     expect run_command("read -", input: written) == CommandResult { stdout: printed }
   })
 }
+
+test "a # in a parent's name doesn't make the edits vanish" with scenarios {
+  with_tool(() => {
+    written = "WT: MKTAAYW\nV1 = WT + K2R# a comment\nV2 = V1#2 + T3S\n"
+    expect run_command("read -", input: written) == CommandResult {
+      exit_code: 2,
+      stderr: "variants: line 3: '#' directly follows the parent's name; put a space before a comment\n",
+    }
+  })
+}
