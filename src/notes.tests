@@ -134,3 +134,32 @@ test "however its lines end, a file is refused or has all its notes read" {
     }
   }
 }
+
+// The notes in a file, or else its mistakes.
+fn reading(text: Str) -> (List<Note>, List<(Int, Mistake)>) {
+  (parse(text) catch _ { [] }, mistakes(text))
+}
+
+test "a # starts a comment wherever it stands, unless it's stuck to a parent's name" {
+  parent = each("P", "V1.b-2_", "K2R", "parent")
+  gap = each("", " ", "\t")
+  ending = each("", "+K2R", "+ T3S K2R", "(parent)", "+K2del (original)")
+  start = "V2{gap}={gap}"
+  line = "{start}{parent}{gap}{ending}{gap}"
+  for at in 0..=line.size {
+    found = reading("{line[..at]}#{line[at..]}")
+    if start.size < at <= start.size + parent.size {
+      ([], [(1, mistake)]) = found else panic("the # at {at} in {line} was accepted")
+      expect mistake.message().contains("space before a comment")
+    } else {
+      expect found == reading(line[..at])
+    }
+  }
+}
+
+test "a # starts a comment anywhere in an original's line" {
+  line = "WT : MK TA "
+  for at in 0..=line.size {
+    expect reading("{line[..at]}#{line[at..]}") == reading(line[..at])
+  }
+}
