@@ -65,7 +65,8 @@ The exit code is 1 if `read` leaves a variant without a sequence or `compare` fi
 if the notes or the options can't be read, and 3 if output was lost or Python gave no usable answer.
 
 ## Writing notes
-A line is an original, `NAME: SEQUENCE`, or a variant, `NAME = PARENT + EDITS`. `#` starts a comment.
+A line is an original, `NAME: SEQUENCE`, or a variant, `NAME = PARENT + EDITS`. `#` starts a comment,
+but needs a space before it if it follows a parent's name, so `V2 = V1#2 + T3S` is malformed.
 Sequences use the capital letters of the twenty standard amino acids, and positions start at 1.
 Edits are separated by spaces, commas, `/` or `+`.
 

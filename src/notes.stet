@@ -16,6 +16,7 @@ pub data Note { name: Text, body: Body }
 pub type Mistake =
   | not_a_note
   | break_in_comment
+  | comment_on_parent
   | bad_name(Text)
   | name_reused(Text)
   | bad_sequence
@@ -28,6 +29,7 @@ pub fn Mistake.message(self) -> Text {
   match self {
     :not_a_note => "expected NAME: SEQUENCE or NAME = PARENT + EDITS"
     :break_in_comment => "a comment runs on past a line break; end each line with LF or CR LF"
+    :comment_on_parent => "'#' directly follows the parent's name; put a space before a comment"
     :bad_name(name) => "\"{name}\" isn't a name of letters, digits, '_', '-' and '.'"
     :name_reused(name) => "the name {name} is already taken"
     :bad_sequence => "expected a sequence of the twenty amino acids' capital letters"
@@ -60,7 +62,7 @@ spec fn is_bad(lines: [Str], at: Int) -> Bool {
 }
 
 spec fn note_on(line: Str) -> Note? {
-  if has_note(line) and not may_hide_a_note(line) and parse_line(content_of(line)) returns note {
+  if has_note(line) and not may_hide_a_note(line) and parse_line(line) returns note {
     note
   } else {
     none
@@ -105,10 +107,9 @@ pub fn parse(text: Str) -> List<Note> {
       continue
     }
 
-    content = content_of(line)
-    if content.is_empty() { continue }
+    if content_of(line).is_empty() { continue }
 
-    note = parse_line(content) catch mistake {
+    note = parse_line(line) catch mistake {
       bad_lines.push(BadLine { number: at + 1, mistake })
       continue
     }
@@ -147,16 +148,28 @@ fn may_hide_a_note(line: Str) -> Bool {
 fn parse_line(line: Str) -> Note {
   // The name is the one that's written, and only a line with = is a variant.
   claim if succeeds {
-    result.name == line.cut(if line.has('=') { '=' } else { ':' }).0.trim()
-      and (result.body is :variant(_)) == line.has('=')
+    written = content_of(line)
+    result.name == written.cut(if written.has('=') { '=' } else { ':' }).0.trim()
+      and (result.body is :variant(_)) == written.has('=')
   }
 
-  if line.cut('=') is (name, some(recipe)) {
-    return Note { name: parse_name(name), body: :variant(parse_recipe(recipe)) }
+  content = content_of(line)
+  if content.cut('=') is (name, some(recipe)) {
+    note = Note { name: parse_name(name), body: :variant(parse_recipe(recipe)) }
+    if has_comment_on_parent(line, note) { fail Mistake.comment_on_parent }
+    return note
   }
 
-  (name, some(sequence)) = line.cut(':') else fail Mistake.not_a_note
+  (name, some(sequence)) = content.cut(':') else fail Mistake.not_a_note
   Note { name: parse_name(name), body: :original(parse_sequence(sequence)) }
+}
+
+// The # in `V2 = V1#2 + T3S` may be meant as part of the name, and as a comment it hides the edits.
+fn has_comment_on_parent(line: Str, note: Note) -> Bool {
+  note.body is :variant(recipe)
+    and recipe.edits.is_empty()
+    and line.cut('#') is (before, some(_))
+    and before.ends_with(recipe.parent)
 }
 
 fn parse_name(text: Str) -> Text {
