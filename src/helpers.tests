@@ -17,3 +17,14 @@ pub fn needs_delins(replacement: Str) -> Bool {
   whole = "ALA ARG ASN ASP CYS GLN GLY HIS ILE LYS MET PHE SER TER THR TRP TYR VAL"
   replacement.first_bytes(3) is "DEL" | "INS" or whole.words().has(replacement)
 }
+
+// Notes in which each of V1, V2 and so on deletes either A of a pair. Last names every pair.
+pub fn doubtful_pairs(pairs: Int) -> Text {
+  var text = "WT: MK{"AAG".repeat(pairs)}\nV0 = WT + K2del\n", words = ""
+  for number in 1..=pairs {
+    text.add("V{number} = V{number - 1} + A{3 * (pairs - number + 1)}del\n")
+    words.add(" A{3 * number}S")
+  }
+
+  text + "Last = V{pairs} +{words} (original)\n"
+}

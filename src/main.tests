@@ -3,6 +3,7 @@ import glue
 import sim
 import tasks
 import server/scenarios { CommandResult, run_command, write_file }
+import ./helpers { doubtful_pairs }
 import ./old_tool { Entry, Length, OldTool }
 
 const every_outcome = """
@@ -292,4 +293,14 @@ test "a # in a parent's name doesn't make the edits vanish" with scenarios {
       stderr: "variants: line 3: '#' directly follows the parent's name; put a space before a comment\n",
     }
   })
+}
+
+test "a lineage with a billion histories doesn't lose the report" {
+  written = doubtful_pairs(30) + "Other = WT + K2R"
+  printed = tasks.isolated(limits: tasks.Limits { memory: 1 << 26 }, () => {
+    report.text(read_variants(written))
+  })
+
+  expect printed.contains("V10: blocked\n  its parent V9 has too many histories")
+  expect printed.contains("Last: blocked\n") and printed.contains("Other: resolved")
 }
