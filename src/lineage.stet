@@ -37,8 +37,11 @@ pub fn Variant.sequence(self) -> [Letter]? {
 
 data Original { name: Text, chain: Chain }
 
+const max_histories = 256
+
 // What a variant's children start from.
-data Heritage { original: Frozen<Original>, chains: List<Chain> }
+type Heritage { original: Frozen<Original>, chains: List<Chain> }
+  claim @chains.size <= max_histories  // So the work for a note can't grow with its lineage.
 
 pub fn follow(all_notes: [Note]) -> List<Variant> {
   claim result.size == all_notes.size
