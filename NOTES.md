@@ -11,10 +11,6 @@
 - **Can a child settle which of two equal letters went?** Today it can. If V2 lost either A4 or A5,
   then `V2 + A4G (original)` is resolved, even where V2's changes say A4del. So is a sibling with
   A5G, although both letters can't have survived. We could flag such children instead.
-- **Should there be a limit on those possibilities?** They can double with each such note, and about
-  twenty in one lineage take gigabytes (README.md). If memory runs out, there's no report at all. One
-  note can really mean that many sequences, so the only full cure is to give up on a variant at some
-  limit, and ask for its ancestors' numbering. The spec has no such outcome, so there's no limit.
 - **Might a note that counts from the original also claim the original's letter,** as with A3S after
   A3G? We say no. But if that note happens to fit counting from the parent, it's resolved that way,
   and edits another A with no warning. We could call it ambiguous.
@@ -33,7 +29,8 @@
    original, they're accepted and give exactly that variant's sequence.
 5. On simple substitutions, the command gives the same answers as the old Python reader, in any file
    that it doesn't refuse as malformed.
-6. No variant goes missing: each one is reported with its sequence, or with why it has none.
+6. No variant goes missing. However many histories its lineage has, each one is reported with its
+   sequence, or with why it has none.
 
 ## Other rules that a user would notice
 - A claimed letter is checked against the parent, in either numbering. After A4G, a child writes G4S.
@@ -42,6 +39,8 @@
 - An edit's position stays with the first copy of the claimed letter in its replacement, or else
   goes to the replacement's first letter. It's the same with `delins`.
 - A note that states its numbering is read only that way, even if only the other would fit.
+- Too many histories block every child, even one that's marked `(parent)` or has no edits. The
+  positions that a descendant names count even if it ends up with no sequence.
 - In a list of changes, inserted letters go with the surviving position before them, or with
   position 1 if there's none.
 - Changes follow a variant's history, so duplicates may list different ones. If a note gives the

@@ -58,8 +58,14 @@ the doubt is in an ancestor's insertion or deletion, so state that note's number
 | resolved | Its note fits, and every way that fits gives the same sequence. |
 | ambiguous | Its note fits in ways that give different sequences. |
 | mismatched | No way to read its note finds all the letters that it claims. |
-| blocked | Its parent has no sequence. |
+| blocked | Its parent has no sequence, or has more than 256 histories (see below). |
 | orphaned | Its parent isn't on an earlier line. |
+
+A note that inserts or deletes among equal letters may give the same sequence in both numberings.
+Its variant then has two *histories*, and each such note in a lineage can double them. Two histories
+count as different only if they disagree on where an original position is, or whether it survives,
+and a descendant's note that isn't marked `(parent)` names that position. A variant with more than
+256 is still resolved, but its children are blocked until you state the numbering in its lineage.
 
 The exit code is 1 if `read` leaves a variant without a sequence or `compare` finds a difference, 2
 if the notes or the options can't be read, and 3 if output was lost or Python gave no usable answer.
@@ -99,7 +105,7 @@ Proved, for one note and its parent:
 
 Proved, for a whole file of notes, however many generations it has:
 - Each note gets one outcome, in order. A variant is orphaned exactly when its parent isn't on an
-  earlier line, and blocked exactly when that parent has no sequence.
+  earlier line, and blocked exactly when that parent has no sequence or too many histories.
 - Any other variant gets exactly the sequences that its histories give, with the numberings that
   give each. It's resolved if there's one, ambiguous if there are more, and mismatched if there's none.
   So no sequence is a guess, although the program keeps only some of the histories.
@@ -129,10 +135,6 @@ Only tested:
 - That the two readers do agree on substitutions, and all of the Python.
 
 ## Time and memory
-`read` takes about a second and 600 MB for 100,000 variants of 275 letters. Two kinds of lineage cost
-far more, and if memory runs out there's no report.
-- A note that inserts or deletes among equal letters, even just two, may give the same sequence in
-  both numberings. Each such note can double the histories, if later notes name those positions. In
-  a 275-letter enzyme, 16 of them in one lineage took 1.2 GB, and 19 took 4 GB and 12 seconds.
-  Stating their numbering avoids that.
+`read` takes about a second and 600 MB for 100,000 variants of 275 letters. If memory runs out
+there's no report.
 - A single line of 10,000 generations that each name a different position took 2 GB.

@@ -34,6 +34,26 @@ pub fn parents(all_notes: [Note]) -> List<Size?> {
   found
 }
 
+// Whether a descendant's note that isn't marked `(parent)` names this position.
+pub spec fn is_named_below(all_notes: [Note], at: Int, position: Position) -> Bool {
+  decreases all_notes.size - at
+
+  any child in at + 1..all_notes.size {
+    parent_of(all_notes, child) == at
+      and (names(all_notes[child], position) or is_named_below(all_notes, child, position))
+  }
+}
+
+pub spec fn names(note: Note, position: Position) -> Bool {
+  note.body is :variant(recipe) and recipe.stated != :parent and recipe.edits.has(position)
+}
+
+pub spec fn are_named_below(all_notes: [Note], at: Int, named: Set<Position>) -> Bool {
+  every position: Position {
+    named.has(position) == is_named_below(all_notes, at, position)
+  }
+}
+
 // Whether `above` has each position that a note, or anything `below` it, may count from the
 // original.
 pub spec fn covers(above: Set<Position>, recipe: Recipe, below: Set<Position>) -> Bool {
@@ -60,10 +80,19 @@ pub fn positions_named_by_descendants(
   proved require every at, parent in parent_indexes { parent == parent_of(all_notes, at) }
   claim result.size == all_notes.size
   claim every at in 0..all_notes.size { is_passed_up(all_notes, result, at) }
+  claim every at, positions in result { are_named_below(all_notes, at, positions) }
 
   var named = List.filled(all_notes.size, Set<Position>())
   for at, note in reverse all_notes {
     invariant every done in at..all_notes.size { is_passed_up(all_notes, named, done) }
+    invariant every above in 0..all_notes.size {
+      every position: Position {
+        named[above].has(position) == any child in at..all_notes.size {
+          parent_of(all_notes, child) == above
+            and (names(all_notes[child], position) or is_named_below(all_notes, child, position))
+        }
+      }
+    }
 
     :variant(recipe) = note.body else continue
     parent = parent_indexes[at] else continue

@@ -3,7 +3,7 @@
 // could tell apart are kept.
 part proofs/histories
 
-import ./ancestry { covers, parent_of }
+import ./ancestry { covers, is_named_below, parent_of }
 import ./chains { Chain, Residue, edit_to, edited, successors, tracked }
 import ./edits { Edits, Letter, Position }
 import ./notes { Note, Numbering, Recipe }
@@ -23,6 +23,32 @@ pub spec fn is_history(all_notes: [Note], at: Int, chain: Chain) -> Bool {
         and any numbering: Numbering { leads_to(recipe, before, numbering, chain) }
     }
   }
+}
+
+// Whether a note has more than `limit` histories that all count as different.
+pub spec fn has_more_histories(all_notes: [Note], at: Int, limit: Int) -> Bool {
+  any chains: List<Chain> {
+    chains.size > limit and are_different_histories(all_notes, at, chains)
+  }
+}
+
+pub spec fn are_different_histories(all_notes: [Note], at: Int, chains: [Chain]) -> Bool {
+  (every chain in chains { is_history(all_notes, at, chain) }) and every later in 0..chains.size {
+    every earlier in 0..later { disagree(all_notes, at, chains[earlier], chains[later]) }
+  }
+}
+
+// Whether two histories disagree on where a position that a descendant names is, or whether it
+// survives.
+pub spec fn disagree(all_notes: [Note], at: Int, a: Chain, b: Chain) -> Bool {
+  any position: Position {
+    is_named_below(all_notes, at, position)
+      and any index: Size { is_at(a, position, index) != is_at(b, position, index) }
+  }
+}
+
+pub spec fn is_at(chain: Chain, position: Position, index: Size) -> Bool {
+  index < chain.residues.size and chain.residues[index].origin == position
 }
 
 // Whether a variant's note, read in this numbering, turns some history of its parent into

@@ -5,7 +5,7 @@ import ./ancestry { parent_of, root_of }
 import ./chains { Chain, edited }
 import ./changes
 import ./edits { Edits, Letter, Position }
-import ./histories { are_children, can_mean, gives, is_history, stand_for_all }
+import ./histories { are_children, can_mean, gives, has_more_histories, is_history, stand_for_all }
 import ./notes { Note, Numbering, Recipe }
 import ./verdicts { Reading, Refusal, can_give }
 
@@ -17,12 +17,15 @@ pub data Candidate {
   changes: Edits,               // How it differs from that original.
 }
 
+// Why a note can't be judged.
+pub type Obstacle = no_sequence(parent: Text) | too_many_histories(parent: Text)
+
 pub type Outcome =
   | original(List<Letter>)
   | resolved(Candidate)
   | ambiguous(List<Candidate>)
   | mismatched(List<Refusal>)
-  | blocked(parent: Text)   // The parent has no sequence.
+  | blocked(Obstacle)
   | orphaned(parent: Text)  // The parent isn't on an earlier line.
 
 pub data Variant { name: Text, outcome: Outcome }
@@ -39,14 +42,17 @@ data Original { name: Text, chain: Chain }
 
 const max_histories = 256
 
+// Tests lower the limit, so that short lineages reach it.
+pub type Limit = Int where 1 <= it <= max_histories
+
 // What a variant's children start from.
 type Heritage { original: Frozen<Original>, chains: List<Chain> }
   claim @chains.size <= max_histories  // So the work for a note can't grow with its lineage.
 
-pub fn follow(all_notes: [Note]) -> List<Variant> {
+pub fn follow(all_notes: [Note], limit: Limit = max_histories) -> List<Variant> {
   claim result.size == all_notes.size
   claim every at, note in all_notes { result[at].name == note.name }
-  claim every at in 0..all_notes.size { has_right_kind(all_notes, result, at) }
+  claim every at in 0..all_notes.size { has_right_kind(all_notes, result, at, limit) }
   claim every at, variant in result {
     every candidate in variant.outcome.candidates() {
       comes_from_parent(all_notes, result, at, candidate.letters)
@@ -78,9 +84,9 @@ pub fn follow(all_notes: [Note]) -> List<Variant> {
   var variants = List<Variant>(), heritages = List<Heritage?>()
   for at, note in all_notes {
     invariant variants.size == at and heritages.size == at
-    invariant every done in 0..at { is_reported_rightly(all_notes, variants, done) }
+    invariant every done in 0..at { is_reported_rightly(all_notes, variants, done, limit) }
     invariant every done in 0..at {
-      hands_down(all_notes, done, variants[done], heritages[done], named[done])
+      hands_down(all_notes, done, variants[done], heritages[done], named[done], limit)
     }
 
     (outcome, heritage) = match note.body {
@@ -88,11 +94,17 @@ pub fn follow(all_notes: [Note]) -> List<Variant> {
       :variant(recipe) => match parents[at] {
         none => (:orphaned(recipe.parent), none)
         some(parent) => match heritages[parent] {
-          none => (:blocked(recipe.parent), none)
+          none if variants[parent].sequence() is none =>
+            (:blocked(:no_sequence(recipe.parent)), none)
+          none => (:blocked(:too_many_histories(recipe.parent)), none)
           some(inherited) => {
-            derived = derive(recipe, inherited, named[at])
-            proof holds_for_every_history(all_notes, named, at, inherited.chains, derived)
-            derived
+            (judged, chains) = derive(recipe, inherited, named[at])
+            proof holds_for_every_history(all_notes, named, at, inherited.chains, judged, chains)
+            if 1 <= chains.size <= limit {
+              (judged, Heritage { original: inherited.original, chains })
+            } else {
+              (judged, none)
+            }
           }
         }
       }
@@ -110,19 +122,19 @@ fn begin(name: Str, letters: [Letter]) -> (Outcome, Heritage?) {
   (:original(letters), Heritage { original: Frozen.of(Original { name, chain }), chains: [chain] })
 }
 
-fn derive(recipe: Recipe, parent: Heritage, named: Set<Position>) -> (Outcome, Heritage?) {
+// Returns the note's outcome, and a chain for each history that descendants could tell apart.
+fn derive(recipe: Recipe, parent: Heritage, named: Set<Position>) -> (Outcome, List<Chain>) {
   // A variant has something to hand down only if it's resolved.
-  claim (result.0 is :resolved(_)) == (result.1 is not none)
+  claim (result.0 is :resolved(_)) == (result.1.size > 0)
 
   // The sequence that's reported is one that the note gives, and is the one that children start
   // from.
-  claim if result.0 is :resolved(candidate) and result.1 is some(heritage) {
+  claim if result.0 is :resolved(candidate) {
     can_give(recipe, parent.chains, candidate.letters)
-      and every chain in heritage.chains { chain.letters() == candidate.letters }
+      and every chain in result.1 { chain.letters() == candidate.letters }
   }
 
   claim result.0 is :resolved(_) | :ambiguous(_) | :mismatched(_)
-  claim if result.1 is some(heritage) { heritage.original == parent.original }
   claim every candidate in result.0.candidates() {
     can_give(recipe, parent.chains, candidate.letters)
       and candidate.original == parent.original.name
@@ -131,20 +143,15 @@ fn derive(recipe: Recipe, parent: Heritage, named: Set<Position>) -> (Outcome, H
 
   claim if result.0 is :ambiguous(candidates) { are_rivals(candidates) }
   claim are_meanings(result.0.candidates(), recipe, parent.chains)
-  claim if result.1 is some(heritage) {
-    heritage.chains.size > 0 and are_children(heritage.chains, recipe, parent.chains, named)
-  }
+  claim if result.1.size > 0 { are_children(result.1, recipe, parent.chains, named) }
 
   match verdicts.judge(recipe, parent.chains) {
     :resolved(readings) => {
       chains = histories.distinct_chains(readings, named)
-      (
-        :resolved(candidate_of(readings, parent.original)),
-        Heritage { original: parent.original, chains },
-      )
+      (:resolved(candidate_of(readings, parent.original)), chains)
     }
-    :ambiguous(readings) => (:ambiguous(candidates_of(readings, parent.original)), none)
-    :mismatched(refusals) => (:mismatched(refusals), none)
+    :ambiguous(readings) => (:ambiguous(candidates_of(readings, parent.original)), [])
+    :mismatched(refusals) => (:mismatched(refusals), [])
   }
 }
 

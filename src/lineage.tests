@@ -1,4 +1,5 @@
 import ./edits { letters_text }
+import ./helpers { doubtful_pairs }
 import ./old_tool { OldTool }
 
 // An outcome's kind, and its sequences in alphabetical order.
@@ -9,7 +10,8 @@ fn summary(outcome: Outcome) -> Text {
     :ambiguous(candidates) =>
       candidates.map(each => letters_text(each.letters)).sorted().join(" or ")
     :mismatched(_) => "mismatched"
-    :blocked(_) => "blocked"
+    :blocked(:no_sequence(_)) => "blocked"
+    :blocked(:too_many_histories(_)) => "too many"
     :orphaned(_) => "orphaned"
   }
 }
@@ -33,8 +35,8 @@ fn shown(candidate: Candidate) -> Text {
   "{letters_text(candidate.letters)} by {candidate.numberings}, {candidate.original} + {listed}"
 }
 
-fn details(lines: [Str]) -> List<Text> {
-  follow(notes.parse(lines.join("\n"))).map(variant => detail(variant.outcome))
+fn details(lines: [Str], limit: Limit = max_histories) -> List<Text> {
+  follow(notes.parse(lines.join("\n")), limit).map(variant => detail(variant.outcome))
 }
 
 test "positions are followed through generations of insertions and deletions" {
@@ -105,6 +107,38 @@ test "forty generations that each fit both ways don't each double the work" {
   }
 
   expect summaries(text.lines())[40] == "M" + "A".repeat(261)
+}
+
+// Once 300 letters have gone, each insertion may be before A302 or after it, and so adds one
+// history. Returns the summaries of the last of those variants, and of its descendants.
+fn after_insertions(count: Int, descendants: [Str]) -> List<Text> {
+  var text = "WT: {"K".repeat(300)}{"A".repeat(302)}\nV0 = WT +"
+  for position in 1..=300 { text.add(" K{position}del") }
+  for number in 1..=count { text.add("\nV{number} = V{number - 1} + A301AA") }
+  text.add("\nP = V{count}\n{descendants.join("\n")}")
+  summaries(text.lines())[count + 1..]
+}
+
+test "a variant's children are blocked from its 257th history on" {
+  run = "A".repeat(302 + 255)
+  expect after_insertions(255, ["C = P + A302del (original)"]) == [run, run, run[1..]]
+  expect after_insertions(256, ["C = P + A302del (original)"]) == [run + "A", "too many", "blocked"]
+}
+
+test "histories don't count unless a descendant may count from the original to tell them apart" {
+  others = each("C = P + A302del (parent)", "C = P + A301del", "Cousin = V0 + A302del")
+  expect after_insertions(256, [others])[1] == "A".repeat(302 + 256)
+}
+
+test "too many histories block every child, whatever its note says" {
+  expect summaries(
+    (doubtful_pairs(9) + "A = V9 + M1L (parent)\nB = V9\nC = V9 + W1L").lines()
+  )[11..] == ["too many", "too many", "too many", "too many"]
+}
+
+test "stating the numbering in the lineage lifts the block" {
+  written = doubtful_pairs(9).replace("A27del", "A27del (parent)")
+  expect summaries(written.lines()).last() == "M" + "SG".repeat(9)
 }
 
 test "a made-up variant gets the sequence that Python's writer meant, or no sequence" {
@@ -212,40 +246,67 @@ fn model_step(
   (meanings[0], ways.map(way => way.1))
 }
 
-fn check_against_model(original: Str, steps: [Step]) {
+fn changes_in(step: Step) -> List<(Spot, Change)> {
+  if step.second is some(second) and second.0 != step.first.0 {
+    [step.first, second]
+  } else {
+    [step.first]
+  }
+}
+
+// The step at index `at` makes the variant numbered `at + 1`.
+fn model_parent(steps: [Step], at: Int) -> Int { max(at + 1 - steps[at].back, 0) }
+
+// Worlds count as different if they disagree on a spot that a descendant may count from the
+// original.
+fn model_count(steps: [Step], variant: Int, worlds: [World]) -> Int {
+  var family = Set.of([variant]), spots = List<Spot>()
+  for at, step in steps {
+    if not family.has(model_parent(steps, at)) { continue }
+    family.add(at + 1)
+    if step.stated != :parent { spots.append(changes_in(step).map(change => change.0)) }
+  }
+
+  Set.of(worlds.map(world => spots.map(spot => world.find_where(cell => cell.1 == spot)))).size
+}
+
+fn check_against_model(original: Str, steps: [Step], limit: Limit = max_histories) {
   var lines: List<Text> = ["V0: {original}"], expected: List<Text> = [original]
   var worlds: List<List<World>> = [[List.filled_by(original.size, at => (original[at], at + 1))]]
-  for step in steps {
-    var changes: List<(Spot, Change)> = [step.first]
-    if step.second is some(second) and second.0 != step.first.0 { changes.push(second) }
+  for at, step in steps {
+    changes = changes_in(step)
     words = changes.map(((spot, change)) => {
       "{Char(change.claimed)}{spot}{if change.replacement == "" { "del" } else { change.replacement }}"
     })
 
-    parent = max(lines.size - step.back, 0)
+    parent = model_parent(steps, at)
     tag: Text = if step.stated is some(numbering) { "({numbering})" } else { "" }
     lines.push("V{lines.size} = V{parent} + {words.join(" ")} {tag}")
+    if model_count(steps, parent, worlds[parent]) > limit {
+      expected.push("too many")
+      worlds.push([])
+      continue
+    }
+
     (outcome, children) = model_step(original, worlds[parent], changes, step.stated)
     expected.push(outcome)
     worlds.push(children)
   }
 
-  expect details(lines.map(line => line[..])) == expected
+  expect details(lines.map(line => line[..]), limit) == expected
 }
 
 test "lineages agree with a model that tries every history" (steps: Steps) {
-  check_against_model(each("AAAAAA", "GAAAGA"), steps)
+  check_against_model(each("AAAAAA", "GAAAGA"), steps, limit: each(1, 2, max_histories))
 }
 
 test "every short lineage agrees with the model" {
   first = (each(1, 3), each(Change.delete, Change.double))
+  limit: Limit = each(1, max_histories)
   for second in every_step() {
     for third in every_step() {
-      check_against_model("AAAAGA", [
-        Step { back: 1, first, second: none, stated: none },
-        second,
-        third,
-      ])
+      steps = [Step { back: 1, first, second: none, stated: none }, second, third]
+      check_against_model("AAAAGA", steps, limit)
     }
   }
 }

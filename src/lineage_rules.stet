@@ -9,8 +9,9 @@ pub spec fn Outcome.candidates(self) -> [Candidate] {
   }
 }
 
-// A note is judged exactly when the parent that it names is on an earlier line and has a sequence.
-pub spec fn has_right_kind(all_notes: [Note], variants: [Variant], at: Int) -> Bool {
+// A note is judged exactly when the parent that it names is on an earlier line, has a sequence, and
+// has no more histories than the limit.
+pub spec fn has_right_kind(all_notes: [Note], variants: [Variant], at: Int, limit: Int) -> Bool {
   require 0 <= at < variants.size <= all_notes.size
 
   outcome = variants[at].outcome
@@ -19,7 +20,9 @@ pub spec fn has_right_kind(all_notes: [Note], variants: [Variant], at: Int) -> B
     :variant(recipe) => match parent_of(all_notes, at) {
       none => outcome is :orphaned(name) and name == recipe.parent
       some(parent) => if variants[parent].sequence() is none {
-        outcome is :blocked(name) and name == recipe.parent
+        outcome is :blocked(:no_sequence(name)) and name == recipe.parent
+      } else if has_more_histories(all_notes, parent, limit) {
+        outcome is :blocked(:too_many_histories(name)) and name == recipe.parent
       } else {
         outcome is :resolved(_) | :ambiguous(_) | :mismatched(_)
       }

@@ -34,7 +34,9 @@ fn describe(outcome: Outcome) -> Text {
     :ambiguous(candidates) => "ambiguous\n"
       + candidates.map(each => "  {describe_candidate(each, indent: "    ")}").join("")
     :mismatched(refusals) => "mismatched\n" + refusals.map(describe_refusal).join("")
-    :blocked(parent) => "blocked\n  its parent {parent} has no sequence\n"
+    :blocked(:no_sequence(parent)) => "blocked\n  its parent {parent} has no sequence\n"
+    :blocked(:too_many_histories(parent)) =>
+      "blocked\n  its parent {parent} has too many histories; state the numbering in its lineage\n"
     :orphaned(parent) => "orphaned\n  its parent {parent} isn't on an earlier line\n"
   }
 }

@@ -1,12 +1,12 @@
 // What `follow` knows of each note that it has passed, and how that carries on to the next.
 part of lineage
 
-spec fn is_reported_rightly(all_notes: [Note], variants: [Variant], at: Int) -> Bool {
+spec fn is_reported_rightly(all_notes: [Note], variants: [Variant], at: Int, limit: Int) -> Bool {
   require 0 <= at < variants.size <= all_notes.size
 
   outcome = variants[at].outcome
   variants[at].name == all_notes[at].name
-    and has_right_kind(all_notes, variants, at)
+    and has_right_kind(all_notes, variants, at, limit)
     and (outcome is :blocked(_) or has_every_meaning(all_notes, at, outcome.candidates()))
     and (outcome is not :ambiguous(_) or are_rivals(outcome.candidates()))
     and every candidate in outcome.candidates() {
@@ -15,16 +15,20 @@ spec fn is_reported_rightly(all_notes: [Note], variants: [Variant], at: Int) -> 
     }
 }
 
-// A variant hands something down exactly if it has a sequence: its histories, and its original.
+// A variant hands down its histories and its original exactly if it has a sequence, and no more
+// histories than the limit.
 spec fn hands_down(
   all_notes: [Note],
   at: Int,
   variant: Variant,
   handed: Heritage?,
   named: Set<Position>,
+  limit: Int,
 ) -> Bool {
-  heritage = handed else return variant.sequence() is none
+  heritage =
+    handed else return variant.sequence() is none or has_more_histories(all_notes, at, limit)
   variant.sequence() is some(letters)
+    and not has_more_histories(all_notes, at, limit)
     and heritage.chains.size > 0
     and (every chain in heritage.chains { chain.letters() == letters })
     and stand_for_all(heritage.chains, all_notes, at, named)
@@ -69,16 +73,17 @@ proof fn holds_for_every_history(
   named: [Set<Position>],
   at: Int,
   kept: [Chain],
-  derived: (Outcome, Heritage?),
+  outcome: Outcome,
+  children: [Chain],
 ) {
   require 0 <= at < all_notes.size == named.size, ancestry.is_passed_up(all_notes, named, at)
   require all_notes[at].body is :variant(recipe)
     and parent_of(all_notes, at) is some(parent)
     and stand_for_all(kept, all_notes, parent, named[parent])
-    and are_meanings(derived.0.candidates(), recipe, kept)
-    and if derived.1 is some(heritage) { are_children(heritage.chains, recipe, kept, named[at]) }
-  claim has_every_meaning(all_notes, at, derived.0.candidates())
-  claim if derived.1 is some(heritage) { stand_for_all(heritage.chains, all_notes, at, named[at]) }
+    and are_meanings(outcome.candidates(), recipe, kept)
+    and if children.size > 0 { are_children(children, recipe, kept, named[at]) }
+  claim has_every_meaning(all_notes, at, outcome.candidates())
+  claim if children.size > 0 { stand_for_all(children, all_notes, at, named[at]) }
 
   :variant(recipe) = all_notes[at].body else return
   parent = parent_of(all_notes, at) else return
@@ -101,14 +106,14 @@ proof fn holds_for_every_history(
     )
   }
 
-  if derived.1 is some(heritage) {
+  if children.size > 0 {
     histories.children_stand_for_all(
       all_notes,
       at,
       recipe,
       parent,
       kept,
-      heritage.chains,
+      children,
       named[parent],
       named[at],
     )
