@@ -34,6 +34,20 @@ pub fn parents(all_notes: [Note]) -> List<Size?> {
   found
 }
 
+// The last child of each note that has any.
+pub fn last_children(parent_indexes: [Size?]) -> Map<Size, Size> {
+  claim every at, found in parent_indexes {
+    if found is some(parent) { result.get(parent) is some(last) and at <= last }
+  }
+
+  var children = Map<Size, Size>()
+  for at, found in parent_indexes {
+    if found is some(parent) { children[parent] = at }
+  }
+
+  children
+}
+
 // Whether a descendant's note that isn't marked `(parent)` names this position.
 pub spec fn is_named_below(all_notes: [Note], at: Int, position: Position) -> Bool {
   decreases all_notes.size - at

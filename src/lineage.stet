@@ -81,12 +81,15 @@ pub fn follow(all_notes: [Note], limit: Limit = max_histories) -> List<Variant> 
 
   parents = ancestry.parents(all_notes)
   named = ancestry.positions_named_by_descendants(all_notes, parents)
+  last_children = ancestry.last_children(parents)
   var variants = List<Variant>(), heritages = List<Heritage?>()
   for at, note in all_notes {
     invariant variants.size == at and heritages.size == at
     invariant every done in 0..at { is_reported_rightly(all_notes, variants, done, limit) }
     invariant every done in 0..at {
-      hands_down(all_notes, done, variants[done], heritages[done], named[done], limit)
+      if last_children.get(done) is some(child) and child >= at {
+        hands_down(all_notes, done, variants[done], heritages[done], named[done], limit)
+      }
     }
 
     (outcome, heritage) = match note.body {
@@ -109,6 +112,9 @@ pub fn follow(all_notes: [Note], limit: Limit = max_histories) -> List<Variant> 
         }
       }
     }
+
+    // Histories can take far more memory than a report, so they go once no child needs them.
+    if parents[at] is some(parent) and last_children.get(parent) == at { heritages[parent] = none }
 
     heritages.push(heritage)
     variants.push(Variant { name: note.name, outcome })

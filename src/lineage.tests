@@ -1,3 +1,4 @@
+import tasks
 import ./edits { letters_text }
 import ./helpers { doubtful_pairs }
 import ./old_tool { OldTool }
@@ -139,6 +140,14 @@ test "too many histories block every child, whatever its note says" {
 test "stating the numbering in the lineage lifts the block" {
   written = doubtful_pairs(9).replace("A27del", "A27del (parent)")
   expect summaries(written.lines()).last() == "M" + "SG".repeat(9)
+}
+
+test "a long lineage doesn't keep every generation's histories" {
+  var renamings = ""
+  for number in 9..=500 { renamings.add("V{number} = V{number - 1}\n") }
+  written = doubtful_pairs(8).replace("Last = V8", "{renamings}Last = V500")
+  found = tasks.isolated(limits: tasks.Limits { memory: 1 << 23 }, () => summaries(written.lines()))
+  expect found.last() == "M" + "SG".repeat(8)
 }
 
 test "a made-up variant gets the sequence that Python's writer meant, or no sequence" {

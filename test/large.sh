@@ -19,3 +19,20 @@ awk 'BEGIN {
 }' > deep
 "$PROGRAM" read deep > out
 test "$(grep -c 'sequence: MKTAY$' out)" = 10001
+
+# Nineteen notes each delete either of two A's in a 275-letter enzyme, and a descendant names them all.
+awk 'BEGIN {
+  for (i = 1; i <= 91; i++) pairs = pairs "AAG"
+  print "WT: MK" pairs "\nV0 = WT + K2del"
+  for (i = 1; i <= 19; i++) {
+    print "V" i " = V" i - 1 " + A" 3 * (20 - i) "del"
+    named = named " A" 3 * i "S"
+  }
+  print "Last = V19 +" named " (original)"
+}' > doubtful
+code=0
+"$PROGRAM" read doubtful > out 2> err || code=$?
+test "$code" = 1
+test "$(grep -c ': resolved' out)" = 10
+test "$(grep -c ': blocked' out)" = 11
+grep -q 'its parent V9 has too many histories' out
