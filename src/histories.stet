@@ -3,7 +3,7 @@
 // could tell apart are kept.
 part proofs/histories
 
-import ./ancestry { covers, is_named_below, parent_of }
+import ./ancestry { are_named_below, covers, is_named_below, parent_of }
 import ./chains { Chain, Residue, edit_to, edited, successors, tracked }
 import ./edits { Edits, Letter, Position }
 import ./notes { Note, Numbering, Recipe }
@@ -90,6 +90,14 @@ pub spec fn has_alike(kept: [Chain], chain: Chain, named: Set<Position>) -> Bool
   any each in kept { are_alike(chain.residues, each.residues, named) }
 }
 
+pub spec fn are_all_unlike(chains: [Chain], named: Set<Position>) -> Bool {
+  every later in 0..chains.size {
+    every earlier in 0..later {
+      not are_alike(chains[earlier].residues, chains[later].residues, named)
+    }
+  }
+}
+
 // Whether `children` all come from `parents`, and have one like each chain that does.
 pub spec fn are_children(
   children: [Chain],
@@ -125,6 +133,7 @@ pub fn distinct_chains(readings: [Reading], named: Set<Position>) -> List<Chain>
   }
 
   claim every reading in readings { has_alike(result, reading.chain, named) }
+  claim are_all_unlike(result, named)
 
   var chains = List<Chain>(), seen = Set<List<(Position, Size)>>()
   for at, reading in readings {
@@ -135,6 +144,10 @@ pub fn distinct_chains(readings: [Reading], named: Set<Position>) -> List<Chain>
     }
 
     invariant every done in readings[..at] { has_alike(chains, done.chain, named) }
+    invariant are_all_unlike(chains, named)
+    invariant every chain in chains {
+      any places in seen { are_places(places, chain, named) }
+    }
 
     places = places_of(reading.chain, named)
     prove every chain in chains {
@@ -143,6 +156,17 @@ pub fn distinct_chains(readings: [Reading], named: Set<Position>) -> List<Chain>
       }
     } by {
       same_places_are_alike(places, reading.chain, chain, named)
+    }
+
+    prove every chain in chains {
+      every others in seen {
+        if are_places(others, chain, named)
+            and are_alike(chain.residues, reading.chain.residues, named) {
+          others == places
+        }
+      }
+    } by {
+      alike_chains_have_same_places(others, places, chain, reading.chain, named)
     }
 
     if not seen.has(places) { chains.push(reading.chain) }
@@ -165,9 +189,8 @@ fn places_of(chain: Chain, named: Set<Position>) -> List<(Position, Size)> {
 }
 
 spec fn are_places(places: [(Position, Size)], chain: Chain, named: Set<Position>) -> Bool {
-  (every place in places {
-    chain.residues.get(place.1) is some(residue) and residue.origin == place.0
-  })
+  places.strictly_sorted((a, b) => a.1 < b.1)
+    and (every place in places { named.has(place.0) and is_at(chain, place.0, place.1) })
     and every at, residue in chain.residues {
       if is_named(residue, named) {
         any place in places { place.1 == at }

@@ -5,7 +5,9 @@ import ./ancestry { parent_of, root_of }
 import ./chains { Chain, edited }
 import ./changes
 import ./edits { Edits, Letter, Position }
-import ./histories { are_children, can_mean, gives, has_more_histories, is_history, stand_for_all }
+import ./histories {
+  are_all_unlike, are_children, can_mean, gives, has_more_histories, is_history, stand_for_all,
+}
 import ./notes { Note, Numbering, Recipe }
 import ./verdicts { Reading, Refusal, can_give }
 
@@ -72,11 +74,7 @@ pub fn follow(all_notes: [Note], limit: Limit = max_histories) -> List<Variant> 
 
   // A sequence is never a guess, whichever numbering each ancestor's note was written in.
   claim every at, variant in result {
-    if variant.sequence() is some(letters) {
-      (any chain: Chain { is_history(all_notes, at, chain) }) and every chain: Chain {
-        if is_history(all_notes, at, chain) { chain.letters() == letters }
-      }
-    }
+    if variant.sequence() is some(letters) { is_certain(all_notes, at, letters) }
   }
 
   parents = ancestry.parents(all_notes)
@@ -93,7 +91,10 @@ pub fn follow(all_notes: [Note], limit: Limit = max_histories) -> List<Variant> 
     }
 
     (outcome, heritage) = match note.body {
-      :original(letters) => begin(note.name, letters)
+      :original(letters) => {
+        proof histories.an_original_has_one_history(all_notes, at, limit)
+        begin(note.name, letters)
+      }
       :variant(recipe) => match parents[at] {
         none => (:orphaned(recipe.parent), none)
         some(parent) => match heritages[parent] {
@@ -103,6 +104,17 @@ pub fn follow(all_notes: [Note], limit: Limit = max_histories) -> List<Variant> 
           some(inherited) => {
             (judged, chains) = derive(recipe, inherited, named[at])
             proof holds_for_every_history(all_notes, named, at, inherited.chains, judged, chains)
+            prove hands_down(all_notes, parent, variants[parent], inherited, named[parent], limit)
+            prove every candidate in judged.candidates() {
+              comes_from_original(all_notes, at, candidate)
+            }
+
+            prove if chains.size > 0 {
+              has_more_histories(all_notes, at, limit) == (chains.size > limit)
+            } by {
+              histories.kept_chains_are_the_count(all_notes, at, chains, named[at], limit)
+            }
+
             if 1 <= chains.size <= limit {
               (judged, Heritage { original: inherited.original, chains })
             } else {
@@ -118,6 +130,12 @@ pub fn follow(all_notes: [Note], limit: Limit = max_histories) -> List<Variant> 
 
     heritages.push(heritage)
     variants.push(Variant { name: note.name, outcome })
+    prove every done in 0..at { is_reported_rightly(all_notes, variants, done, limit) }
+    prove every candidate in variants[at].outcome.candidates() {
+      comes_from_parent(all_notes, variants, at, candidate.letters)
+    }
+
+    prove is_reported_rightly(all_notes, variants, at, limit)
   }
 
   variants
@@ -150,6 +168,7 @@ fn derive(recipe: Recipe, parent: Heritage, named: Set<Position>) -> (Outcome, L
   claim if result.0 is :ambiguous(candidates) { are_rivals(candidates) }
   claim are_meanings(result.0.candidates(), recipe, parent.chains)
   claim if result.1.size > 0 { are_children(result.1, recipe, parent.chains, named) }
+  claim are_all_unlike(result.1, named)
 
   match verdicts.judge(recipe, parent.chains) {
     :resolved(readings) => {

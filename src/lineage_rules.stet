@@ -78,6 +78,13 @@ pub spec fn has_every_meaning(all_notes: [Note], at: Int, candidates: [Candidate
     }
 }
 
+// Whether a note has a history, and they all give these letters.
+pub spec fn is_certain(all_notes: [Note], at: Int, letters: [Letter]) -> Bool {
+  (any chain: Chain { is_history(all_notes, at, chain) }) and every chain: Chain {
+    if is_history(all_notes, at, chain) { chain.letters() == letters }
+  }
+}
+
 // Whether there are several candidates, and no two have the same sequence.
 pub spec fn are_rivals(candidates: [Candidate]) -> Bool {
   candidates.size >= 2 and every later in 0..candidates.size {

@@ -11,6 +11,24 @@ proof fn same_places_are_alike(
   claim are_alike(a.residues, b.residues, named)
 }
 
+proof fn alike_chains_have_same_places(
+  of_a: [(Position, Size)],
+  of_b: [(Position, Size)],
+  a: Chain,
+  b: Chain,
+  named: Set<Position>,
+) {
+  require are_alike(a.residues, b.residues, named),
+    are_places(of_a, a, named),
+    are_places(of_b, b, named)
+  claim of_a == of_b
+
+  prove every place in of_a { of_b.has(place) }
+  prove every place in of_b { of_a.has(place) }
+
+  same_members_sorted(of_a, of_b, (x, y) => x.1 < y.1)
+}
+
 // A note can't tell alike chains apart, and nor can its descendants tell what it makes of them.
 proof fn alike_chains_read_alike(
   recipe: Recipe,
@@ -120,6 +138,82 @@ pub proof fn children_stand_for_all(
   } by {
     if kept.first_where(chain => are_alike(before.residues, chain.residues, above)) is some(chain) {
       alike_chains_read_alike(recipe, numbering, before, chain, above, below)
+    }
+  }
+}
+
+// One chain is kept for each history that counts as different.
+pub proof fn kept_chains_are_the_count(
+  all_notes: [Note],
+  at: Int,
+  kept: [Chain],
+  named: Set<Position>,
+  limit: Int,
+) {
+  require are_named_below(all_notes, at, named), stand_for_all(kept, all_notes, at, named)
+  require are_all_unlike(kept, named), every chain in kept { chain.letters() == kept[0].letters() }
+  claim has_more_histories(all_notes, at, limit) == (kept.size > limit)
+
+  prove every later in 0..kept.size {
+    every earlier in 0..later { disagree(all_notes, at, kept[earlier], kept[later]) }
+  } by {
+    unlike_chains_disagree(all_notes, at, kept[earlier], kept[later], named)
+  }
+
+  prove are_different_histories(all_notes, at, kept)
+  prove every chains: List<Chain> {
+    if are_different_histories(all_notes, at, chains) { chains.size <= kept.size }
+  } by {
+    no_more_than_were_kept(all_notes, at, chains, kept, named)
+  }
+}
+
+proof fn unlike_chains_disagree(
+  all_notes: [Note],
+  at: Int,
+  a: Chain,
+  b: Chain,
+  named: Set<Position>,
+) {
+  require are_named_below(all_notes, at, named), a.letters() == b.letters()
+  claim disagree(all_notes, at, a, b) == not are_alike(a.residues, b.residues, named)
+
+  prove every index in 0..a.residues.size {
+    if not looks_like(a.residues[index], b.residues[index], named) { disagree(all_notes, at, a, b) }
+  } by {
+    if a.residues[index].origin is some(position) { prove is_at(a, position, index) }
+    if b.residues[index].origin is some(position) { prove is_at(b, position, index) }
+  }
+}
+
+// Two histories that disagree can't be like the same chain.
+proof fn no_more_than_were_kept(
+  all_notes: [Note],
+  at: Int,
+  chains: [Chain],
+  kept: [Chain],
+  named: Set<Position>,
+) {
+  require are_named_below(all_notes, at, named), stand_for_all(kept, all_notes, at, named)
+  require are_different_histories(all_notes, at, chains)
+  claim chains.size <= kept.size
+
+  pigeonhole_in_range(chains, chain => index_of_alike(kept, chain, named), 0, kept.size)
+}
+
+spec fn index_of_alike(kept: [Chain], chain: Chain, named: Set<Position>) -> Int {
+  kept.find_where(each => are_alike(chain.residues, each.residues, named)) else kept.size
+}
+
+pub proof fn an_original_has_one_history(all_notes: [Note], at: Int, limit: Int) {
+  require all_notes.get(at)?.body is some(:original(_)), limit >= 1
+  claim not has_more_histories(all_notes, at, limit)
+
+  prove every chains: List<Chain> {
+    if chains.size > 1
+        and is_history(all_notes, at, chains[0])
+        and is_history(all_notes, at, chains[1]) {
+      not disagree(all_notes, at, chains[0], chains[1])
     }
   }
 }

@@ -8,6 +8,11 @@ spec fn is_reported_rightly(all_notes: [Note], variants: [Variant], at: Int, lim
   variants[at].name == all_notes[at].name
     and has_right_kind(all_notes, variants, at, limit)
     and (outcome is :blocked(_) or has_every_meaning(all_notes, at, outcome.candidates()))
+    and (if variants[at].sequence() is some(letters) {
+      is_certain(all_notes, at, letters)
+    } else {
+      true
+    })
     and (outcome is not :ambiguous(_) or are_rivals(outcome.candidates()))
     and every candidate in outcome.candidates() {
       comes_from_parent(all_notes, variants, at, candidate.letters)
