@@ -31,6 +31,8 @@
    that it doesn't refuse as malformed.
 6. No variant goes missing. However many histories its lineage has, each one is reported with its
    sequence, or with why it has none.
+7. An original's letters are never dropped. Only white space is skipped, and any other character
+   that isn't one of the twenty letters makes the line malformed.
 
 ## Other rules that a user would notice
 - A claimed letter is checked against the parent, in either numbering. After A4G, a child writes G4S.

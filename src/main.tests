@@ -359,3 +359,12 @@ test "a variant with 512 histories is resolved, and only its descendants are blo
     }
   })
 }
+
+test "an original with a letter that's no amino acid is refused" with scenarios {
+  with_tool(() => {
+    expect run_command("read -", input: "WT: MKXTAAYW\nV1 = WT + A5G\n") == CommandResult {
+      exit_code: 2,
+      stderr: "variants: line 1: expected a sequence of the twenty amino acids' capital letters\n",
+    }
+  })
+}

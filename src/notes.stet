@@ -45,10 +45,12 @@ pub fn Mistake.message(self) -> Text {
 pub data BadLine { number: Int, mistake: Mistake }
 pub data Unreadable { lines: List<BadLine> }
 
+spec fn is_white(byte: u8) -> Bool { byte is ' ' | '\t' | '\n' | '\r' | 0x0c }
+
 // Whether a line has anything but white space before its comment.
 pub spec fn has_note(line: [u8]) -> Bool {
   any at, byte in line {
-    byte is not ' ' | '\t' | '\n' | '\r' | 0x0c | '#' and not line[..at].has('#')
+    not is_white(byte) and byte != '#' and not line[..at].has('#')
   }
 }
 
@@ -153,6 +155,11 @@ fn parse_line(line: Str) -> Note {
       and (result.body is :variant(_)) == written.has('=')
   }
 
+  // An original has every letter that's written, so no position shifts.
+  claim if succeeds and result.body is :original(letters) {
+    content_of(line).cut(':').1 is some(written) and letters == without_spaces(written)
+  }
+
   content = content_of(line)
   if content.cut('=') is (name, some(recipe)) {
     note = Note { name: parse_name(name), body: :variant(parse_recipe(recipe)) }
@@ -179,7 +186,11 @@ fn parse_name(text: Str) -> Text {
   name
 }
 
+spec fn without_spaces(text: [u8]) -> [u8] { text.filter(byte => not is_white(byte)) }
+
 fn parse_sequence(text: Str) -> List<Letter> {
+  claim if succeeds { result == without_spaces(text) }
+
   letters =
     edits.parse_letters(text.bytes.filter(c => not c.is_space())) else fail Mistake.bad_sequence
 

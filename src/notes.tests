@@ -163,3 +163,18 @@ test "a # starts a comment anywhere in an original's line" {
     expect reading("{line[..at]}#{line[at..]}") == reading(line[..at])
   }
 }
+
+test "a character in an original is a letter or white space, or else the line is malformed" {
+  (before, after) = each(("", "MK"), ("M", "K"), ("MK", ""))
+  for char in first_plane() {
+    if char is '#' | '\n' { continue }
+    found = parse("WT:{before}{char}{after}") catch _ { [] }
+    if "ACDEFGHIKLMNPQRSTVWY".contains("{char}") {
+      expect found == [Note { name: "WT", body: :original(letters("{before}{char}{after}")) }]
+    } else if char is ' ' | '\t' | '\r' | '\u{0c}' {
+      expect found == [Note { name: "WT", body: :original(['M', 'K']) }]
+    } else {
+      expect found == []
+    }
+  }
+}
