@@ -368,3 +368,13 @@ test "an original with a letter that's no amino acid is refused" with scenarios 
     }
   })
 }
+
+test "edits after a stated numbering aren't dropped" with scenarios {
+  with_tool(() => {
+    expect run_command("read -", input: "WT: MKTAAYW\nV1 = WT + K2R (parent) A4G\n")
+      == CommandResult {
+        exit_code: 2,
+        stderr: "variants: line 2: \"(parent)\" isn't an edit such as K2R, K2del or K2KGG\n",
+      }
+  })
+}

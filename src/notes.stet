@@ -135,6 +135,9 @@ pub fn parse(text: Str) -> List<Note> {
 fn content_of(line: Str) -> Str {
   claim result.is_empty() == not has_note(line)
 
+  // Only the comment and white space are cut off.
+  claim without_spaces(result) == without_spaces(line.bytes[..line.bytes.find_or_end('#')])
+
   line.cut('#').0.trim()
 }
 
@@ -158,6 +161,11 @@ fn parse_line(line: Str) -> Note {
   // An original has every letter that's written, so no position shifts.
   claim if succeeds and result.body is :original(letters) {
     content_of(line).cut(':').1 is some(written) and letters == without_spaces(written)
+  }
+
+  // A variant has all that's written after its =.
+  claim if succeeds and result.body is :variant(recipe) {
+    content_of(line).cut('=').1 is some(written) and is_all_of(written, recipe)
   }
 
   content = content_of(line)
@@ -198,7 +206,28 @@ fn parse_sequence(text: Str) -> List<Letter> {
   letters
 }
 
+// Whether `text` is the recipe's parent, its edits and its stated numbering, with nothing left
+// over.
+spec fn is_all_of(text: Str, recipe: Recipe) -> Bool {
+  ending: Str = match recipe.stated {
+    some(:original) => "(original)"
+    some(:parent) => "(parent)"
+    none => ""
+  }
+
+  rest = text.strip_suffix(ending) else return false
+  (parent, edit_list) = rest.cut('+')
+  recipe.parent == parent.trim()
+    and if edit_list is some(words) {
+      are_all_edits(words, recipe.edits)
+    } else {
+      recipe.edits.is_empty()
+    }
+}
+
 fn parse_recipe(text: Str) -> Recipe {
+  claim if succeeds { is_all_of(text, result) }
+
   (rest, stated) = cut_numbering(text)
   (parent, edit_list) = rest.cut('+')
   Recipe {
@@ -220,11 +249,7 @@ const edit_separators = ascii_set(" \t,/+")
 
 fn parse_edits(text: Str) -> Edits {
   // No word is skipped or overwritten, so a note is never applied in part.
-  claim if succeeds {
-    words = text.split_in(edit_separators)
-    result.size == words.count(word => not word.is_empty())
-      and every word in words { word.is_empty() or has_edit(result, word) }
-  }
+  claim if succeeds { are_all_edits(text, result) }
 
   var parsed: Edits = Map()
   words = text.split_in(edit_separators)
@@ -246,6 +271,12 @@ fn parse_edits(text: Str) -> Edits {
 
   if parsed.is_empty() { fail Mistake.no_edits }
   parsed
+}
+
+spec fn are_all_edits(text: Str, parsed: Edits) -> Bool {
+  words = text.split_in(edit_separators)
+  parsed.size == words.count(word => not word.is_empty())
+    and every word in words { word.is_empty() or has_edit(parsed, word) }
 }
 
 spec fn has_edit(parsed: Edits, word: Str) -> Bool {

@@ -178,3 +178,25 @@ test "a character in an original is a letter or white space, or else the line is
     }
   }
 }
+
+test "a stated numbering comes last and only once, or else the line is malformed" {
+  line = each("V1 = WT", "V1 = WT + K2del A4G", "V1 = WT + K2del A4G (original)")
+  stated = "{each("", " ")}({each(Numbering.all)})"
+  for at in 0..=line.size {
+    is_last = at == line.size and not line.ends_with(")")
+    expect mistakes("{line[..at]}{stated}{line[at..]}").is_empty() == is_last
+  }
+}
+
+test "a character between two edits is a separator, or else the line is malformed" {
+  (before, after) = each(("", ""), (" ", " "))
+  for char in first_plane() {
+    if char == '#' { continue }
+    found = parse("V1 = WT + K2del{before}{char}{after}A4G") catch _ { [] }
+    if char is ' ' | '\t' | ',' | '/' | '+' {
+      expect found == [variant("V1", "WT", two_edits, none)]
+    } else {
+      expect found == []
+    }
+  }
+}
