@@ -27,8 +27,8 @@
    missed.
 4. The changes printed for a variant are numbered from the original. Written as a note on that
    original, they're accepted and give exactly that variant's sequence.
-5. On simple substitutions, the command gives the same answers as the old Python reader, in any file
-   that it doesn't refuse as malformed.
+5. On simple substitutions, the command gives the same answers as the old Python reader, in every
+   file that's well formed by the rules here and in README.md. It refuses no such file.
 6. No variant goes missing. However many histories its lineage has, each one is reported with its
    sequence, or with why it has none.
 7. An original's letters are never dropped. Only white space is skipped, and any other character
@@ -55,6 +55,12 @@
   changes that are printed as `none`.
 - A note may delete every letter. The variant is then resolved, with an empty sequence.
 - Names are case-sensitive, and made of ASCII letters, digits, `_`, `-` and `.`.
+- Spaces and tabs may stand around any part of a line, and between an original's letters. So may a stray
+  CR or form feed, except between a variant's first `+` and the end of its note. A file may begin with
+  a byte-order mark.
+- An original needs at least one letter, and a `+` after the parent needs at least one edit. Extra
+  separators are ignored. A stated numbering comes last, and only once.
+- A position may have leading zeros. One above 9,223,372,036,854,775,807 is malformed.
 - A malformed line, a reused name or a position that's edited twice in one note refuses the whole
   file, and each such line is listed. A malformed line doesn't take a name.
 - Lines end with LF or CR LF. A comment that runs on past any other line break (a lone CR, a

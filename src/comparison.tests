@@ -39,3 +39,118 @@ test "an old reader that loses a line isn't compared" {
 test "an exception in the real Python is no answer" {
   expect with_old_reader("not a note", []) fails :no_answer
 }
+
+// The tests from here on write files by the rules in README.md and NOTES.md. `compared` fails if
+// the command refuses one, so a refusal can't pass for agreement.
+fn expect_agreement(text: Str, notes_in_it: Size) {
+  expect compared(text) == Comparison { agreed: notes_in_it, skipped: 0, differences: [] }
+}
+
+const name_characters = "ABCDEFGHIJKLMNOPQRSTUVWXYZabcdefghijklmnopqrstuvwxyz0123456789_-."
+
+test "the readers agree whatever the names are" {
+  var names: List<Text> = ["K2R", "del", "DEL", "none", "original", "parent", "N".repeat(1000)]
+  for first in name_characters.chars {
+    names.extend(["{first}", "x{first}xx"])
+    for second in name_characters.chars { names.push("{first}{second}") }
+  }
+
+  expect_agreement(
+    names.map(name => "{name}: MK\n{name}.child = {name} + K2R\n").join(""),
+    2 * names.size,
+  )
+  expect_agreement(names.map(name => "{name} = Nobody\n").join(""), names.size)
+}
+
+test "the readers agree on every pair of letters, at any position" {
+  alphabet = "ACDEFGHIKLMNPQRSTVWY"
+  var text = "WT: {alphabet.repeat(500)}\nFar = WT + A{Int.max_value()}G\nAll = WT +"
+  for at in 0..10_000 { text.add(" {Char(alphabet[at % 20])}{at + 1}A") }
+  for at, claimed in alphabet.bytes {
+    for becomes in alphabet.chars {
+      text.add("\nV{at}{becomes} = WT + {Char(claimed)}{"0".repeat(at)}{at * 501 + 1}{becomes}")
+    }
+  }
+
+  expect_agreement(text, 403)
+}
+
+test "the readers agree on a stray CR or form feed" {
+  text = "~WT~:~M~K~\n~\n~A~=~WT~+K2R~# a\nB = A~(parent)~"
+  expect_agreement(text.replace("~", each("\r", "\u{0c}")), 3)
+}
+
+table Gap | text: Str {
+  nothing | ""
+  space   | " "
+  tab     | "\t"
+  several | " \t  "
+}
+
+table Separator | text: Str {
+  space         | " "
+  tab           | "\t"
+  comma         | ","
+  slash         | "/"
+  plus          | "+"
+  several       | " ,+/\t"
+}
+
+table Comment | text: Str {
+  absent      | ""
+  empty       | "#"
+  prose       | "# Δ1: é\u{a0}\u{0}#"
+  like_a_note | "#V9 = V0 + A1G (parent)"
+}
+
+data Layout {
+  gaps: [Gap; 7],
+  separator: Separator,
+  is_padded: Bool,  // The list of edits begins and ends with a separator.
+  stated: notes.Numbering?,
+  comment: Comment,
+  has_cr: Bool,
+  has_blank_line: Bool,
+}
+
+// Writes the parts with a gap before each, and ends the line.
+fn Layout.line(self, parts: [Text]) -> Text {
+  var line = ""
+  for at, part in parts { line.add("{@gaps[at].text}{part}") }
+  line.add(@gaps[6].text)
+
+  ending = "{@comment.text}{if @has_cr { "\r\n" } else { "\n" }}"
+  "{line}{ending}{if @has_blank_line { "{@gaps[0].text}{ending}" } else { "" }}"
+}
+
+fn Layout.variant(self, name: Str, parent: Str, words: [Text]) -> Text {
+  var parts: List<Text> = [name, "=", parent]
+  if words.size > 0 {
+    padding = if @is_padded { @separator.text } else { "" }
+    parts.extend(["+", "{padding}{words.join(@separator.text)}{padding}"])
+  }
+
+  if @stated is some(numbering) { parts.push("({numbering})") }
+  if parts.size == 3 and @gaps[6] == :nothing and @comment != :absent { parts.push(" ") }
+  @line(parts)
+}
+
+test "the readers agree on any well-formed file of substitutions" (
+  first: Layout,
+  lines: List<(Layout, Parent, List<Substitution>)>,
+  has_mark: Bool,
+  has_last_ending: Bool,
+) {
+  var text = (if has_mark { "\u{feff}" } else { "" }) + first.line(["0", ":", "A", "G", "A", "A"])
+  for at, (layout, parent, substitutions) in lines {
+    by_spot = Map.of(substitutions, each => (each.spot, "{each.claimed}{each.spot}{each.becomes}"))
+    text.add(
+      layout.variant("{at + 1}", "{parent}", by_spot.values().map(word => word.upper_ascii()))
+    )
+  }
+
+  expect_agreement(
+    if has_last_ending { text[..] } else { text.trim_suffix("\n").trim_suffix("\r") },
+    lines.size + 1,
+  )
+}

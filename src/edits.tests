@@ -10,6 +10,7 @@ test "anything else isn't an edit" {
   word = each("", "K", "K2", "KR", "2R", "K0R", "K-2R", "k2r", "K2*", "K2X", "B2R", "K2delG", "K2é")
   expect parse(word) fails :not_an_edit
   expect parse("K99999999999999999999R") fails :not_an_edit
+  expect parse("K9223372036854775808R") fails :not_an_edit
 }
 
 test "there are twenty letters" {

@@ -378,3 +378,11 @@ test "edits after a stated numbering aren't dropped" with scenarios {
       }
   })
 }
+
+test "compare takes names that begin with a digit, and a tab in a sequence" with scenarios {
+  with_tool(() => {
+    written = "10R: MK\tTA\n2b = 10R + K2R# a comment\n3c = 2b # another name\n"
+    expect run_command("compare -", input: written)
+      == CommandResult { stdout: "same: 3, different: 0, beyond the old reader: 0\n" }
+  })
+}

@@ -188,6 +188,12 @@ fn has_comment_on_parent(line: Str, note: Note) -> Bool {
 }
 
 fn parse_name(text: Str) -> Text {
+  // Any of a name's characters may stand anywhere in it.
+  claim succeeds
+    == (text.trim().size > 0 and every byte in text.trim().bytes {
+      byte is 'A'..='Z' | 'a'..='z' | '0'..='9' | '_' | '-' | '.'
+    })
+
   name = text.trim()
   is_valid = name.bytes.all(c => c.is_letter() or c.is_digit() or c is '_' | '-' | '.')
   if name.is_empty() or not is_valid { fail Mistake.bad_name(name) }
@@ -198,6 +204,9 @@ spec fn without_spaces(text: [u8]) -> [u8] { text.filter(byte => not is_white(by
 
 fn parse_sequence(text: Str) -> List<Letter> {
   claim if succeeds { result == without_spaces(text) }
+  claim succeeds
+    == (without_spaces(text).size > 0
+      and every byte in without_spaces(text) { Letter.of(byte) is not none })
 
   letters =
     edits.parse_letters(text.bytes.filter(c => not c.is_space())) else fail Mistake.bad_sequence
