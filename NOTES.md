@@ -1,22 +1,7 @@
 # Notes
 
 ## Open questions about the spec
-- **What does a note look like?** The spec gives no format, so README.md defines one. If real notes
-  differ, the two readers' parsers and the Python writer have to change.
-- **What if both numberings give the same sequence, but by editing different letters,** as when one
-  A of AAA is deleted? The variant isn't ambiguous, but nobody knows which original position went.
-  We keep both possibilities. A descendant whose sequence depends on the choice is ambiguous.
-- **Can the child of an ambiguous variant settle it?** We say no, since the child's note may be the
-  one with the mistake. The child gets no sequence until its parent has one.
-- **Can a child settle which of two equal letters went?** Today it can. If V2 lost either A4 or A5,
-  then `V2 + A4G (original)` is resolved, even where V2's changes say A4del. So is a sibling with
-  A5G, although both letters can't have survived. We could flag such children instead.
-- **Might a note that counts from the original also claim the original's letter,** as with A3S after
-  A3G? We say no. But if that note happens to fit counting from the parent, it's resolved that way,
-  and edits another A with no warning. We could call it ambiguous.
-- **Do real notes have anything that only the old reader takes?** It accepts letters such as X, names
-  such as Δ1, no-break spaces, a reused name and a position that's edited twice. The command refuses
-  those files, so `compare` can't check them.
+None.
 
 ## Rules that must always hold
 1. An edit is applied only when the letter that it claims to replace is really there. A note is
@@ -35,7 +20,15 @@
    that isn't one of the twenty letters makes the line malformed.
 
 ## Other rules that a user would notice
-- A claimed letter is checked against the parent, in either numbering. After A4G, a child writes G4S.
+- The note format is the one in README.md. What only the old reader takes is refused: letters such as
+  X, names such as Δ1, no-break spaces, a reused name and a position that's edited twice.
+- If both numberings give one sequence, as when one A of AAA is deleted, both histories are kept. A
+  descendant whose sequence depends on the choice is ambiguous.
+- A child never settles an ambiguous parent. It's blocked until that parent has a sequence.
+- A child may settle which of two equal letters went, for itself and its descendants. Siblings don't
+  constrain each other. If V2 lost A4 or A5, one child may edit A4 and another A5.
+- A claimed letter is checked against the parent alone, in either numbering. After A4G, a child
+  writes G4S.
 - An inserted letter has no position in the original, so only a note that counts from the parent can
   edit it. That includes a letter that was deleted and later inserted again.
 - An edit's position stays with the first copy of the claimed letter in its replacement, or else

@@ -87,6 +87,10 @@ Edits are separated by spaces, commas, `/` or `+`.
 
 All the edits in a note use one numbering and are made at once, so they don't shift each other.
 
+An edit claims the letter that its parent has, even if it counts from the original. So after A3G,
+write G3S. **A3S after A3G can edit another A with no warning,** if one is at position 3 counting from
+the parent. Ending the note with `(original)` exposes this, since it's then mismatched.
+
 `K2DEL` and `A4GLY` are malformed, since they could be words or letters. That goes for any
 replacement that begins with DEL or INS, or is exactly ALA, ARG, ASN, ASP, CYS, GLN, GLY, HIS, ILE,
 LYS, MET, PHE, SER, TER, THR, TRP, TYR or VAL. If you mean the letters, use `delins`. Lists of

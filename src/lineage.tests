@@ -85,6 +85,27 @@ test "a doubt is kept for a later generation that depends on it" {
   ])[5..] == ["LSGAY", "LSGAY"]
 }
 
+test "a child settles which letter went for itself and its descendants, but not for its siblings" {
+  expect summaries([
+    "WT: MKTAAAY",
+    "V1 = WT + K2del",
+    "V2 = V1 + A4del",
+    "KeptA4 = V2 + A4G (original)",
+    "KeptA5 = V2 + A5G (original)",
+    "Agrees = KeptA4 + G4S (original)",
+    "Disagrees = KeptA4 + G5S (original)",
+  ])[3..] == ["MTGAY", "MTGAY", "MTSAY", "mismatched"]
+}
+
+test "a note that claims the original's letter may edit another, unless it's marked (original)" {
+  expect summaries([
+    "WT: MKAAY",
+    "V1 = WT + K2del A3G",
+    "V2 = V1 + A3S",
+    "V3 = V1 + A3S (original)",
+  ])[1..] == ["MGAY", "MGSY", "mismatched"]
+}
+
 test "a note that gives one sequence both ways lists the changes counted from the original" {
   // V3 can count from the original only if V2 counted from its parent, and so left A4 alone.
   expect details([
