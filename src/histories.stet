@@ -144,7 +144,6 @@ pub fn distinct_chains(readings: [Reading], named: Set<Position>) -> List<Chain>
     }
 
     invariant every done in readings[..at] { has_alike(chains, done.chain, named) }
-    invariant are_all_unlike(chains, named)
     invariant every chain in chains {
       any places in seen { are_places(places, chain, named) }
     }

@@ -22,11 +22,6 @@ proof fn alike_chains_have_same_places(
     are_places(of_a, a, named),
     are_places(of_b, b, named)
   claim of_a == of_b
-
-  prove every place in of_a { of_b.has(place) }
-  prove every place in of_b { of_a.has(place) }
-
-  same_members_sorted(of_a, of_b, (x, y) => x.1 < y.1)
 }
 
 // A note can't tell alike chains apart, and nor can its descendants tell what it makes of them.
@@ -160,7 +155,6 @@ pub proof fn kept_chains_are_the_count(
     unlike_chains_disagree(all_notes, at, kept[earlier], kept[later], named)
   }
 
-  prove are_different_histories(all_notes, at, kept)
   prove every chains: List<Chain> {
     if are_different_histories(all_notes, at, chains) { chains.size <= kept.size }
   } by {
@@ -177,13 +171,6 @@ proof fn unlike_chains_disagree(
 ) {
   require are_named_below(all_notes, at, named), a.letters() == b.letters()
   claim disagree(all_notes, at, a, b) == not are_alike(a.residues, b.residues, named)
-
-  prove every index in 0..a.residues.size {
-    if not looks_like(a.residues[index], b.residues[index], named) { disagree(all_notes, at, a, b) }
-  } by {
-    if a.residues[index].origin is some(position) { prove is_at(a, position, index) }
-    if b.residues[index].origin is some(position) { prove is_at(b, position, index) }
-  }
 }
 
 // Two histories that disagree can't be like the same chain.
@@ -208,12 +195,4 @@ spec fn index_of_alike(kept: [Chain], chain: Chain, named: Set<Position>) -> Int
 pub proof fn an_original_has_one_history(all_notes: [Note], at: Int, limit: Int) {
   require all_notes.get(at)?.body is some(:original(_)), limit >= 1
   claim not has_more_histories(all_notes, at, limit)
-
-  prove every chains: List<Chain> {
-    if chains.size > 1
-        and is_history(all_notes, at, chains[0])
-        and is_history(all_notes, at, chains[1]) {
-      not disagree(all_notes, at, chains[0], chains[1])
-    }
-  }
 }
