@@ -64,15 +64,15 @@ the doubt is in an ancestor's insertion or deletion, so state that note's number
 A note that inserts or deletes among equal letters may give the same sequence in both numberings.
 Its variant then has two *histories*, and each such note in a lineage can double them. Two histories
 count as different only if they disagree on where an original position is, or whether it survives,
-and a descendant's note that isn't marked `(parent)` names that position. A variant with more than
-256 is still resolved, but its children are blocked until you state the numbering in its lineage.
+and a descendant's note that isn't marked `(parent)` names that position. The limit is 256. A variant
+with more is still resolved, but its children are blocked until you state the numbering in its lineage.
 
 The exit code is 1 if `read` leaves a variant without a sequence or `compare` finds a difference, 2
 if the notes or the options can't be read, and 3 if output was lost or Python gave no usable answer.
 
 ## Writing notes
 A line is an original, `NAME: SEQUENCE`, or a variant, `NAME = PARENT + EDITS`. `#` starts a comment,
-but needs a space before it if it follows a parent's name, so `V2 = V1#2 + T3S` is malformed.
+but not directly after a parent's name, so `V2 = V1#2 + T3S` is malformed.
 Sequences use the capital letters of the twenty standard amino acids, and positions start at 1.
 Edits are separated by spaces, commas, `/` or `+`.
 
@@ -109,7 +109,8 @@ Proved, for one note and its parent:
 
 Proved, for a whole file of notes, however many generations it has:
 - Each note gets one outcome, in order. A variant is orphaned exactly when its parent isn't on an
-  earlier line, and blocked exactly when that parent has no sequence or too many histories.
+  earlier line, and blocked exactly when that parent has no sequence or too many histories, counted
+  as above. No variant hands down more than the limit.
 - Any other variant gets exactly the sequences that its histories give, with the numberings that
   give each. It's resolved if there's one, ambiguous if there are more, and mismatched if there's none.
   So no sequence is a guess, although the program keeps only some of the histories.
@@ -123,7 +124,12 @@ Proved, on the way in and out:
 - Each line that has anything but white space before its comment becomes one note, in order, under
   the name that's written there. Otherwise the file is refused, with the number of every line that's
   malformed or reuses a well-formed line's name, and no others.
-- Each word in a list of edits becomes an edit of its own, or the line is malformed.
+- An original gets every letter that's written for it, in order, or the line is malformed.
+- All that's between a variant's `=` and its comment becomes its parent's name, its list of edits and
+  its stated numbering, and each word in that list an edit of its own, or the line is malformed.
+- Taken alone, a name or a sequence is accepted exactly when it isn't empty and has only the
+  characters that are allowed.
+- The replacement in a printed change is accepted in a note, and means the same letters.
 - The report of `read` begins with a paragraph for each variant, in order, headed by its name.
 - Given the old reader's answers, `compare` finds exactly the variants on which the two differ, and
   skips only those that the old reader says are beyond it.
@@ -131,14 +137,18 @@ Proved, on the way in and out:
 Only tested:
 - Which of several equivalent lists of changes is given, and the order of the changes and of an
   ambiguous variant's sequences. These are compared with a model that tries every history.
-- Which lines count as malformed, including a comment that could hide a note.
-- Cutting a line into its comment, an original's letters, a parent's name, a list of edits and a
-  stated numbering, and reading a single edit.
+- That the limit on histories is 256, and that they're dropped when no child needs them.
+- Which other lines count as malformed, including a replacement that looks like a word, a `#` after a
+  parent's name and a comment that could hide a note.
+- Which characters separate edits, reading an edit's first letter and its position, and that a whole
+  printed list of changes reads back.
 - Which reasons a mismatched variant is given, the rest of what's printed, the exit codes, and that
   each command passes its file through these steps.
-- That the two readers do agree on substitutions, and all of the Python.
+- That the two readers do agree on substitutions in every well-formed file, and all of the Python.
 
 ## Time and memory
-`read` takes about a second and 600 MB for 100,000 variants of 275 letters. If memory runs out
-there's no report.
+`read` takes about a second and 500 MB for 100,000 variants of 275 letters. Two kinds of file cost far
+more, and if memory runs out there's no report.
+- In that enzyme, a variant with 256 histories takes about 2 ms for each child, and holds 0.8 MB until
+  its last child has been read. So a thousand of them that all have children further down take 800 MB.
 - A single line of 10,000 generations that each name a different position took 2 GB.
