@@ -155,6 +155,10 @@ pub proof fn kept_chains_are_the_count(
     unlike_chains_disagree(all_notes, at, kept[earlier], kept[later], named)
   }
 
+  // So there are at least as many as were kept.
+  prove are_different_histories(all_notes, at, kept)
+
+  // And there are no more.
   prove every chains: List<Chain> {
     if are_different_histories(all_notes, at, chains) { chains.size <= kept.size }
   } by {
