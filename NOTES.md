@@ -11,13 +11,22 @@ None.
 3. Variants are called duplicates only when their full sequences match exactly, and no such pair is
    missed.
 4. The changes printed for a variant are numbered from the original. Written as a note on that
-   original, they're accepted and give exactly that variant's sequence.
+   original, they're accepted and give exactly that variant's sequence. For a numbered original,
+   that note is marked `(original)`.
 5. On simple substitutions, the command gives the same answers as the old Python reader, in every
-   file that's well formed by the rules here and in README.md. It refuses no such file.
+   file that's well formed by the rules here and in README.md. It refuses no such file. A numbered
+   original and its descendants are beyond the old reader, and so is a negative or lettered position.
 6. No variant goes missing. However many histories its lineage has, each one is reported with its
    sequence, or with why it has none.
 7. An original's letters are never dropped. Only white space is skipped, and any other character
-   that isn't one of the twenty letters makes the line malformed.
+   before its list of positions that isn't one of the twenty letters makes the line malformed.
+8. An original's declared positions rise strictly, and there's exactly one for each letter. Any
+   other list makes the line malformed, however large its range.
+9. Numbering only renames positions. If every note states its numbering, then numbering the original,
+   and renaming the positions in its `(original)` notes to match, changes no variant's outcome or
+   sequence, and only renames the positions in its listed changes.
+10. Under an original that's `(always numbered …)`, a descendant's note that states no numbering is
+    read exactly as if it ended with `(original)`.
 
 ## Other rules that a user would notice
 - The note format is the one in README.md. What only the old reader takes is refused: letters such as
@@ -30,30 +39,36 @@ None.
 - A claimed letter is checked against the parent alone, in either numbering. After A4G, a child
   writes G4S.
 - An inserted letter has no position in the original, so only a note that counts from the parent can
-  edit it. That includes a letter that was deleted and later inserted again.
+  edit it. That includes a letter that was deleted and later inserted again, and one that fills a gap
+  in the declared positions.
 - An edit's position stays with the first copy of the claimed letter in its replacement, or else
   goes to the replacement's first letter. It's the same with `delins`.
 - A note that states its numbering is read only that way, even if only the other would fit.
 - Too many histories block every child, even one that's marked `(parent)` or has no edits. The
   positions that a descendant names count even if it ends up with no sequence.
 - In a list of changes, inserted letters go with the surviving position before them, or with
-  position 1 if there's none.
+  the original's first position if there's none.
 - Changes follow a variant's history, so duplicates may list different ones. If a note gives the
   same sequence both ways, the changes are those from counting from the original. If that leaves a
   choice, the same goes for its parent's note, and so on up. An ambiguous variant's sequences are
   listed in that order too.
-- A file may have several originals. Duplicates are found across all of them, and an original can
-  be one. A variant with no sequence is nobody's duplicate.
+- A file may have several originals. Duplicates are found across all of them, whatever their
+  numbers, and an original can be one. A variant with no sequence is nobody's duplicate.
 - `NAME = PARENT`, with no edits, is the parent under another name. That's also the note for
   changes that are printed as `none`.
 - A note may delete every letter. The variant is then resolved, with an empty sequence.
 - Names are case-sensitive, and made of ASCII letters, digits, `_`, `-` and `.`.
 - Spaces and tabs may stand around any part of a line, and between an original's letters. So may a stray
-  CR or form feed, except between a variant's first `+` and the end of its note. A file may begin with
-  a byte-order mark.
+  CR or form feed, except between a variant's first `+` and the end of its note, or in a list of
+  positions. A file may begin with a byte-order mark.
+- A list of positions comes last on its line, and only once. It opens with exactly `(numbered` or
+  `(always numbered`, and then a space or a tab. A range has no spaces inside it, and no item is
+  empty, so a stray comma is malformed.
+- A lettered position comes after its number below 1 too, so they run -2, -2a, -1, -1a, 1.
 - An original needs at least one letter, and a `+` after the parent needs at least one edit. Extra
   separators are ignored. A stated numbering comes last, and only once.
-- A position may have leading zeros. One above 9,223,372,036,854,775,807 is malformed.
+- A position may have leading zeros, but no `+`. One above 9,223,372,036,854,775,807 or below
+  -9,223,372,036,854,775,808 is malformed.
 - A malformed line, a reused name or a position that's edited twice in one note refuses the whole
   file, and each such line is listed. A malformed line doesn't take a name.
 - Lines end with LF or CR LF. A comment that runs on past any other line break (a lone CR, a
