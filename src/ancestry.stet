@@ -1,6 +1,6 @@
 // Works out how a file's notes are related. Each is known by its index in the file.
-import ./edits { Position }
 import ./notes { Note, Recipe }
+import ./positions { Position }
 
 // The earlier note that a variant names as its parent.
 pub spec fn parent_of(all_notes: [Note], at: Int) -> Int? {

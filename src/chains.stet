@@ -1,6 +1,7 @@
 // A sequence whose letters remember their positions in the original, and how a note edits one.
-import ./edits { Edit, Edits, Letter, Position }
+import ./edits { Edit, Edits, Letter }
 import ./notes { Numbering }
+import ./positions { Position }
 
 // `origin` is the position in the original, which an inserted letter doesn't have.
 pub data Residue { letter: Letter, origin: Position? }
@@ -24,10 +25,13 @@ pub data Misfit { position: Position, claimed: Letter, found: Letter? }
 
 pub fn Chain.of_original(letters: [Letter]) -> Chain {
   claim result.letters() == letters
-  claim every at, residue in result.residues { residue.origin == at + 1 }
+  claim every at, residue in result.residues { residue.origin == Position.of_index(at) }
 
   Chain {
-    residues: List.filled_by(letters.size, at => Residue { letter: letters[at], origin: at + 1 }),
+    residues: List.filled_by(letters.size, at => Residue {
+      letter: letters[at],
+      origin: Position.of_index(at),
+    }),
   }
 }
 
@@ -38,7 +42,7 @@ fn letters_of(residues: [Residue]) -> List<Letter> { residues.map(residue => res
 fn position_of(residue: Residue, at: Size, numbering: Numbering) -> Position? {
   match numbering {
     :original => residue.origin
-    :parent => at + 1
+    :parent => Position.of_index(at)
   }
 }
 
@@ -47,7 +51,7 @@ pub fn Chain.letter_at(self, position: Position, numbering: Numbering) -> Letter
 
   match numbering {
     :original => @residues.first_where(residue => residue.origin == position)?.letter
-    :parent => @residues.get(position - 1)?.letter
+    :parent => @residues.get(try position.index())?.letter
   }
 }
 
@@ -56,7 +60,8 @@ pub spec fn Chain.has(self, letter: Letter, position: Position, numbering: Numbe
     :original => any residue in @residues {
       residue.origin == position and residue.letter == letter
     }
-    :parent => position <= @residues.size and @residues[position - 1].letter == letter
+    :parent =>
+      position.index() is some(at) and at < @residues.size and @residues[at].letter == letter
   }
 }
 
@@ -68,8 +73,7 @@ pub spec fn Chain.fits(self, note: Edits, numbering: Numbering) -> Bool {
 pub spec fn edited(chain: [Residue], note: Edits, numbering: Numbering) -> [Letter] {
   last = chain.last() else return []
   before = edited(chain[..chain.size - 1], note, numbering)
-  position = if numbering == :parent { chain.size } else { last.origin else 0 }
-  if position >= 1 and note.get(position) is some(change) {
+  if edit_to(last, chain.size, note, numbering) is some(change) {
     before + change.replacement
   } else {
     before + [last.letter]
@@ -91,8 +95,14 @@ pub spec fn tracked(chain: [Residue], note: Edits, numbering: Numbering) -> [Res
 
 // The edit that a note makes to the residue at `place` in its chain, counting from 1.
 pub spec fn edit_to(residue: Residue, place: Int, note: Edits, numbering: Numbering) -> Edit? {
-  position = if numbering == :parent { place } else { residue.origin else 0 }
-  if position >= 1 { note.get(position) } else { none }
+  match numbering {
+    :original => note.get(try residue.origin)
+    :parent => if 1 <= place <= Int.max_value() {
+      note.get(Position { number: place })
+    } else {
+      none
+    }
+  }
 }
 
 pub spec fn successors(residue: Residue, replacement: [Letter]) -> [Residue] {

@@ -40,12 +40,34 @@ test "the two numberings part after a deletion or an insertion" {
 test "an edit has to claim the letter that's there now" {
   parent = from_original("K2del A4G")
   expect parent.apply(note("M1L A4S"), :original) fails Misfit {
-    position: 4,
+    position: Position { number: 4, .. },
     claimed: 'A',
     found: some('G'),
   }
 
-  expect parent.apply(note("K2R"), :original) fails Misfit { position: 2, found: none, .. }
-  expect parent.apply(note("K2R"), :parent) fails Misfit { position: 2, found: some('T'), .. }
-  expect parent.apply(note("Y5F"), :parent) fails Misfit { position: 5, found: none, .. }
+  expect parent.apply(note("K2R"), :original) fails Misfit {
+    position: Position { number: 2, .. },
+    found: none,
+    ..,
+  }
+
+  expect parent.apply(note("K2R"), :parent) fails Misfit {
+    position: Position { number: 2, .. },
+    found: some('T'),
+    ..,
+  }
+
+  expect parent.apply(note("Y5F"), :parent) fails Misfit {
+    position: Position { number: 5, .. },
+    found: none,
+    ..,
+  }
+}
+
+test "counting 1, 2, 3 never reaches a negative or lettered position" {
+  chain = from_original("")
+  expect chain.apply(note(each("K2aR", "K-2R", "A-2G")), each(Numbering.all)) fails Misfit {
+    found: none,
+    ..,
+  }
 }

@@ -1,6 +1,7 @@
 // Restates all that a variant has inherited as one note, numbered from the original.
 import ./chains { Chain, Residue, edited }
-import ./edits { Edit, Edits, Position }
+import ./edits { Edit, Edits }
+import ./positions { Position }
 
 // Cuts the variant into one piece for each position of the original, and returns an edit for each
 // piece that isn't just the original's letter, in order.
@@ -16,11 +17,11 @@ pub fn since(original: Chain, variant: Chain) -> Edits {
   var changes: Edits = Map(), start: Size = 0
   for at, residue in original.residues {
     invariant start <= letters.size and (at < original.residues.size or start == letters.size)
-    invariant every done, _ in changes { done <= at }
+    invariant every done, _ in changes { done.number <= at }
     invariant edited(original.residues[..at], changes, :parent) == letters[..start]
 
-    position = at + 1
-    end = if position == original.residues.size {
+    position = Position.of_index(at)
+    end = if at + 1 == original.residues.size {
       letters.size
     } else {
       piece_end(variant.residues, start, position)
@@ -51,7 +52,10 @@ fn piece_end(residues: [Residue], start: Size, position: Position) -> Size {
 }
 
 proof fn later_edits_are_ignored(residues: [Residue], fewer: Edits, more: Edits) {
-  require every position in 1..=residues.size { fewer.get(position) == more.get(position) }
+  require every position: Position {
+    position.number > residues.size or fewer.get(position) == more.get(position)
+  }
+
   claim edited(residues, fewer, :parent) == edited(residues, more, :parent)
 
   if residues.size > 0 {

@@ -13,6 +13,11 @@ test "insertions, deletions and their descendants are skipped" {
     == Comparison { agreed: 2, skipped: 3, differences: [] }
 }
 
+test "a note with a negative or lettered position is skipped, and so are its descendants" {
+  expect compared("WT: MKTA\nA = WT + {each("K-2R", "K2aR", "M1L K2dR")}\nB = A + M1L")
+    == Comparison { agreed: 1, skipped: 2, differences: [] }
+}
+
 type Base = a | g
 type Spot = Int where 1 <= it <= 5
 type Parent = Int where 0 <= it <= 5

@@ -1,9 +1,9 @@
 // The shorthand for one change: K2R substitutes, K2del deletes, and K2KGG inserts GG after the K.
 // K2delinsDEL replaces the K with D, E and L.
+import ./positions { Position }
 
 // The one-letter code of one of the twenty standard amino acids.
 pub type Letter = u8 where it is 'A' | 'C'..='I' | 'K'..='N' | 'P'..='T' | 'V' | 'W' | 'Y'
-pub type Position = Int where it >= 1
 
 // Replaces `letter` with any number of letters.
 pub data Edit { letter: Letter, replacement: List<Letter> }
@@ -43,15 +43,22 @@ fn looks_like_a_word(replacement: [u8]) -> Bool {
 
 pub type Flaw = not_an_edit | needs_delins
 
-const digits = ascii_set("0123456789")
-
 pub fn parse(word: [u8]) -> (Position, Edit) {
   first = word.first() else fail Flaw.not_an_edit
   letter = Letter.of(first) else fail Flaw.not_an_edit
-  digits_end = word.skip(1, digits)
-  number = word[1..digits_end].parse_digits(10) else fail Flaw.not_an_edit
-  position = Position.of(number) else fail Flaw.not_an_edit
-  (position, Edit { letter, replacement: parse_replacement(word[digits_end..]) })
+  end = 1 + position_end(word[1..])
+  position = positions.parse(word[1..end]) else fail Flaw.not_an_edit
+  (position, Edit { letter, replacement: parse_replacement(word[end..]) })
+}
+
+// A small letter after the number is part of the position, unless it begins `del` or `delins`. So
+// A2del deletes position 2, and A2ddel deletes 2d.
+fn position_end(text: [u8]) -> Size {
+  claim result <= text.size
+
+  end = positions.number_end(text)
+  is_lettered = text.get(end) is some('a'..='z') and not text[end..].starts_with("del")
+  if is_lettered { end + 1 } else { end }
 }
 
 fn parse_replacement(text: [u8]) -> List<Letter> {

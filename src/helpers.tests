@@ -1,6 +1,9 @@
 import ./edits { Edits, Letter }
+import ./positions { Position }
 
 pub fn letters(text: Str) -> List<Letter> { edits.parse_letters(text) else panic("bad letters") }
+
+pub fn position(text: Str) -> Position { positions.parse(text) else panic("bad position") }
 
 pub fn note(words: Str) -> Edits {
   Map.of_pairs(words.words().map(word => edits.parse(word) catch _ { panic("bad edit") }))

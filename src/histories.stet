@@ -5,8 +5,9 @@ part proofs/histories
 
 import ./ancestry { are_named_below, covers, is_named_below, parent_of }
 import ./chains { Chain, Residue, edit_to, edited, successors, tracked }
-import ./edits { Edits, Letter, Position }
+import ./edits { Edits, Letter }
 import ./notes { Note, Numbering, Recipe }
+import ./positions { Position }
 import ./verdicts { Reading, are_all_readings, can_read, has_reading, leads_to }
 
 // Whether some choice of numberings fits every note from the original down to this one, and ends in
@@ -17,7 +18,7 @@ pub spec fn is_history(all_notes: [Note], at: Int, chain: Chain) -> Bool {
   note = all_notes.get(at) else return false
   match note.body {
     :original(letters) => chain.letters() == letters
-      and every index, residue in chain.residues { residue.origin == index + 1 }
+      and every index, residue in chain.residues { residue.origin == Position.of_index(index) }
     :variant(recipe) => parent_of(all_notes, at) is some(parent) and any before: Chain {
       is_history(all_notes, parent, before)
         and any numbering: Numbering { leads_to(recipe, before, numbering, chain) }

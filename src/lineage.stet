@@ -4,11 +4,12 @@ part lineage_rules, proofs/lineage
 import ./ancestry { parent_of, root_of }
 import ./chains { Chain, edited }
 import ./changes
-import ./edits { Edits, Letter, Position }
+import ./edits { Edits, Letter }
 import ./histories {
   are_all_unlike, are_children, can_mean, gives, has_more_histories, is_history, stand_for_all,
 }
 import ./notes { Note, Numbering, Recipe }
+import ./positions { Position }
 import ./verdicts { Reading, Refusal, can_give }
 
 // A sequence that a note can mean.

@@ -3,7 +3,8 @@
 //     WT: MKTAYIAKQR
 //     V1 = WT + K2del A4G
 //     V2 = V1 + Y5F (original)  # The numbering is optional.
-import ./edits { Edits, Letter, Position }
+import ./edits { Edits, Letter }
+import ./positions { Position }
 
 // What a note's positions count from.
 pub type Numbering = original | parent

@@ -1,10 +1,10 @@
 import unicode
 import ./edits { Edit }
-import ./helpers { all_runs, letters, needs_delins }
+import ./helpers { all_runs, letters, needs_delins, position }
 
 const two_edits: Edits = Map.of_pairs([
-  (2, Edit { letter: 'K', replacement: [] }),
-  (4, Edit { letter: 'A', replacement: ['G'] }),
+  (position("2"), Edit { letter: 'K', replacement: [] }),
+  (position("4"), Edit { letter: 'A', replacement: ['G'] }),
 ])
 
 fn variant(name: Str, parent: Str, changes: Edits, stated: Numbering?) -> Note {
@@ -33,7 +33,7 @@ test "edits are separated in any of the usual ways" {
 
 test "a replacement is read as its letters, unless it's a word with no delins before it" {
   for run in all_runs(each(1..=4)) {
-    meant: Edits = Map.of_pairs([(2, Edit { letter: 'K', replacement: letters(run) })])
+    meant: Edits = Map.of_pairs([(position("2"), Edit { letter: 'K', replacement: letters(run) })])
     plain = "V1 = WT + K2{run}"
     if needs_delins(run) {
       [(1, mistake)] = mistakes(plain) else panic("{plain} was accepted")
@@ -62,6 +62,7 @@ test "every bad line is reported, with its number" {
     V2 = + K2R
     V3 = WT + K2R (guess)
     V4 = WT + K2R K2del
+    V5 = WT + K2R K2aR K-2R K02adel
     """
   expect mistakes(text) == [
     (2, :not_a_note),
@@ -72,7 +73,8 @@ test "every bad line is reported, with its number" {
     (8, :no_edits),
     (9, :bad_name("")),
     (10, :bad_edit("(guess)")),
-    (11, :position_repeated(2)),
+    (11, :position_repeated(position("2"))),
+    (12, :position_repeated(position("2a"))),
   ]
 }
 
