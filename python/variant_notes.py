@@ -33,7 +33,7 @@ def read_notes(text):
     for raw_line in text.split("\n"):
         line = raw_line.partition("#")[0].strip()
         if original := ORIGINAL_LINE.fullmatch(line):
-            entry = Entry(original[1], "".join(original[2].split()))
+            entry = _read_original(original[1], original[2])
         elif variant := VARIANT_LINE.fullmatch(line):
             words = re.findall(r"[^\s,/+]+", variant[3] or "")
             entry = _read_variant(variant[1], entries.get(variant[2]), words)
@@ -43,6 +43,13 @@ def read_notes(text):
             continue
         entries[entry.name] = entry
     return list(entries.values())
+
+
+def _read_original(name, written):
+    # This reader only counts 1, 2, 3, so it can't use an original's own list of positions.
+    if "(" in written:
+        return Entry(name, None, is_supported=False)
+    return Entry(name, "".join(written.split()))
 
 
 def _read_variant(name, parent, words):

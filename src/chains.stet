@@ -1,6 +1,6 @@
 // A sequence whose letters remember their positions in the original, and how a note edits one.
 import ./edits { Edit, Edits, Letter }
-import ./notes { Numbering }
+import ./notes { Numbering, Sequence }
 import ./positions { Position }
 
 // `origin` is the position in the original, which an inserted letter doesn't have.
@@ -23,15 +23,25 @@ pub spec fn precedes(earlier: Residue, later: Residue) -> Bool {
 // An edit claims a letter that isn't there. `found` is none if there's no such position.
 pub data Misfit { position: Position, claimed: Letter, found: Letter? }
 
-pub fn Chain.of_original(letters: [Letter]) -> Chain {
-  claim result.letters() == letters
-  claim every at, residue in result.residues { residue.origin == Position.of_index(at) }
+pub fn Chain.of_original(original: Sequence) -> Chain {
+  claim result.is_original(original)
 
   Chain {
-    residues: List.filled_by(letters.size, at => Residue {
-      letter: letters[at],
-      origin: Position.of_index(at),
+    residues: List.filled_by(original.letters.size, at => Residue {
+      letter: original.letters[at],
+      origin: original.position(at),
     }),
+  }
+}
+
+// Whether this is the original itself: its letters, at their declared positions or else at 1, 2, 3.
+pub spec fn Chain.is_original(self, original: Sequence) -> Bool {
+  @letters() == original.letters and every at, residue in @residues {
+    if original.declared is some(list) {
+      residue.origin == list.get(at)
+    } else {
+      residue.origin == Position { number: at + 1 }
+    }
   }
 }
 
@@ -78,6 +88,14 @@ pub spec fn edited(chain: [Residue], note: Edits, numbering: Numbering) -> [Lett
   } else {
     before + [last.letter]
   }
+}
+
+// On an unnumbered original, a note means the same whichever numbering it states, or if it states
+// none.
+pub proof fn numberings_agree_on_unnumbered(chain: Chain, original: Sequence, note: Edits) {
+  require chain.is_original(original), original.declared is none
+  claim chain.fits(note, :original) == chain.fits(note, :parent)
+  claim edited(chain.residues, note, :original) == edited(chain.residues, note, :parent)
 }
 
 // What `edited` gives, but with each letter's position in the original.

@@ -1,4 +1,4 @@
-import ./helpers { letters, note }
+import ./helpers { note, original }
 
 // Shows each letter with its position in the original, as in "M1 G K2".
 fn shown(chain: Chain) -> Text {
@@ -14,7 +14,7 @@ fn shown(chain: Chain) -> Text {
 }
 
 fn from_original(words: Str) -> Chain {
-  Chain.of_original(letters("MKTAY")).apply(note(words), :original)
+  Chain.of_original(original("MKTAY")).apply(note(words), :original)
 }
 
 expect shown(from_original("")) == "M1 K2 T3 A4 Y5"
@@ -27,7 +27,7 @@ expect shown(from_original("K2delinsDEL")) == "M1 D2 E L T3 A4 Y5"
 expect shown(from_original("Y5delinsGLY")) == "M1 K2 T3 A4 G L Y5"
 
 test "an edit doesn't shift the others in its note" {
-  child = Chain.of_original(letters("MKTAY")).apply(note("M1del K2KGG A4S"), each(Numbering.all))
+  child = Chain.of_original(original("MKTAY")).apply(note("M1del K2KGG A4S"), each(Numbering.all))
   expect shown(child) == "K2 G G T3 S4 Y5"
 }
 
@@ -70,4 +70,11 @@ test "counting 1, 2, 3 never reaches a negative or lettered position" {
     found: none,
     ..,
   }
+}
+
+test "declared positions are followed, and a letter that fills a gap gets none" {
+  start = Chain.of_original(original("MKTAY (numbered -1..1, 3, 3a, 4)"))
+  expect shown(start) == "M-1 K1 T3 A3a Y4"
+  expect shown(start.apply(note("K1KG A3aS M-1del"), :original)) == "K1 G T3 S3a Y4"
+  expect shown(start.apply(note("M1del A4S"), :parent)) == "K1 T3 S3a Y4"
 }

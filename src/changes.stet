@@ -7,20 +7,21 @@ import ./positions { Position }
 // piece that isn't just the original's letter, in order.
 pub fn since(original: Chain, variant: Chain) -> Edits {
   require original.residues.size > 0
-
-  // Here the original is the parent, so the positions are its own.
-  claim original.fits(result, :parent)
-  claim edited(original.residues, result, :parent) == variant.letters()
+  claim original.fits(result, :original)
+  claim edited(original.residues, result, :original) == variant.letters()
   claim every _, change in result { change.replacement != [change.letter] }
 
   letters = variant.letters()
   var changes: Edits = Map(), start: Size = 0
   for at, residue in original.residues {
     invariant start <= letters.size and (at < original.residues.size or start == letters.size)
-    invariant every done, _ in changes { done.number <= at }
-    invariant edited(original.residues[..at], changes, :parent) == letters[..start]
+    invariant every done, _ in changes {
+      any residue in original.residues[..at] { residue.origin == done }
+    }
 
-    position = Position.of_index(at)
+    invariant edited(original.residues[..at], changes, :original) == letters[..start]
+
+    position = residue.origin else panic("every letter of an original has a position")
     end = if at + 1 == original.residues.size {
       letters.size
     } else {
@@ -52,11 +53,11 @@ fn piece_end(residues: [Residue], start: Size, position: Position) -> Size {
 }
 
 proof fn later_edits_are_ignored(residues: [Residue], fewer: Edits, more: Edits) {
-  require every position: Position {
-    position.number > residues.size or fewer.get(position) == more.get(position)
+  require every residue in residues {
+    if residue.origin is some(origin) { fewer.get(origin) == more.get(origin) }
   }
 
-  claim edited(residues, fewer, :parent) == edited(residues, more, :parent)
+  claim edited(residues, fewer, :original) == edited(residues, more, :original)
 
   if residues.size > 0 {
     later_edits_are_ignored(residues[..residues.size - 1], fewer, more)

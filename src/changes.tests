@@ -1,11 +1,11 @@
-import ./helpers { letters, note }
+import ./helpers { note, original }
 
 // Applies notes in turn, each counted from its parent.
-fn changes_after(generations: [Str]) -> Text {
-  original = Chain.of_original(letters("MKTAYW"))
-  var variant = original
+fn changes_after(generations: [Str], written: Str = "MKTAYW") -> Text {
+  start = Chain.of_original(original(written))
+  var variant = start
   for words in generations { variant = variant.apply(note(words), :parent) }
-  since(original, variant).map((position, change) => edits.shorthand(position, change)).join(" ")
+  since(start, variant).map((position, change) => edits.shorthand(position, change)).join(" ")
 }
 
 expect changes_after(["Y5F K2R"]) == "K2R Y5F"
@@ -30,4 +30,10 @@ test "a letter that's deleted and inserted again is a new letter" {
 test "every letter of the original may go" {
   expect changes_after(["M1MG", "M1del K3del T4del A5del Y6del W7del"])
     == "M1G K2del T3del A4del Y5del W6del"
+}
+
+test "changes use the declared positions, in the sequence's order" {
+  written = "MKTAYW (numbered -2..-1, 9, 9a, 9d, 10)"
+  expect changes_after(["W6F Y5del A4AG M1L"], written) == "M-2L A9aAG Y9ddel W10F"
+  expect changes_after(["K2GK", "M1del"], written) == "M-2G"
 }

@@ -18,6 +18,12 @@ test "a note with a negative or lettered position is skipped, and so are its des
     == Comparison { agreed: 1, skipped: 2, differences: [] }
 }
 
+test "a numbered original and all its descendants are skipped" {
+  expect compared(
+    "A: MKT (numbered {each("1..3", "2..4")})\nB = A + K2R\nC = B\nD: MKT # (numbered 1..3)"
+  ) == Comparison { agreed: 1, skipped: 3, differences: [] }
+}
+
 type Base = a | g
 type Spot = Int where 1 <= it <= 5
 type Parent = Int where 0 <= it <= 5

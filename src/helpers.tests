@@ -1,7 +1,14 @@
 import ./edits { Edits, Letter }
+import ./notes { Sequence }
 import ./positions { Position }
 
 pub fn letters(text: Str) -> List<Letter> { edits.parse_letters(text) else panic("bad letters") }
+
+pub fn original(written: Str) -> Sequence {
+  parsed = notes.parse("WT: {written}") catch _ { panic("bad original") }
+  :original(sequence) = parsed[0].body else panic("not an original")
+  sequence
+}
 
 pub fn position(text: Str) -> Position { positions.parse(text) else panic("bad position") }
 

@@ -17,8 +17,7 @@ pub spec fn is_history(all_notes: [Note], at: Int, chain: Chain) -> Bool {
 
   note = all_notes.get(at) else return false
   match note.body {
-    :original(letters) => chain.letters() == letters
-      and every index, residue in chain.residues { residue.origin == Position.of_index(index) }
+    :original(sequence) => chain.is_original(sequence)
     :variant(recipe) => parent_of(all_notes, at) is some(parent) and any before: Chain {
       is_history(all_notes, parent, before)
         and any numbering: Numbering { leads_to(recipe, before, numbering, chain) }

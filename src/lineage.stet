@@ -8,7 +8,7 @@ import ./edits { Edits, Letter }
 import ./histories {
   are_all_unlike, are_children, can_mean, gives, has_more_histories, is_history, stand_for_all,
 }
-import ./notes { Note, Numbering, Recipe }
+import ./notes { Note, Numbering, Recipe, Sequence }
 import ./positions { Position }
 import ./verdicts { Reading, Refusal, can_give }
 
@@ -24,7 +24,7 @@ pub data Candidate {
 pub type Obstacle = no_sequence(parent: Text) | too_many_histories(parent: Text)
 
 pub type Outcome =
-  | original(List<Letter>)
+  | original(Sequence)
   | resolved(Candidate)
   | ambiguous(List<Candidate>)
   | mismatched(List<Refusal>)
@@ -35,7 +35,7 @@ pub data Variant { name: Text, outcome: Outcome }
 
 pub fn Variant.sequence(self) -> [Letter]? {
   match @outcome {
-    :original(letters) => letters
+    :original(original) => original.letters
     :resolved(candidate) => candidate.letters
     :ambiguous(_) | :mismatched(_) | :blocked(_) | :orphaned(_) => none
   }
@@ -92,9 +92,9 @@ pub fn follow(all_notes: [Note], limit: Limit = max_histories) -> List<Variant> 
     }
 
     (outcome, heritage) = match note.body {
-      :original(letters) => {
+      :original(sequence) => {
         proof histories.an_original_has_one_history(all_notes, at, limit)
-        begin(note.name, letters)
+        begin(note.name, sequence)
       }
       :variant(recipe) => match parents[at] {
         none => (:orphaned(recipe.parent), none)
@@ -142,9 +142,9 @@ pub fn follow(all_notes: [Note], limit: Limit = max_histories) -> List<Variant> 
   variants
 }
 
-fn begin(name: Str, letters: [Letter]) -> (Outcome, Heritage?) {
-  chain = Chain.of_original(letters)
-  (:original(letters), Heritage { original: Frozen.of(Original { name, chain }), chains: [chain] })
+fn begin(name: Str, sequence: Sequence) -> (Outcome, Heritage?) {
+  chain = Chain.of_original(sequence)
+  (:original(sequence), Heritage { original: Frozen.of(Original { name, chain }), chains: [chain] })
 }
 
 // Returns the note's outcome, and a chain for each history that descendants could tell apart.

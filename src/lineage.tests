@@ -6,7 +6,7 @@ import ./old_tool { OldTool }
 // An outcome's kind, and its sequences in alphabetical order.
 fn summary(outcome: Outcome) -> Text {
   match outcome {
-    :original(letters) => letters_text(letters)
+    :original(sequence) => letters_text(sequence.letters)
     :resolved(candidate) => letters_text(candidate.letters)
     :ambiguous(candidates) =>
       candidates.map(each => letters_text(each.letters)).sorted().join(" or ")

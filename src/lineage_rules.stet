@@ -16,7 +16,7 @@ pub spec fn has_right_kind(all_notes: [Note], variants: [Variant], at: Int, limi
 
   outcome = variants[at].outcome
   match all_notes[at].body {
-    :original(letters) => outcome is :original(reported) and reported == letters
+    :original(sequence) => outcome is :original(reported) and reported == sequence
     :variant(recipe) => match parent_of(all_notes, at) {
       none => outcome is :orphaned(name) and name == recipe.parent
       some(parent) => if variants[parent].sequence() is none {
@@ -50,16 +50,16 @@ pub spec fn comes_from_parent(
 // Whether a candidate names the original at the top of its lineage, and has the changes from it.
 pub spec fn comes_from_original(all_notes: [Note], at: Int, candidate: Candidate) -> Bool {
   all_notes.get(root_of(all_notes, at)) is some(root)
-    and root.body is :original(letters)
+    and root.body is :original(sequence)
     and candidate.original == root.name
     and any chain: Chain {
-      chain.letters() == letters and is_rebuilt_from(candidate, chain)
+      chain.is_original(sequence) and is_rebuilt_from(candidate, chain)
     }
 }
 
 pub spec fn is_rebuilt_from(candidate: Candidate, original: Chain) -> Bool {
-  original.fits(candidate.changes, :parent)
-    and edited(original.residues, candidate.changes, :parent) == candidate.letters
+  original.fits(candidate.changes, :original)
+    and edited(original.residues, candidate.changes, :original) == candidate.letters
 }
 
 // The candidates are just the sequences that some history gives, each with the numberings that do.

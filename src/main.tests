@@ -386,3 +386,178 @@ test "compare takes names that begin with a digit, and a tab in a sequence" with
       == CommandResult { stdout: "same: 3, different: 0, beyond the old reader: 0\n" }
   })
 }
+
+test "a gap in an original's positions parts the two numberings" with scenarios {
+  written = """
+    WT: MKTAAYW (numbered 1..2, 4..8)
+    V1 = WT + Y7F
+    V2 = WT + Y6F
+    V3 = WT + A5G
+    V4 = V3 + W8F
+    V5 = WT + K2KG
+    V6 = V5 + G3S (original)
+    V7 = V5 + G3S
+    """
+  printed = """
+    WT: original
+      sequence: MKTAAYW
+      numbered: 1..2, 4..8
+
+    V1: resolved, counting from the original
+      changes from WT: Y7F
+      sequence: MKTAAFW
+
+    V2: resolved, counting from the parent
+      changes from WT: Y7F
+      sequence: MKTAAFW
+
+    V3: ambiguous
+      counting from the original
+        changes from WT: A5G
+        sequence: MKTGAYW
+      counting from the parent
+        changes from WT: A6G
+        sequence: MKTAGYW
+
+    V4: blocked
+      its parent V3 has no sequence
+
+    V5: resolved, counting from the original or the parent
+      changes from WT: K2KG
+      sequence: MKGTAAYW
+
+    V6: mismatched
+      counting from the original, no letter has position 3
+
+    V7: resolved, counting from the parent
+      changes from WT: K2KS
+      sequence: MKSTAAYW
+
+    duplicates: V1 V2
+
+    """
+  with_tool(() => {
+    expect run_command("read -", input: written) == CommandResult {
+      exit_code: 1,
+      stdout: printed,
+      stderr: "variants: no sequence for 3 variants\n",
+    }
+  })
+}
+
+test "notes and changes name negative and lettered positions" with scenarios {
+  written = """
+    WT: MKTAAYW (numbered -2..2, 2a, 2d, 3)
+    V1 = WT + Y2ddel M-2del
+    V2 = V1 + W3F A2aAG
+    V3 = V1 + K-1GK
+    V4 = V1 + Y2dF
+    V5 = WT + A2del
+    """
+  printed = """
+    WT: original
+      sequence: MKTAAYW
+      numbered: -2..2, 2a, 2d, 3
+
+    V1: resolved, counting from the original
+      changes from WT: M-2del Y2ddel
+      sequence: KTAAW
+
+    V2: resolved, counting from the original
+      changes from WT: M-2del A2aAG Y2ddel W3F
+      sequence: KTAAGF
+
+    V3: resolved, counting from the original
+      changes from WT: M-2G Y2ddel
+      sequence: GKTAAW
+
+    V4: mismatched
+      counting from the original, no letter has position 2d
+      counting from the parent, no letter has position 2d
+
+    V5: resolved, counting from the original
+      changes from WT: A2del
+      sequence: MKTAYW
+
+    no duplicates
+
+    """
+  with_tool(() => {
+    expect run_command("read -", input: written) == CommandResult {
+      exit_code: 1,
+      stdout: printed,
+      stderr: "variants: no sequence for 1 variant\n",
+    }
+  })
+}
+
+test "each original has its own positions, printed with the longest ranges" with scenarios {
+  written = """
+    A: MKTAAYW (numbered -1,1, 2..3 ,3a, 4..4, 5)
+    B: MRTAAYW
+    C: MK (numbered 28, 30)
+    A1 = A + K1R
+    B1 = B + A3aG
+    """
+  printed = """
+    A: original
+      sequence: MKTAAYW
+      numbered: -1..3, 3a, 4..5
+
+    B: original
+      sequence: MRTAAYW
+
+    C: original
+      sequence: MK
+      numbered: 28, 30
+
+    A1: resolved, counting from the original
+      changes from A: K1R
+      sequence: MRTAAYW
+
+    B1: mismatched
+      counting from the original, no letter has position 3a
+      counting from the parent, no letter has position 3a
+
+    duplicates: B A1
+
+    """
+  with_tool(() => {
+    expect run_command("read -", input: written) == CommandResult {
+      exit_code: 1,
+      stdout: printed,
+      stderr: "variants: no sequence for 1 variant\n",
+    }
+  })
+}
+
+test "a list that doesn't number each letter once is refused" with scenarios {
+  with_tool(() => {
+    written = "WT: MKTAAYW (numbered 1..7)\nW2: MKTAAYW (numbered 1..9000000000000)\n"
+    expect run_command("read -", input: written) == CommandResult {
+      exit_code: 2,
+      stderr: "variants: line 2: the list has 9000000000000 positions, but the sequence has 7 letters\n",
+    }
+
+    unsorted = "WT: MKTAAYW (numbered 1..3, 3b, 3a, 4..5)\nV1 = WT + K2R\n"
+    expect run_command("read -", input: unsorted) == CommandResult {
+      exit_code: 2,
+      stderr: "variants: line 1: positions have to rise, but 3a comes after 3b\n",
+    }
+  })
+}
+
+test "declared and lettered positions are beyond the old reader" with scenarios {
+  written = """
+    A: MKTAAYW (numbered 2..8)
+    A1 = A + K3R
+    A2 = A1 + T3S
+    B: MKTAAYW
+    B1 = B + K2R
+    B2 = B + K2aR
+    """
+  with_tool(() => {
+    expect run_command("compare -", input: written)
+      == CommandResult { stdout: "same: 2, different: 0, beyond the old reader: 4\n" }
+  })
+}

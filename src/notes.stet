@@ -1,17 +1,29 @@
 // Reads a file of notes, which has an original or a variant on each line.
 //
-//     WT: MKTAYIAKQR
-//     V1 = WT + K2del A4G
-//     V2 = V1 + Y5F (original)  # The numbering is optional.
+//     WT: MKTAYIAKQR (numbered -2..7, 7a)  # The list is optional.
+//     V1 = WT + K-1del A2G
+//     V2 = V1 + Y3F (original)             # So is the numbering.
 import ./edits { Edits, Letter }
-import ./positions { Position }
+import ./positions { Position, are_rising }
 
 // What a note's positions count from.
 pub type Numbering = original | parent
 
 // `stated` is the numbering that the note says it uses.
 pub data Recipe { parent: Text, edits: Edits, stated: Numbering? }
-pub type Body = original(List<Letter>) | variant(Recipe)
+
+// An original's letters, and the positions that its line declares for them.
+pub type Sequence { pub readonly letters: List<Letter>, pub readonly declared: List<Position>? }
+  claim if @declared is some(list) { list.size == @letters.size and are_rising(list) }
+
+// The position of an original's letter.
+pub fn Sequence.position(self, at: Size) -> Position {
+  require at < @letters.size
+
+  if @declared is some(list) { list[at] } else { Position.of_index(at) }
+}
+
+pub type Body = original(Sequence) | variant(Recipe)
 pub data Note { name: Text, body: Body }
 
 pub type Mistake =
@@ -21,6 +33,8 @@ pub type Mistake =
   | bad_name(Text)
   | name_reused(Text)
   | bad_sequence
+  | bad_declaration
+  | bad_list(positions.Flaw)
   | no_edits
   | bad_edit(Text)
   | needs_delins(Text)
@@ -34,6 +48,8 @@ pub fn Mistake.message(self) -> Text {
     :bad_name(name) => "\"{name}\" isn't a name of letters, digits, '_', '-' and '.'"
     :name_reused(name) => "the name {name} is already taken"
     :bad_sequence => "expected a sequence of the twenty amino acids' capital letters"
+    :bad_declaration => "expected the line to end with a list such as (numbered -2..2, 2a, 5..6)"
+    :bad_list(flaw) => flaw.message()
     :no_edits => "expected an edit after '+'"
     :bad_edit(word) => "\"{word}\" isn't an edit such as K2R, K2del or K2KGG"
     :needs_delins(word) =>
@@ -159,9 +175,9 @@ fn parse_line(line: Str) -> Note {
       and (result.body is :variant(_)) == written.has('=')
   }
 
-  // An original has every letter that's written, so no position shifts.
-  claim if succeeds and result.body is :original(letters) {
-    content_of(line).cut(':').1 is some(written) and letters == without_spaces(written)
+  // An original has every letter that's written, so no position shifts, and any list that follows.
+  claim if succeeds and result.body is :original(sequence) {
+    content_of(line).cut(':').1 is some(written) and is_whole_original(written, sequence)
   }
 
   // A variant has all that's written after its =.
@@ -177,7 +193,7 @@ fn parse_line(line: Str) -> Note {
   }
 
   (name, some(sequence)) = content.cut(':') else fail Mistake.not_a_note
-  Note { name: parse_name(name), body: :original(parse_sequence(sequence)) }
+  Note { name: parse_name(name), body: :original(parse_original(sequence)) }
 }
 
 // The # in `V2 = V1#2 + T3S` may be meant as part of the name, and as a comment it hides the edits.
@@ -202,6 +218,31 @@ fn parse_name(text: Str) -> Text {
 }
 
 spec fn without_spaces(text: [u8]) -> [u8] { text.filter(byte => not is_white(byte)) }
+
+// Whether `text` is the original's letters and then its list, with nothing left over.
+spec fn is_whole_original(text: Str, sequence: Sequence) -> Bool {
+  (letters, bracketed) = text.cut('(')
+  if sequence.letters != without_spaces(letters) { return false }
+  declaration = bracketed else return sequence.declared is none
+  rest = declaration.strip_prefix("numbered") else return false
+  list = rest.strip_suffix(")") else return false
+  positions.parse_list(list, sequence.letters.size) returns declared
+    and sequence.declared == declared
+}
+
+fn parse_original(text: Str) -> Sequence {
+  claim if succeeds { is_whole_original(text, result) }
+
+  (written, bracketed) = text.cut('(')
+  letters = parse_sequence(written)
+  declaration = bracketed else return Sequence { letters, declared: none }
+  rest = declaration.strip_prefix("numbered") else fail Mistake.bad_sequence
+  list = rest.strip_suffix(")") else fail Mistake.bad_declaration
+  if list.get(0) is not some(' ' | '\t') { fail Mistake.bad_declaration }
+
+  declared = positions.parse_list(list, letters.size) catch flaw { fail Mistake.bad_list(flaw) }
+  Sequence { letters, declared }
+}
 
 fn parse_sequence(text: Str) -> List<Letter> {
   claim if succeeds { result == without_spaces(text) }

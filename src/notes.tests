@@ -11,6 +11,10 @@ fn variant(name: Str, parent: Str, changes: Edits, stated: Numbering?) -> Note {
   Note { name, body: :variant(Recipe { parent, edits: changes, stated }) }
 }
 
+fn unnumbered(name: Str, written: Str) -> Note {
+  Note { name, body: :original(Sequence { letters: letters(written), declared: none }) }
+}
+
 fn mistakes(text: Str) -> List<(Int, Mistake)> {
   _ = parse(text) catch e { return e.lines.map(line => (line.number, line.mistake)) }
   []
@@ -19,7 +23,7 @@ fn mistakes(text: Str) -> List<(Int, Mistake)> {
 test "a file has originals, variants, comments and blank lines" {
   text = "\u{feff}# Round 1\r\nWT: MK TA\r\n\r\nV1 = WT + K2del A4G (parent) # a = b\nV1.b-2=V1"
   expect parse(text) == [
-    Note { name: "WT", body: :original(['M', 'K', 'T', 'A']) },
+    unnumbered("WT", "MKTA"),
     variant("V1", "WT", two_edits, :parent),
     variant("V1.b-2", "V1", Map(), none),
   ]
@@ -160,7 +164,7 @@ test "a # starts a comment wherever it stands, unless it's stuck to a parent's n
 }
 
 test "a # starts a comment anywhere in an original's line" {
-  line = "WT : MK TA "
+  line = each("WT : MK TA ", "WT: MKT (numbered 1..2, 2a) ")
   for at in 0..=line.size {
     expect reading("{line[..at]}#{line[at..]}") == reading(line[..at])
   }
@@ -172,9 +176,9 @@ test "a character in an original is a letter or white space, or else the line is
     if char is '#' | '\n' { continue }
     found = parse("WT:{before}{char}{after}") catch _ { [] }
     if "ACDEFGHIKLMNPQRSTVWY".contains("{char}") {
-      expect found == [Note { name: "WT", body: :original(letters("{before}{char}{after}")) }]
+      expect found == [unnumbered("WT", "{before}{char}{after}")]
     } else if char is ' ' | '\t' | '\r' | '\u{0c}' {
-      expect found == [Note { name: "WT", body: :original(['M', 'K']) }]
+      expect found == [unnumbered("WT", "MK")]
     } else {
       expect found == []
     }
@@ -202,3 +206,30 @@ test "a character between two edits is a separator, or else the line is malforme
     }
   }
 }
+
+test "an original may end with a list of its positions" {
+  line = each("WT: MKT (numbered -1..1, 1a)", "WT:M K\tT(numbered\t-1 ,\t1, 1a ) # (numbered 1..3)")
+  [Note { name: "WT", body: :original(sequence) }] = parse(line) else panic("no original")
+  expect sequence.letters == letters("MKT")
+  expect sequence.declared == ["-1", "1", "1a"].map(word => position(word))[..]
+}
+
+test "a list comes last, once and whole, or else the line is malformed" {
+  (written, mistake) = each(
+    ("MK (numbered 1..2", Mistake.bad_declaration),
+    ("M (numbered 1..2) K", :bad_declaration),
+    ("MK (numbered)", :bad_declaration),
+    ("MK (numbered1..2)", :bad_declaration),
+    ("MK (numbered )", :bad_list(:bad_item(""))),
+    ("MK (numbered 1..2,)", :bad_list(:bad_item(""))),
+    ("MK (numbered 1) (numbered 2)", :bad_list(:bad_item("1) (numbered 2"))),
+    ("MK (numbered 1..3)", :bad_list(:wrong_count(3, 2))),
+    ("MX (numbered 1..2)", :bad_sequence),
+    ("(numbered 1..2)", :bad_sequence),
+    ("MK (Numbered 1..2)", :bad_sequence),
+    ("MK (original)", :bad_sequence),
+  )
+  expect mistakes("WT: {written}") == [(1, mistake)]
+}
+
+expect mistakes("V1 = WT + K2R (numbered 1..2)") == [(1, :bad_edit("(numbered"))]

@@ -3,7 +3,8 @@ import glue
 import system
 import tasks
 
-// `unsupported` is for a variant that has or inherits an insertion or a deletion.
+// `unsupported` is for a note that has or inherits an insertion, a deletion, a list of positions,
+// or a negative or lettered position.
 pub type Answer = sequence(Text) | refused | unsupported
 pub data Entry { name: Text, answer: Answer }
 

@@ -88,6 +88,8 @@ pub fn Flaw.message(self) -> Text {
   }
 }
 
+const blanks = ascii_set(" \t")
+
 // Reads the positions of a sequence that has this many letters.
 pub fn parse_list(text: Str, letters: Size) -> List<Position> {
   claim if succeeds { result.size == letters and are_rising(result) }
@@ -96,8 +98,6 @@ pub fn parse_list(text: Str, letters: Size) -> List<Position> {
   for item in text.split(',') { runs.push(parse_run(item.trim_chars(blanks))) }
   spell_out(runs, letters)
 }
-
-pub const blanks = ascii_set(" \t")
 
 fn parse_run(item: Str) -> Run {
   (from, to) = item.cut_text("..")

@@ -2,6 +2,8 @@
 import ./duplicates
 import ./edits { letters_text }
 import ./lineage { Candidate, Outcome, Variant }
+import ./notes { Sequence }
+import ./positions
 import ./verdicts { Refusal }
 
 // A paragraph for each variant, and then a line for each group of duplicates.
@@ -29,7 +31,7 @@ fn paragraph(variant: Variant) -> Text {
 
 fn describe(outcome: Outcome) -> Text {
   match outcome {
-    :original(letters) => "original\n  sequence: {letters_text(letters)}\n"
+    :original(sequence) => "original\n{describe_original(sequence)}"
     :resolved(candidate) => "resolved, {describe_candidate(candidate, indent: "  ")}"
     :ambiguous(candidates) => "ambiguous\n"
       + candidates.map(each => "  {describe_candidate(each, indent: "    ")}").join("")
@@ -39,6 +41,12 @@ fn describe(outcome: Outcome) -> Text {
       "blocked\n  its parent {parent} has too many histories; state the numbering in its lineage\n"
     :orphaned(parent) => "orphaned\n  its parent {parent} isn't on an earlier line\n"
   }
+}
+
+fn describe_original(sequence: Sequence) -> Text {
+  letters = "  sequence: {letters_text(sequence.letters)}\n"
+  declared = sequence.declared else return letters
+  letters + "  numbered: {positions.list_text(declared)}\n"
 }
 
 fn describe_candidate(candidate: Candidate, indent: Str) -> Text {

@@ -1,9 +1,9 @@
 import ./edits { letters_text }
-import ./helpers { letters, note }
+import ./helpers { note, original }
 
-// Judges a note whose parent is `original` without its K2.
-fn verdict(original: Str, words: Str, stated: Numbering? = none) -> Text {
-  parent = Chain.of_original(letters(original)).apply(note("K2del"), :original)
+// Judges a note whose parent is the `written` original without its K2.
+fn verdict(written: Str, words: Str, stated: Numbering? = none) -> Text {
+  parent = Chain.of_original(original(written)).apply(note("K2del"), :original)
   match judge(Recipe { parent: "V1", edits: note(words), stated }, [parent]) {
     :resolved(readings) => "resolved: {shown(readings)}"
     :ambiguous(readings) => "ambiguous: {shown(readings)}"

@@ -40,7 +40,7 @@ spec fn hands_down(
     and all_notes.get(root_of(all_notes, at)) is some(root)
     and root.body is :original(first)
     and heritage.original.name == root.name
-    and heritage.original.chain.letters() == first
+    and heritage.original.chain.is_original(first)
 }
 
 // Whether some reading gives the candidate's letters, and it names the numberings of those that do.
