@@ -17,6 +17,19 @@ pub spec fn root_of(all_notes: [Note], at: Int) -> Int {
   if parent_of(all_notes, at) is some(parent) { root_of(all_notes, parent) } else { at }
 }
 
+// A variant's note as it's read. If its original is always numbered, one that states no numbering
+// is read as if it ended with `(original)`.
+pub spec fn recipe_of(all_notes: [Note], at: Int) -> Recipe? {
+  :variant(recipe) = (try all_notes.get(at)).body else return none
+  if recipe.stated is none
+      and all_notes.get(root_of(all_notes, at))?.body is some(:original(sequence))
+      and sequence.is_always_numbered {
+    Recipe { ..recipe, stated: :original }
+  } else {
+    recipe
+  }
+}
+
 pub fn parents(all_notes: [Note]) -> List<Size?> {
   claim result.size == all_notes.size
   claim every at, parent in result { parent == parent_of(all_notes, at) }

@@ -20,7 +20,7 @@ test "a note with a negative or lettered position is skipped, and so are its des
 
 test "a numbered original and all its descendants are skipped" {
   expect compared(
-    "A: MKT (numbered {each("1..3", "2..4")})\nB = A + K2R\nC = B\nD: MKT # (numbered 1..3)"
+    "A: MKT ({each("numbered 1..3", "always numbered 2..4")})\nB = A + K2R\nC = B\nD: MKT # (numbered 1..3)"
   ) == Comparison { agreed: 1, skipped: 3, differences: [] }
 }
 

@@ -3,7 +3,7 @@
 // could tell apart are kept.
 part proofs/histories
 
-import ./ancestry { are_named_below, covers, is_named_below, parent_of }
+import ./ancestry { are_named_below, covers, is_named_below, parent_of, recipe_of }
 import ./chains { Chain, Residue, edit_to, edited, successors, tracked }
 import ./edits { Edits, Letter }
 import ./notes { Note, Numbering, Recipe }
@@ -18,10 +18,12 @@ pub spec fn is_history(all_notes: [Note], at: Int, chain: Chain) -> Bool {
   note = all_notes.get(at) else return false
   match note.body {
     :original(sequence) => chain.is_original(sequence)
-    :variant(recipe) => parent_of(all_notes, at) is some(parent) and any before: Chain {
-      is_history(all_notes, parent, before)
-        and any numbering: Numbering { leads_to(recipe, before, numbering, chain) }
-    }
+    :variant(_) => recipe_of(all_notes, at) is some(recipe)
+      and parent_of(all_notes, at) is some(parent)
+      and any before: Chain {
+        is_history(all_notes, parent, before)
+          and any numbering: Numbering { leads_to(recipe, before, numbering, chain) }
+      }
   }
 }
 
@@ -55,7 +57,7 @@ pub spec fn is_at(chain: Chain, position: Position, index: Size) -> Bool {
 // `letters`.
 pub spec fn can_mean(all_notes: [Note], at: Int, numbering: Numbering, letters: [Letter]) -> Bool {
   parent_of(all_notes, at) is some(parent)
-    and all_notes[at].body is :variant(recipe)
+    and recipe_of(all_notes, at) is some(recipe)
     and any before: Chain {
       is_history(all_notes, parent, before) and gives(recipe, before, numbering, letters)
     }

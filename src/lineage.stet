@@ -1,7 +1,7 @@
 // Follows a file's notes from the top, handing each variant's edits down to its children.
 part lineage_rules, proofs/lineage
 
-import ./ancestry { parent_of, root_of }
+import ./ancestry { parent_of, recipe_of, root_of }
 import ./chains { Chain, edited }
 import ./changes
 import ./edits { Edits, Letter }
@@ -41,7 +41,7 @@ pub fn Variant.sequence(self) -> [Letter]? {
   }
 }
 
-data Original { name: Text, chain: Chain }
+data Original { name: Text, chain: Chain, is_always_numbered: Bool }
 
 const max_histories = 256
 
@@ -103,7 +103,7 @@ pub fn follow(all_notes: [Note], limit: Limit = max_histories) -> List<Variant> 
             (:blocked(:no_sequence(recipe.parent)), none)
           none => (:blocked(:too_many_histories(recipe.parent)), none)
           some(inherited) => {
-            (judged, chains) = derive(recipe, inherited, named[at])
+            (judged, chains) = derive(as_read(recipe, inherited.original), inherited, named[at])
             proof holds_for_every_history(all_notes, named, at, inherited.chains, judged, chains)
             prove hands_down(all_notes, parent, variants[parent], inherited, named[parent], limit)
             prove every candidate in judged.candidates() {
@@ -144,7 +144,16 @@ pub fn follow(all_notes: [Note], limit: Limit = max_histories) -> List<Variant> 
 
 fn begin(name: Str, sequence: Sequence) -> (Outcome, Heritage?) {
   chain = Chain.of_original(sequence)
-  (:original(sequence), Heritage { original: Frozen.of(Original { name, chain }), chains: [chain] })
+  original = Original { name, chain, is_always_numbered: sequence.is_always_numbered }
+  (:original(sequence), Heritage { original: Frozen.of(original), chains: [chain] })
+}
+
+fn as_read(recipe: Recipe, original: Original) -> Recipe {
+  if original.is_always_numbered {
+    Recipe { ..recipe, stated: recipe.stated else :original }
+  } else {
+    recipe
+  }
 }
 
 // Returns the note's outcome, and a chain for each history that descendants could tell apart.

@@ -122,6 +122,25 @@ test "a note that gives one sequence both ways lists the changes counted from th
     ]
 }
 
+test "always numbered holds for all of an original's descendants, and for nobody else" {
+  expect details([
+    "A: MKAAY (always numbered 2..6)",
+    "B: MKAAY (numbered 2..6)",
+    "A1 = A + A4G",
+    "B1 = B + A4G",
+    "A2 = A + M1L (parent)",
+    "A3 = A2",
+    "A4 = A3 + L1M",
+  ])[2..]
+    == [
+      "MKGAY by [original], A + A4G",
+      "ambiguous: MKGAY by [original], B + A4G or MKAGY by [parent], B + A5G",
+      "LKAAY by [parent], A + M2L",
+      "LKAAY by [original], A + M2L",
+      "mismatched",
+    ]
+}
+
 test "forty generations that each fit both ways don't each double the work" {
   var text = "V0: MK{"A".repeat(300)}\nV1 = V0 + K2del\n"
   for generation in 2..=40 {

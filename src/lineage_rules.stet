@@ -39,7 +39,7 @@ pub spec fn comes_from_parent(
 ) -> Bool {
   require 0 <= at < variants.size <= all_notes.size
 
-  all_notes[at].body is :variant(recipe)
+  recipe_of(all_notes, at) is some(recipe)
     and parent_of(all_notes, at) is some(parent)
     and variants[parent].sequence() is some(reported)
     and any chain: Chain {

@@ -561,3 +561,91 @@ test "declared and lettered positions are beyond the old reader" with scenarios 
       == CommandResult { stdout: "same: 2, different: 0, beyond the old reader: 4\n" }
   })
 }
+
+test "under an always numbered original, only a note marked (parent) counts from its parent"
+    with scenarios {
+  written = """
+    WT: MKTAAYW (always numbered 1..7)  # we never count from the parent
+    V1 = WT + K2del
+    V2 = V1 + A4G
+    V3 = V1 + Y5F
+    V4 = V1 + Y5F (parent)
+    V5 = V4 + A5G
+    """
+  printed = """
+    WT: original
+      sequence: MKTAAYW
+      numbered: 1..7
+
+    V1: resolved, counting from the original
+      changes from WT: K2del
+      sequence: MTAAYW
+
+    V2: resolved, counting from the original
+      changes from WT: K2del A4G
+      sequence: MTGAYW
+
+    V3: mismatched
+      counting from the original, position 5 has A, not Y
+
+    V4: resolved, counting from the parent
+      changes from WT: K2del Y6F
+      sequence: MTAAFW
+
+    V5: resolved, counting from the original
+      changes from WT: K2del A5G Y6F
+      sequence: MTAGFW
+
+    no duplicates
+
+    """
+  with_tool(() => {
+    expect run_command("read -", input: written) == CommandResult {
+      exit_code: 1,
+      stdout: printed,
+      stderr: "variants: no sequence for 1 variant\n",
+    }
+  })
+}
+
+test "Savinase is read by the trade's numbers" with scenarios {
+  written = """
+    Savinase: AQSVPWGISRVQAPAAHNRGLTGSGVKVAVLDTGISTHPDLNIRGGASFVPGEPSTQDGNGHGTHVAGTIAALNNSIGVLGVAPSAELYAVKVLGASGSGSVSSIAQGLEWAGNNGMHVANLSLGSPSPSATLEQAVNSATSRGVLVVAASGNSGAGSISYPARYANAMAVGATDQNNNRASFSQYGAGLDIVAPGVNVQSTYPGSTYASLNGTSMATPHVAGAAALVKQKNPSWSNVQIRNHLKNTATSLGSTNLYGSGLVNAEAATR (always numbered 1..35, 37..57, 59..157, 159..161, 165..275)
+    R1 = Savinase + S99SE
+    R2 = R1 + N76D M222S
+    R3 = R2 + E98D (parent)
+    R4 = Savinase + M222S/S99SD/N76D
+    R5 = R1 + I35ID A194P
+    """
+  printed = """
+    Savinase: original
+      sequence: AQSVPWGISRVQAPAAHNRGLTGSGVKVAVLDTGISTHPDLNIRGGASFVPGEPSTQDGNGHGTHVAGTIAALNNSIGVLGVAPSAELYAVKVLGASGSGSVSSIAQGLEWAGNNGMHVANLSLGSPSPSATLEQAVNSATSRGVLVVAASGNSGAGSISYPARYANAMAVGATDQNNNRASFSQYGAGLDIVAPGVNVQSTYPGSTYASLNGTSMATPHVAGAAALVKQKNPSWSNVQIRNHLKNTATSLGSTNLYGSGLVNAEAATR
+      numbered: 1..35, 37..57, 59..157, 159..161, 165..275
+
+    R1: resolved, counting from the original
+      changes from Savinase: S99SE
+      sequence: AQSVPWGISRVQAPAAHNRGLTGSGVKVAVLDTGISTHPDLNIRGGASFVPGEPSTQDGNGHGTHVAGTIAALNNSIGVLGVAPSAELYAVKVLGASEGSGSVSSIAQGLEWAGNNGMHVANLSLGSPSPSATLEQAVNSATSRGVLVVAASGNSGAGSISYPARYANAMAVGATDQNNNRASFSQYGAGLDIVAPGVNVQSTYPGSTYASLNGTSMATPHVAGAAALVKQKNPSWSNVQIRNHLKNTATSLGSTNLYGSGLVNAEAATR
+
+    R2: resolved, counting from the original
+      changes from Savinase: N76D S99SE M222S
+      sequence: AQSVPWGISRVQAPAAHNRGLTGSGVKVAVLDTGISTHPDLNIRGGASFVPGEPSTQDGNGHGTHVAGTIAALDNSIGVLGVAPSAELYAVKVLGASEGSGSVSSIAQGLEWAGNNGMHVANLSLGSPSPSATLEQAVNSATSRGVLVVAASGNSGAGSISYPARYANAMAVGATDQNNNRASFSQYGAGLDIVAPGVNVQSTYPGSTYASLNGTSSATPHVAGAAALVKQKNPSWSNVQIRNHLKNTATSLGSTNLYGSGLVNAEAATR
+
+    R3: resolved, counting from the parent
+      changes from Savinase: N76D S99SD M222S
+      sequence: AQSVPWGISRVQAPAAHNRGLTGSGVKVAVLDTGISTHPDLNIRGGASFVPGEPSTQDGNGHGTHVAGTIAALDNSIGVLGVAPSAELYAVKVLGASDGSGSVSSIAQGLEWAGNNGMHVANLSLGSPSPSATLEQAVNSATSRGVLVVAASGNSGAGSISYPARYANAMAVGATDQNNNRASFSQYGAGLDIVAPGVNVQSTYPGSTYASLNGTSSATPHVAGAAALVKQKNPSWSNVQIRNHLKNTATSLGSTNLYGSGLVNAEAATR
+
+    R4: resolved, counting from the original
+      changes from Savinase: N76D S99SD M222S
+      sequence: AQSVPWGISRVQAPAAHNRGLTGSGVKVAVLDTGISTHPDLNIRGGASFVPGEPSTQDGNGHGTHVAGTIAALDNSIGVLGVAPSAELYAVKVLGASDGSGSVSSIAQGLEWAGNNGMHVANLSLGSPSPSATLEQAVNSATSRGVLVVAASGNSGAGSISYPARYANAMAVGATDQNNNRASFSQYGAGLDIVAPGVNVQSTYPGSTYASLNGTSSATPHVAGAAALVKQKNPSWSNVQIRNHLKNTATSLGSTNLYGSGLVNAEAATR
+
+    R5: resolved, counting from the original
+      changes from Savinase: I35ID S99SE A194P
+      sequence: AQSVPWGISRVQAPAAHNRGLTGSGVKVAVLDTGIDSTHPDLNIRGGASFVPGEPSTQDGNGHGTHVAGTIAALNNSIGVLGVAPSAELYAVKVLGASEGSGSVSSIAQGLEWAGNNGMHVANLSLGSPSPSATLEQAVNSATSRGVLVVAASGNSGAGSISYPARYANAMAVGATDQNNNRASFSQYGPGLDIVAPGVNVQSTYPGSTYASLNGTSMATPHVAGAAALVKQKNPSWSNVQIRNHLKNTATSLGSTNLYGSGLVNAEAATR
+
+    duplicates: R3 R4
+
+    """
+  with_tool(() => {
+    expect run_command("read -", input: written) == CommandResult { stdout: printed }
+  })
+}

@@ -13,7 +13,11 @@ pub type Numbering = original | parent
 pub data Recipe { parent: Text, edits: Edits, stated: Numbering? }
 
 // An original's letters, and the positions that its line declares for them.
-pub type Sequence { pub readonly letters: List<Letter>, pub readonly declared: List<Position>? }
+pub type Sequence {
+  pub readonly letters: List<Letter>,
+  pub readonly declared: List<Position>?,
+  pub readonly is_always_numbered: Bool = false,  // Notes count from it unless they say otherwise.
+}
   claim if @declared is some(list) { list.size == @letters.size and are_rising(list) }
 
 // The position of an original's letter.
@@ -223,8 +227,9 @@ spec fn without_spaces(text: [u8]) -> [u8] { text.filter(byte => not is_white(by
 spec fn is_whole_original(text: Str, sequence: Sequence) -> Bool {
   (letters, bracketed) = text.cut('(')
   if sequence.letters != without_spaces(letters) { return false }
-  declaration = bracketed else return sequence.declared is none
-  rest = declaration.strip_prefix("numbered") else return false
+  declaration = bracketed else return sequence.declared is none and not sequence.is_always_numbered
+  opening: Str = if sequence.is_always_numbered { "always numbered" } else { "numbered" }
+  rest = declaration.strip_prefix(opening) else return false
   list = rest.strip_suffix(")") else return false
   positions.parse_list(list, sequence.letters.size) returns declared
     and sequence.declared == declared
@@ -236,12 +241,14 @@ fn parse_original(text: Str) -> Sequence {
   (written, bracketed) = text.cut('(')
   letters = parse_sequence(written)
   declaration = bracketed else return Sequence { letters, declared: none }
-  rest = declaration.strip_prefix("numbered") else fail Mistake.bad_sequence
+  is_always_numbered = declaration.starts_with("always ")
+  opening: Str = if is_always_numbered { "always numbered" } else { "numbered" }
+  rest = declaration.strip_prefix(opening) else fail Mistake.bad_sequence
   list = rest.strip_suffix(")") else fail Mistake.bad_declaration
   if list.get(0) is not some(' ' | '\t') { fail Mistake.bad_declaration }
 
   declared = positions.parse_list(list, letters.size) catch flaw { fail Mistake.bad_list(flaw) }
-  Sequence { letters, declared }
+  Sequence { letters, declared, is_always_numbered }
 }
 
 fn parse_sequence(text: Str) -> List<Letter> {

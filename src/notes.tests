@@ -227,6 +227,8 @@ test "a list comes last, once and whole, or else the line is malformed" {
     ("MX (numbered 1..2)", :bad_sequence),
     ("(numbered 1..2)", :bad_sequence),
     ("MK (Numbered 1..2)", :bad_sequence),
+    ("MK (always numbered 1..3)", :bad_list(:wrong_count(3, 2))),
+    ("MK (always 1..2)", :bad_sequence),
     ("MK (original)", :bad_sequence),
   )
   expect mistakes("WT: {written}") == [(1, mistake)]

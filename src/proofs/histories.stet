@@ -88,7 +88,7 @@ pub proof fn kept_chains_mean_the_same(
   letters: [Letter],
 ) {
   require parent_of(all_notes, at) == parent,
-    all_notes[at].body is :variant(own) and identical(own, recipe)
+    recipe_of(all_notes, at) is some(own) and identical(own, recipe)
   require covers(above, recipe, below), stand_for_all(kept, all_notes, parent, above)
   claim can_mean(all_notes, at, numbering, letters)
     == any chain in kept { gives(recipe, chain, numbering, letters) }
@@ -117,7 +117,7 @@ pub proof fn children_stand_for_all(
   below: Set<Position>,
 ) {
   require parent_of(all_notes, at) == parent,
-    all_notes[at].body is :variant(own) and identical(own, recipe)
+    recipe_of(all_notes, at) is some(own) and identical(own, recipe)
   require covers(above, recipe, below), stand_for_all(kept, all_notes, parent, above)
   require are_children(children, recipe, kept, below)
   claim stand_for_all(children, all_notes, at, below)

@@ -41,6 +41,7 @@ spec fn hands_down(
     and root.body is :original(first)
     and heritage.original.name == root.name
     and heritage.original.chain.is_original(first)
+    and heritage.original.is_always_numbered == first.is_always_numbered
 }
 
 // Whether some reading gives the candidate's letters, and it names the numberings of those that do.
@@ -82,7 +83,7 @@ proof fn holds_for_every_history(
   children: [Chain],
 ) {
   require 0 <= at < all_notes.size == named.size, ancestry.is_passed_up(all_notes, named, at)
-  require all_notes[at].body is :variant(recipe)
+  require recipe_of(all_notes, at) is some(recipe)
     and parent_of(all_notes, at) is some(parent)
     and stand_for_all(kept, all_notes, parent, named[parent])
     and are_meanings(outcome.candidates(), recipe, kept)
@@ -90,7 +91,7 @@ proof fn holds_for_every_history(
   claim has_every_meaning(all_notes, at, outcome.candidates())
   claim if children.size > 0 { stand_for_all(children, all_notes, at, named[at]) }
 
-  :variant(recipe) = all_notes[at].body else return
+  recipe = recipe_of(all_notes, at) else return
   parent = parent_of(all_notes, at) else return
   prove every numbering: Numbering {
     every letters: List<Letter> {
