@@ -221,13 +221,35 @@ type Generations = Int where 1 <= it <= 3
 data Step { back: Generations, first: (Spot, Change), second: (Spot, Change)?, stated: Numbering? }
 type Steps = List<Step> where it.size <= 12
 
-// Each letter with its position in the original, or 0.
+// How a six-letter original is numbered, and the position that a note writes for each Spot.
+table Scheme | ending: Str                         | labels: Str     | spots: Str {
+  plain      | ""                                  | "1 2 3 4 5 6"   | "1 2 3 4 5 6 7"
+  shifted    | "(numbered 2..7)"                   | "2 3 4 5 6 7"   | "1 2 3 4 5 6 7"
+  uneven     | "(numbered -1..2, 2d, 4..5)"        | "-1 1 2 2d 4 5" | "-1 1 2 2d 3 4 5"
+  always     | "(always numbered -1..2, 2d, 4..5)" | "-1 1 2 2d 4 5" | "-1 1 2 2d 3 4 5"
+}
+
+fn nth_word(words: Str, number: Int) -> Str { words.words().list()[number - 1] }
+
+// Each letter with its place in the original, counting from 1, or else 0.
 type World = List<(u8, Int)>
 
-fn model_apply(world: World, changes: [(Spot, Change)], numbering: Numbering) -> World? {
+fn model_find(scheme: Scheme, world: World, spot: Spot, numbering: Numbering) -> Int? {
+  written = nth_word(scheme.spots, spot)
+  if numbering == :parent { return (try written.to_int()) - 1 }
+  place = (try scheme.labels.words().list().find(written)) + 1
+  world.find_where(cell => cell.1 == place)
+}
+
+fn model_apply(
+  scheme: Scheme,
+  world: World,
+  changes: [(Spot, Change)],
+  numbering: Numbering,
+) -> World? {
   var targets = List<(Int, Change)>()
   for (spot, change) in changes {
-    at = if numbering == :parent { spot - 1 } else { try world.find_where(cell => cell.1 == spot) }
+    at = try model_find(scheme, world, spot, numbering)
     if (try world.get(at)).0 != change.claimed { return none }
     targets.push((at, change))
   }
@@ -248,8 +270,8 @@ fn model_apply(world: World, changes: [(Spot, Change)], numbering: Numbering) ->
 
 fn model_letters(world: World) -> Text { world.map(cell => "{Char(cell.0)}").join("") }
 
-// An inserted letter goes with the surviving position before it, or with position 1.
-fn model_changes(original: Str, world: World) -> Text {
+// An inserted letter goes with the surviving position before it, or with the first position.
+fn model_changes(scheme: Scheme, original: Str, world: World) -> Text {
   var pieces = List<Text>.filled(original.size, ""), owner = 1
   for (letter, origin) in world {
     if origin != 0 { owner = origin }
@@ -260,7 +282,9 @@ fn model_changes(original: Str, world: World) -> Text {
   for at, piece in pieces {
     letter = original[at..at + 1]
     if piece != letter {
-      words.push("{letter}{at + 1}{if piece == "" { "del" } else { piece }}")
+      words.push(
+        "{letter}{nth_word(scheme.labels, at + 1)}{if piece == "" { "del" } else { piece }}"
+      )
     }
   }
 
@@ -270,6 +294,7 @@ fn model_changes(original: Str, world: World) -> Text {
 // Returns what `detail` should say of the variant, and the worlds that its children start from.
 // Worlds that count from the original come first, and a sequence's changes are its first world's.
 fn model_step(
+  scheme: Scheme,
   original: Str,
   parents: [World],
   changes: [(Spot, Change)],
@@ -280,7 +305,9 @@ fn model_step(
   for numbering in [Numbering.original, :parent] {
     if numbering != (stated else numbering) { continue }
     for parent in parents {
-      if model_apply(parent, changes, numbering) is some(world) { ways.push((numbering, world)) }
+      if model_apply(scheme, parent, changes, numbering) is some(world) {
+        ways.push((numbering, world))
+      }
     }
   }
 
@@ -288,7 +315,7 @@ fn model_step(
   meanings = Set.of(ways.map(way => model_letters(way.1))).keys().map(sequence => {
     giving = ways.filter(way => model_letters(way.1) == sequence)
     numberings = Set.of(giving.map(way => way.0)).keys()
-    "{sequence} by {numberings}, V0 + {model_changes(original, giving[0].1)}"
+    "{sequence} by {numberings}, V0 + {model_changes(scheme, original, giving[0].1)}"
   })
 
   if meanings.size > 1 { return ("ambiguous: {meanings.join(" or ")}", []) }
@@ -308,7 +335,7 @@ fn model_parent(steps: [Step], at: Int) -> Int { max(at + 1 - steps[at].back, 0)
 
 // Worlds count as different if they disagree on a spot that a descendant may count from the
 // original.
-fn model_count(steps: [Step], variant: Int, worlds: [World]) -> Int {
+fn model_count(scheme: Scheme, steps: [Step], variant: Int, worlds: [World]) -> Int {
   var family = Set.of([variant]), spots = List<Spot>()
   for at, step in steps {
     if not family.has(model_parent(steps, at)) { continue }
@@ -316,28 +343,38 @@ fn model_count(steps: [Step], variant: Int, worlds: [World]) -> Int {
     if step.stated != :parent { spots.append(changes_in(step).map(change => change.0)) }
   }
 
-  Set.of(worlds.map(world => spots.map(spot => world.find_where(cell => cell.1 == spot)))).size
+  Set.of(worlds.map(world => spots.map(spot => model_find(scheme, world, spot, :original)))).size
 }
 
-fn check_against_model(original: Str, steps: [Step], limit: Limit = max_histories) {
-  var lines: List<Text> = ["V0: {original}"], expected: List<Text> = [original]
+fn written_step(steps: [Step], at: Int, spots: Str) -> Text {
+  words = changes_in(steps[at]).map(((spot, change)) => {
+    replacement = if change.replacement == "" { "del" } else { change.replacement }
+    "{Char(change.claimed)}{nth_word(spots, spot)}{replacement}"
+  })
+
+  tag: Text = if steps[at].stated is some(numbering) { "({numbering})" } else { "" }
+  "V{at + 1} = V{model_parent(steps, at)} + {words.join(" ")} {tag}"
+}
+
+fn check_against_model(scheme: Scheme, original: Str, steps: [Step], limit: Limit) {
+  var lines: List<Text> = ["V0: {original} {scheme.ending}"], expected: List<Text> = [original]
   var worlds: List<List<World>> = [[List.filled_by(original.size, at => (original[at], at + 1))]]
   for at, step in steps {
-    changes = changes_in(step)
-    words = changes.map(((spot, change)) => {
-      "{Char(change.claimed)}{spot}{if change.replacement == "" { "del" } else { change.replacement }}"
-    })
-
     parent = model_parent(steps, at)
-    tag: Text = if step.stated is some(numbering) { "({numbering})" } else { "" }
-    lines.push("V{lines.size} = V{parent} + {words.join(" ")} {tag}")
-    if model_count(steps, parent, worlds[parent]) > limit {
+    lines.push(written_step(steps, at, scheme.spots))
+    if model_count(scheme, steps, parent, worlds[parent]) > limit {
       expected.push("too many")
       worlds.push([])
       continue
     }
 
-    (outcome, children) = model_step(original, worlds[parent], changes, step.stated)
+    stated: Numbering? = if scheme == :always and step.stated is none {
+      :original
+    } else {
+      step.stated
+    }
+
+    (outcome, children) = model_step(scheme, original, worlds[parent], changes_in(step), stated)
     expected.push(outcome)
     worlds.push(children)
   }
@@ -346,16 +383,22 @@ fn check_against_model(original: Str, steps: [Step], limit: Limit = max_historie
 }
 
 test "lineages agree with a model that tries every history" (steps: Steps) {
-  check_against_model(each("AAAAAA", "GAAAGA"), steps, limit: each(1, 2, max_histories))
+  check_against_model(
+    each(Scheme.all),
+    each("AAAAAA", "GAAAGA"),
+    steps,
+    limit: each(1, 2, max_histories),
+  )
 }
 
 test "every short lineage agrees with the model" {
+  scheme = each(Scheme.all)
   first = (each(1, 3), each(Change.delete, Change.double))
   limit: Limit = each(1, max_histories)
   for second in every_step() {
     for third in every_step() {
       steps = [Step { back: 1, first, second: none, stated: none }, second, third]
-      check_against_model("AAAAGA", steps, limit)
+      check_against_model(scheme, "AAAAGA", steps, limit)
     }
   }
 }
@@ -369,4 +412,27 @@ fn every_step() -> List<Step> {
   }
 
   steps
+}
+
+// Seven rising positions, of which the original gets the first six.
+type Labels = Set<Position> where it.size >= 7
+
+test "numbering only renames positions" (loose: Steps, labels: Labels) {
+  original = each("AAAAAA", "GAAAGA")
+  steps = loose.map(step => Step { ..step, stated: step.stated else :original })
+  rising = labels.keys().sorted()
+  words = rising.map(position => "{position}")
+  var plain = "V0: {original}"
+  var numbered = "V0: {original} ({each("", "always ")}numbered {words[..6].join(", ")})"
+  for at, step in steps {
+    plain.add("\n{written_step(steps, at, Scheme.plain.spots)}")
+    spots: Text = if step.stated == :original { words.join(" ") } else { Scheme.plain.spots }
+    numbered.add("\n{written_step(steps, at, spots)}")
+  }
+
+  expect details(numbered.lines()) == follow(notes.parse(plain)).map(variant => {
+    :resolved(candidate) = variant.outcome else return detail(variant.outcome)
+    renamed = candidate.changes.map((position, change) => (rising[position.number - 1], change))
+    shown(Candidate { ..candidate, changes: Map.of_pairs(renamed) })
+  })
 }

@@ -13,12 +13,18 @@ test "changes are counted from each variant's own original" {
 
 test "the printed changes, read as a note on the original, give the printed sequence" {
   :ok(written) = OldTool.write_notes(each(0..4), 12, 100, "AGKM") else fail NoAnswer {}
-  lines = report_on(written.notes).lines().map(line => "{line.trim()}")
+  ending =
+    each("", " (numbered -2..-1, -1d, 2..3, 3a, 3d, 3e, 5..8)", " (always numbered 1..11, 11d)")
+  original = "WT: {written.sequences[0]}{ending}"
+  mark = if ending == "" { "" } else { " (original)" }
+  lines = report_on("{original}\n{written.notes.lines()[1..].join("\n")}")
+    .lines()
+    .map(line => "{line.trim()}")
   var checked = 0
   for at, line in lines {
     changes = line.strip_prefix("changes from WT: ") else continue
     recipe: Text = if changes == "none" { "WT" } else { "WT + {changes}" }
-    again = lineage.follow(notes.parse("WT: {written.sequences[0]}\nAgain = {recipe}"))
+    again = lineage.follow(notes.parse("{original}\nAgain = {recipe}{mark}"))
     expect again[1].sequence() is some(letters)
       and lines[at + 1] == "sequence: {letters_text(letters)}"
     checked += 1
