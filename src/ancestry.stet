@@ -125,7 +125,11 @@ pub fn positions_named_by_descendants(
     parent = parent_indexes[at] else continue
     var positions = copy named[at]
     if recipe.stated != :parent { positions.extend(recipe.edits.keys()) }
-    named[parent].add_all(positions)
+    if named[parent].is_empty() {
+      named[parent] = positions
+    } else {
+      named[parent].add_all(positions)
+    }
   }
 
   named

@@ -172,6 +172,7 @@ pub fn Chain.apply(self, note: Edits, numbering: Numbering) -> Chain {
   }
 
   var child = List<Residue>()
+  child.reserve(@residues.size)
   for at, residue in @residues {
     invariant child == tracked(@residues[..at], note, numbering)
     invariant every done in child {

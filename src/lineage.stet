@@ -129,7 +129,7 @@ pub fn follow(all_notes: [Note], limit: Limit = max_histories) -> List<Variant> 
     // Histories can take far more memory than a report, so they go once no child needs them.
     if parents[at] is some(parent) and last_children.get(parent) == at { heritages[parent] = none }
 
-    heritages.push(heritage)
+    heritages.push(if last_children.has(at) { heritage } else { none })
     variants.push(Variant { name: note.name, outcome })
     prove every done in 0..at { is_reported_rightly(all_notes, variants, done, limit) }
     prove every candidate in variants[at].outcome.candidates() {
