@@ -94,6 +94,7 @@ pub fn follow(all_notes: [Note], limit: Limit = max_histories) -> List<Variant> 
     (outcome, heritage) = match note.body {
       :original(sequence) => {
         proof histories.an_original_has_one_history(all_notes, at, limit)
+        prove is_history(all_notes, at, Chain.of_original(sequence))
         begin(note.name, sequence)
       }
       :variant(recipe) => match parents[at] {
@@ -136,6 +137,7 @@ pub fn follow(all_notes: [Note], limit: Limit = max_histories) -> List<Variant> 
       comes_from_parent(all_notes, variants, at, candidate.letters)
     }
 
+    prove if variants[at].sequence() is some(letters) { is_certain(all_notes, at, letters) }
     prove is_reported_rightly(all_notes, variants, at, limit)
   }
 

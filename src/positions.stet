@@ -94,10 +94,18 @@ const blanks = ascii_set(" \t")
 pub fn parse_list(text: Str, letters: Size) -> List<Position> {
   claim if succeeds { result.size == letters and are_rising(result) }
 
-  var runs = List<Run>()
-  for item in text.split(',') { runs.push(parse_run(item.trim_chars(blanks))) }
-  spell_out(runs, letters)
+  // No position that's written is lost, and none is made up.
+  claim if succeeds {
+    every position: Position {
+      result.has(position)
+        == any item in items_of(text) { parse_run(item) returns run and run.has(position) }
+    }
+  }
+
+  spell_out(items_of(text).map(item => parse_run(item)), letters)
 }
+
+fn items_of(text: Str) -> List<Str> { text.split(',').map(item => item.trim_chars(blanks)) }
 
 fn parse_run(item: Str) -> Run {
   (from, to) = item.cut_text("..")
@@ -111,7 +119,15 @@ fn parse_run(item: Str) -> Run {
 }
 
 fn spell_out(runs: [Run], letters: Size) -> List<Position> {
+  claim succeeds
+    == ((every at in 1..runs.size { runs[at - 1].last < runs[at].first })
+      and runs.sum(run => run.size()) == letters)
   claim if succeeds { result.size == letters and are_rising(result) }
+  claim if succeeds {
+    every position: Position {
+      result.has(position) == any run in runs { run.has(position) }
+    }
+  }
 
   for at in 1..runs.size {
     if runs[at].first <= runs[at - 1].last {
@@ -122,7 +138,19 @@ fn spell_out(runs: [Run], letters: Size) -> List<Position> {
   // The count comes before any range is listed, since a wrong one may not fit in memory.
   count = runs.sum(run => run.size())
   if count != letters { fail Flaw.wrong_count(count, letters) }
-  runs.flat_map(run => run.positions())
+
+  var list = List<Position>()
+  for at, run in runs {
+    invariant list.size == runs[..at].sum(done => done.size()) and are_rising(list)
+    invariant every position in list { at > 0 and position <= runs[at - 1].last }
+    invariant every position: Position {
+      list.has(position) == any done in runs[..at] { done.has(position) }
+    }
+
+    list.append(run.positions())
+  }
+
+  list
 }
 
 // Writes a list with each range as long as it can be.
