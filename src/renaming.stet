@@ -1,0 +1,270 @@
+// Numbering only renames positions. This module has no code, just that claim and its proof.
+import ./ancestry { parent_of, recipe_of }
+import ./chains { Chain, Residue, edit_to, edited, successors, tracked }
+import ./edits { Edits, Letter }
+import ./histories { can_mean, gives, has_more_histories, is_history }
+import ./lineage { Limit, Outcome, Variant, follow, has_every_meaning, has_right_kind, is_certain }
+import ./notes { Note, Numbering, Recipe }
+import ./positions { Position }
+import ./verdicts { can_read, leads_to }
+
+// What the file `b` calls each position of the file `a`.
+pub type Names = Map<Position, Position>
+
+pub proof fn numbering_only_renames(a: [Note], b: [Note], at: Int, names: Names, limit: Limit) {
+  require is_one_to_one(names), is_renamed_lineage(a, b, at, names)
+  claim if follow(a, limit) returns of_a and follow(b, limit) returns of_b {
+    are_same(of_a[at].outcome, of_b[at].outcome)
+  }
+
+  if follow(a, limit) returns of_a and follow(b, limit) returns of_b {
+    outcomes_are_same(a, b, of_a, of_b, at, names, limit)
+  }
+}
+
+pub spec fn is_one_to_one(names: Names) -> Bool {
+  every first, name in names {
+    every second, other in names { first == second or name != other }
+  }
+}
+
+// Whether each note from the original down to this one is the same in both files, apart from the
+// names of the original's positions, and states its numbering.
+pub spec fn is_renamed_lineage(a: [Note], b: [Note], at: Int, names: Names) -> Bool {
+  decreases at
+  claim if result { 0 <= at < a.size and at < b.size }
+
+  if a.get(at)?.body is some(:original(x)) and b.get(at)?.body is some(:original(y)) {
+    return x.letters == y.letters
+      and every index in 0..x.letters.size { names.get(x.position(index)) == y.position(index) }
+  }
+
+  parent_of(a, at) is some(parent)
+    and parent_of(b, at) == parent
+    and is_renamed_lineage(a, b, parent, names)
+    and recipe_of(a, at) is some(x)
+    and recipe_of(b, at) is some(y)
+    and x.stated is some(numbering)
+    and y.stated == numbering
+    and is_renamed_note(x.edits, y.edits, numbering, names)
+}
+
+pub spec fn is_renamed_note(a: Edits, b: Edits, numbering: Numbering, names: Names) -> Bool {
+  if numbering == :parent { return a == b }
+  (every position, change in a { names.get(position) is some(name) and b.get(name) == change })
+    and every name, change in b {
+      any position, same in a { names.get(position) == name and same == change }
+    }
+}
+
+// Whether two outcomes are of one kind, and have the same sequence if they have any.
+pub spec fn are_same(a: Outcome, b: Outcome) -> Bool {
+  match a {
+    :original(x) => b is :original(y) and x.letters == y.letters
+    :resolved(x) => b is :resolved(y) and x.letters == y.letters
+    :mismatched(_) => b is :mismatched(_)
+    :blocked(:no_sequence(_)) => b is :blocked(:no_sequence(_))
+    else => false  // A lineage that states every numbering has no doubts.
+  }
+}
+
+spec fn are_renamed(a: [Residue], b: [Residue], names: Names) -> Bool {
+  a.size == b.size and every at in 0..a.size { is_renamed(a[at], b[at], names) }
+}
+
+spec fn is_renamed(a: Residue, b: Residue, names: Names) -> Bool {
+  a.letter == b.letter
+    and if a.origin is some(origin) {
+      b.origin is some(name) and names.get(origin) == name
+    } else {
+      b.origin is none
+    }
+}
+
+proof fn notes_fit_alike(
+  x: Edits,
+  y: Edits,
+  numbering: Numbering,
+  a: Chain,
+  b: Chain,
+  names: Names,
+) {
+  require is_one_to_one(names), is_renamed_note(x, y, numbering, names)
+  require are_renamed(a.residues, b.residues, names)
+  claim a.fits(x, numbering) == b.fits(y, numbering)
+}
+
+proof fn notes_edit_alike(
+  x: Edits,
+  y: Edits,
+  numbering: Numbering,
+  a: [Residue],
+  b: [Residue],
+  names: Names,
+) {
+  require is_one_to_one(names), is_renamed_note(x, y, numbering, names), are_renamed(a, b, names)
+  claim are_renamed(tracked(a, x, numbering), tracked(b, y, numbering), names)
+  claim edited(a, x, numbering) == edited(b, y, numbering)
+
+  if a.size > 0 {
+    last = a.size - 1
+    notes_edit_alike(x, y, numbering, a[..last], b[..last], names)
+    prove is_renamed(a[last], b[last], names)
+    prove edit_to(a[last], a.size, x, numbering) == edit_to(b[last], b.size, y, numbering)
+    if edit_to(a[last], a.size, x, numbering) is some(change) {
+      prove are_renamed(
+        successors(a[last], change.replacement),
+        successors(b[last], change.replacement),
+        names,
+      )
+    }
+  }
+}
+
+proof fn histories_are_renamed(
+  a: [Note],
+  b: [Note],
+  at: Int,
+  names: Names,
+  of_a: Chain,
+  of_b: Chain,
+) {
+  require is_one_to_one(names), is_renamed_lineage(a, b, at, names)
+  require is_history(a, at, of_a), is_history(b, at, of_b)
+  decreases at
+  claim are_renamed(of_a.residues, of_b.residues, names)
+
+  parent = parent_of(a, at) else return
+  x = recipe_of(a, at) else return
+  y = recipe_of(b, at) else return
+  numbering = x.stated else return
+  prove every before_a: Chain {
+    every before_b: Chain {
+      if is_history(a, parent, before_a) and is_history(b, parent, before_b) {
+        are_renamed(
+          tracked(before_a.residues, x.edits, numbering),
+          tracked(before_b.residues, y.edits, numbering),
+          names,
+        )
+      }
+    }
+  } by {
+    histories_are_renamed(a, b, parent, names, before_a, before_b)
+    notes_edit_alike(x.edits, y.edits, numbering, before_a.residues, before_b.residues, names)
+  }
+}
+
+spec fn has_history(all_notes: [Note], at: Int) -> Bool {
+  any chain: Chain { is_history(all_notes, at, chain) }
+}
+
+// Each history in one file is a renaming of each in the other, so neither file has two.
+proof fn has_one_history(a: [Note], b: [Note], at: Int, names: Names, limit: Int) {
+  require is_one_to_one(names), is_renamed_lineage(a, b, at, names)
+  require has_history(a, at), has_history(b, at), limit >= 1
+  claim not has_more_histories(a, at, limit) and not has_more_histories(b, at, limit)
+
+  prove every of_a: Chain {
+    every of_b: Chain {
+      if is_history(a, at, of_a) and is_history(b, at, of_b) {
+        are_renamed(of_a.residues, of_b.residues, names)
+      }
+    }
+  } by {
+    histories_are_renamed(a, b, at, names, of_a, of_b)
+  }
+}
+
+proof fn meanings_are_same(a: [Note], b: [Note], at: Int, parent: Int, names: Names) {
+  require is_one_to_one(names), is_renamed_lineage(a, b, at, names)
+  require parent_of(a, at) == parent, has_history(a, parent), has_history(b, parent)
+  claim every numbering: Numbering {
+    every letters: List<Letter> {
+      can_mean(a, at, numbering, letters) == can_mean(b, at, numbering, letters)
+    }
+  }
+
+  claim every first: Numbering {
+    every second: Numbering {
+      every letters: List<Letter> {
+        every others: List<Letter> {
+          if can_mean(a, at, first, letters) and can_mean(b, at, second, others) {
+            letters == others
+          }
+        }
+      }
+    }
+  }
+
+  x = recipe_of(a, at) else return
+  y = recipe_of(b, at) else return
+  numbering = x.stated else return
+  prove every of_a: Chain {
+    every of_b: Chain {
+      if is_history(a, parent, of_a) and is_history(b, parent, of_b) {
+        of_a.fits(x.edits, numbering) == of_b.fits(y.edits, numbering)
+          and edited(of_a.residues, x.edits, numbering) == edited(of_b.residues, y.edits, numbering)
+      }
+    }
+  } by {
+    histories_are_renamed(a, b, parent, names, of_a, of_b)
+    notes_fit_alike(x.edits, y.edits, numbering, of_a, of_b, names)
+    notes_edit_alike(x.edits, y.edits, numbering, of_a.residues, of_b.residues, names)
+  }
+}
+
+// The part of `follow`'s claims that's needed here.
+spec fn is_followed(all_notes: [Note], variants: [Variant], limit: Int) -> Bool {
+  variants.size == all_notes.size and every at, variant in variants {
+    has_right_kind(all_notes, variants, at, limit)
+      and (variant.outcome is :blocked(_)
+        or has_every_meaning(all_notes, at, variant.outcome.candidates()))
+      and (variant.outcome is not :ambiguous(_) or lineage.are_rivals(variant.outcome.candidates()))
+      and (variant.sequence() is none or has_history(all_notes, at))
+  }
+}
+
+proof fn outcomes_are_same(
+  a: [Note],
+  b: [Note],
+  of_a: [Variant],
+  of_b: [Variant],
+  at: Int,
+  names: Names,
+  limit: Int,
+) {
+  require is_one_to_one(names), is_renamed_lineage(a, b, at, names)
+  require is_followed(a, of_a, limit), is_followed(b, of_b, limit), limit >= 1
+  decreases at
+  claim are_same(of_a[at].outcome, of_b[at].outcome)
+
+  parent = parent_of(a, at) else return
+  outcomes_are_same(a, b, of_a, of_b, parent, names, limit)
+  if of_a[parent].sequence() is not none {
+    has_one_history(a, b, parent, names, limit)
+    meanings_are_same(a, b, at, parent, names)
+    first = of_a[at].outcome
+    second = of_b[at].outcome
+    prove first is :resolved(_) | :ambiguous(_) | :mismatched(_)
+    prove second is :resolved(_) | :ambiguous(_) | :mismatched(_)
+    prove has_every_meaning(a, at, first.candidates())
+      and has_every_meaning(b, at, second.candidates())
+    prove every candidate in first.candidates() {
+      can_mean(a, at, candidate.numberings[0], candidate.letters)
+        and can_mean(b, at, candidate.numberings[0], candidate.letters)
+    }
+
+    prove every candidate in second.candidates() {
+      can_mean(a, at, candidate.numberings[0], candidate.letters)
+        and can_mean(b, at, candidate.numberings[0], candidate.letters)
+    }
+
+    prove if first is :ambiguous(rivals) { rivals[0].letters == rivals[1].letters }
+    prove if second is :ambiguous(rivals) { rivals[0].letters == rivals[1].letters }
+    prove if first is :resolved(candidate) {
+      second is :resolved(other) and candidate.letters == other.letters
+    }
+
+    prove if second is :resolved(_) { first is :resolved(_) }
+  }
+}
