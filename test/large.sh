@@ -36,3 +36,22 @@ test "$code" = 1
 test "$(grep -c ': resolved' out)" = 10
 test "$(grep -c ': blocked' out)" = 11
 grep -q 'its parent V9 has too many histories' out
+
+# An original of 260,001 letters, whose list has an item for each.
+awk 'BEGIN {
+  printf "WT: M"
+  for (i = 1; i <= 10000; i++) printf "ACDEFGHIKLMNPQRSTVWYACDEFG"
+  printf " (always numbered -1"
+  for (i = 1; i <= 10000; i++) for (c = 97; c <= 122; c++) printf ", %d%c", i, c
+  print ")\nV1 = WT + M-1del E5000ddel\nV2 = V1 + G10000zGW"
+}' > lettered
+"$PROGRAM" read lettered > out
+grep -q '^  changes from WT: M-1del E5000ddel G10000zGW$' out
+"$PROGRAM" compare lettered | grep -q 'beyond the old reader: 3$'
+
+# The largest range is counted, and never listed.
+echo 'WT: MK (numbered -9223372036854775808..9223372036854775807)' > endless
+code=0
+"$PROGRAM" read endless 2> err || code=$?
+test "$code" = 2
+grep -q '18446744073709551615 positions' err
