@@ -102,8 +102,18 @@ pub fn parse_list(text: Str, letters: Size) -> List<Position> {
     }
   }
 
-  spell_out(items_of(text).map(item => parse_run(item)), letters)
+  // A list whose items can be read is refused only for its order or its count.
+  claim if parse_runs(text) returns runs { succeeds == can_number(runs, letters) }
+
+  spell_out(parse_runs(text), letters)
 }
+
+spec fn can_number(runs: [Run], letters: Size) -> Bool {
+  (every at in 1..runs.size { runs[at - 1].last < runs[at].first })
+    and runs.sum(run => run.size()) == letters
+}
+
+fn parse_runs(text: Str) -> List<Run> { items_of(text).map(item => parse_run(item)) }
 
 fn items_of(text: Str) -> List<Str> { text.split(',').map(item => item.trim_chars(blanks)) }
 
@@ -119,9 +129,7 @@ fn parse_run(item: Str) -> Run {
 }
 
 fn spell_out(runs: [Run], letters: Size) -> List<Position> {
-  claim succeeds
-    == ((every at in 1..runs.size { runs[at - 1].last < runs[at].first })
-      and runs.sum(run => run.size()) == letters)
+  claim succeeds == can_number(runs, letters)
   claim if succeeds { result.size == letters and are_rising(result) }
   claim if succeeds {
     every position: Position {
