@@ -58,9 +58,9 @@ None.
   changes that are printed as `none`.
 - A note may delete every letter. The variant is then resolved, with an empty sequence.
 - Names are case-sensitive, and made of ASCII letters, digits, `_`, `-` and `.`.
-- Spaces and tabs may stand around any part of a line, and between an original's letters. So may a stray
-  CR or form feed, except between a variant's first `+` and the end of its note, or in a list of
-  positions. A file may begin with a byte-order mark.
+- Spaces and tabs may stand around any part of a line, and between an original's letters. So may a
+  stray CR or form feed, except between a variant's first `+` and the end of its note, or in a list
+  of positions. A file may begin with a byte-order mark.
 - A list of positions comes last on its line, and only once. It opens with exactly `(numbered` or
   `(always numbered`, and then a space or a tab. A range has no spaces inside it, and no item is
   empty, so a stray comma is malformed.

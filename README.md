@@ -73,8 +73,8 @@ if the notes or the options can't be read, and 3 if output was lost or Python ga
 ## Writing notes
 A line is an original, `NAME: SEQUENCE`, or a variant, `NAME = PARENT + EDITS`. `#` starts a comment,
 but not directly after a parent's name, so `V2 = V1#2 + T3S` is malformed.
-Sequences use the capital letters of the twenty standard amino acids, and positions start at 1.
-Edits are separated by spaces, commas, `/` or `+`.
+Sequences use the capital letters of the twenty standard amino acids, and positions start at 1
+unless the original declares its own (see below). Edits are separated by spaces, commas, `/` or `+`.
 
 | Edit | Meaning |
 |-|-|
@@ -96,10 +96,34 @@ replacement that begins with DEL or INS, or is exactly ALA, ARG, ASN, ASP, CYS, 
 LYS, MET, PHE, SER, TER, THR, TRP, TYR or VAL. If you mean the letters, use `delins`. Lists of
 changes and `sample` use it just for those.
 
+### Declaring an original's positions
+An original's line may end with a list of its letters' positions:
+
+    WT: MKTAAYW (numbered -2..2, 2a, 5..6)
+
+Here M is -2, K is -1, T is 1, the A's are 2 and 2a, Y is 5 and W is 6. A position is a whole number
+other than 0, with at most one small letter after it. They run 2, 2a, 2b, 3, and any may be left out.
+Each item is a position, or a range of unlettered ones, which includes both ends and skips 0. The
+positions have to rise, with exactly one for each letter. `read` prints the list under the original,
+with each range as long as it can be.
+
+An edit may name any position, as in `K-1R`, `A2aG` or `A2adel`. `A2del` deletes position 2, and
+`A2ddel` deletes 2d. Counting from the original uses the declared positions, and so do lists of
+changes. To use such a list as a note, end it with `(original)`.
+
+Counting from the parent is still 1, 2, 3, even when the parent is the original, so **an original's
+own child can be ambiguous, or fit only by that count.** If your notes use the declared positions,
+write `(always numbered …)`. Every descendant's note that states no numbering is then read as if it
+ended with `(original)`. One that's marked `(parent)` still counts from its parent.
+
+`compare` counts a numbered original and its descendants as beyond the old reader, like any note with a
+negative or lettered position.
+
 ## What's proved, and what's only tested
 A *history* of a variant is a choice of numbering for each note from its original down to it, such
-that all those notes fit. The proofs are about calls that finish, so they don't rule out a panic or
-running out of memory.
+that all those notes fit. It starts from the original's declared positions, or else from 1, 2, 3. A
+note that states its numbering, or gets one from `always numbered`, has no other choice. The proofs
+are about calls that finish, so they don't rule out a panic or running out of memory.
 
 Proved, for one note and its parent:
 - The note is applied exactly when every letter that it claims is there, and it changes only the
@@ -116,7 +140,9 @@ Proved, for a whole file of notes, however many generations it has:
   So no sequence is a guess, although the program keeps only some of the histories.
 - Each of those sequences is what the note makes of the sequence that's reported for its parent.
 - Each names the original at the top of its own lineage, and making the listed changes to that
-  original gives the sequence.
+  original, by its own positions, gives the sequence. If it's unnumbered, either numbering does.
+- If each note in a lineage states its numbering, then numbering its original, and renaming the
+  positions in its `(original)` notes to match, changes no variant's kind of outcome or sequence.
 - Variants are grouped as duplicates only if their whole sequences are known and equal. Every such
   pair is in a group, and no sequence has two groups.
 
@@ -125,6 +151,9 @@ Proved, on the way in and out:
   the name that's written there. Otherwise the file is refused, with the number of every line that's
   malformed or reuses a well-formed line's name, and no others.
 - An original gets every letter that's written for it, in order, or the line is malformed.
+- An original's declared positions rise strictly, there's one for each letter, and they're exactly
+  those that its list's items cover. A list whose items can be read is refused only if they don't
+  rise or the count is wrong. Reading each item is only tested.
 - All that's between a variant's `=` and its comment becomes its parent's name, its list of edits and
   its stated numbering, and each word in that list an edit of its own, or the line is malformed.
 - Taken alone, a name or a sequence is accepted exactly when it isn't empty and has only the
@@ -137,18 +166,19 @@ Proved, on the way in and out:
 Only tested:
 - Which of several equivalent lists of changes is given, and the order of the changes and of an
   ambiguous variant's sequences. These are compared with a model that tries every history.
+- That numbering an original only renames the positions in the listed changes.
 - That the limit on histories is 256, and that they're dropped when no child needs them.
 - Which other lines count as malformed, including a replacement that looks like a word, a `#` after a
-  parent's name and a comment that could hide a note.
+  parent's name, the layout of a list of positions, and a comment that could hide a note.
 - Which characters separate edits, reading an edit's first letter and its position, and that a whole
   printed list of changes reads back.
-- Which reasons a mismatched variant is given, the rest of what's printed, the exit codes, and that
-  each command passes its file through these steps.
+- Which reasons a mismatched variant is given, the rest of what's printed (including the `numbered`
+  line), the exit codes, and that each command passes its file through these steps.
 - That the two readers do agree on substitutions in every well-formed file, and all of the Python.
 
 ## Time and memory
-`read` takes about a second and 500 MB for 100,000 variants of 275 letters. Two kinds of file cost far
+`read` takes about a second and 450 MB for 100,000 variants of 275 letters. Two kinds of file cost far
 more, and if memory runs out there's no report.
 - In that enzyme, a variant with 256 histories takes about 2 ms for each child, and holds 0.8 MB until
   its last child has been read. So a thousand of them that all have children further down take 800 MB.
-- A single line of 10,000 generations that each name a different position took 2 GB.
+- A single line of 10,000 generations that each name a different position takes 2 GB or more.
