@@ -22,6 +22,8 @@ pub fn Position.of_index(at: Size) -> Position { Position { number: at + 1 } }
 
 // The index that counting 1, 2, 3 gives this position, if that count ever reaches it.
 pub fn Position.index(self) -> Int? {
+  claim every at: Size { (result == at) == (self == Position { number: at + 1 }) }
+
   if @number >= 1 and @suffix == unlettered { @number - 1 } else { none }
 }
 
@@ -151,6 +153,8 @@ fn spell_out(runs: [Run], letters: Size) -> List<Position> {
   for at, run in runs {
     invariant list.size == runs[..at].sum(done => done.size()) and are_rising(list)
     invariant every position in list { at > 0 and position <= runs[at - 1].last }
+
+    // The list has just what the runs so far cover.
     invariant every position: Position {
       list.has(position) == any done in runs[..at] { done.has(position) }
     }
