@@ -1,7 +1,11 @@
 # Notes
 
 ## Open questions about the spec
-None.
+- Should notes that name each other in a circle, as `A = B` and `B = A` or `C = C` do, get a reason of
+  their own? They're neither orphaned nor malformed, so for now each is blocked, with the usual
+  `its parent B has no sequence`.
+- May the old Python reader learn to find a parent on a later line? Rule 5 needs that, so it has.
+  Left as it was, it would refuse those variants, and `compare` would call each one a difference.
 
 ## Rules that must always hold
 1. An edit is applied only when the letter that it claims to replace is really there. A note is
@@ -26,7 +30,10 @@ None.
    and renaming the positions in its `(original)` notes to match, changes no variant's outcome or
    sequence, and only renames the positions in its listed changes.
 10. Under an original that's `(always numbered …)`, a descendant's note that states no numbering is
-    read exactly as if it ended with `(original)`.
+    read exactly as if it ended with `(original)`, wherever the two stand in the file.
+11. A parent may stand on any line. Reordering the lines of a well-formed file changes nothing in
+    what `read` prints but the order of its paragraphs and of its duplicates.
+12. A variant is orphaned only when no line has its parent's name.
 
 ## Other rules that a user would notice
 - The note format is the one in README.md. What only the old reader takes is refused: letters such as
@@ -54,6 +61,8 @@ None.
   listed in that order too.
 - A file may have several originals. Duplicates are found across all of them, whatever their
   numbers, and an original can be one. A variant with no sequence is nobody's duplicate.
+- `read` prints its paragraphs in the file's order. The names on a `duplicates:` line are in that
+  order too, and those lines are in the order of their first names.
 - `NAME = PARENT`, with no edits, is the parent under another name. That's also the note for
   changes that are printed as `none`.
 - A note may delete every letter. The variant is then resolved, with an empty sequence.
