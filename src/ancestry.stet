@@ -47,6 +47,32 @@ pub fn parents(all_notes: [Note]) -> List<Size?> {
   found
 }
 
+type Progress = unseen | seen | placed
+
+// The order to read the notes in. It's the file's, except that a note's ancestors are brought
+// forward to come before it. Notes that are in a circle, or descend from one, are left out.
+pub fn parents_first(parent_indexes: [Size?]) -> List<Size> {
+  var order = List<Size>(), progress = List<Progress>.filled(parent_indexes.size, :unseen)
+  for start in 0..parent_indexes.size {
+    var climbed = List<Size>(), next: Size? = start
+    while next is some(at) and progress[at] == :unseen {
+      progress[at] = :seen
+      climbed.push(at)
+      next = parent_indexes[at]
+    }
+
+    // The climb has met itself, or an earlier one that did.
+    if next is some(at) and progress[at] == :seen { continue }
+
+    for at in reverse climbed {
+      progress[at] = :placed
+      order.push(at)
+    }
+  }
+
+  order
+}
+
 // The last child of each note that has any.
 pub fn last_children(parent_indexes: [Size?]) -> Map<Size, Size> {
   claim every at, found in parent_indexes {

@@ -17,3 +17,18 @@ test "a position is named for every ancestor of a note that may count from the o
   expect named.map(each => each.map(position => "{position}").sorted().join(" "))
     == ["1 2 4", "1 4", "", "1", "1", "", "", ""]
 }
+
+test "notes stay in the file's order if each parent already comes first" {
+  expect parents_first([]) == []
+  expect parents_first([none, 0, none, 1, 0, 2]) == [0, 1, 2, 3, 4, 5]
+}
+
+test "a note's ancestors are brought forward, and nothing else moves" {
+  expect parents_first([1, 2, 3, none]) == [3, 2, 1, 0]
+  expect parents_first([4, 0, 3, 4, none]) == [4, 0, 1, 3, 2]
+}
+
+test "a circle is left out of the order, and so is all that descends from it" {
+  expect parents_first([0]) == []
+  expect parents_first([2, none, 3, 2, 0, 1, 3]) == [1, 5]
+}
