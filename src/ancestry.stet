@@ -73,18 +73,20 @@ pub fn parents_first(parent_indexes: [Size?]) -> List<Size> {
   order
 }
 
-// The last child of each note that has any.
-pub fn last_children(parent_indexes: [Size?]) -> Map<Size, Size> {
-  claim every at, found in parent_indexes {
-    if found is some(parent) { result.get(parent) is some(last) and at <= last }
+// For each note that has children, the last one's turn in `order`.
+pub fn last_child_turns(parent_indexes: [Size?], order: [Size]) -> Map<Size, Size> {
+  claim every turn, at in order {
+    if parent_indexes.get(at) is some(some(parent)) {
+      result.get(parent) is some(last) and turn <= last
+    }
   }
 
-  var children = Map<Size, Size>()
-  for at, found in parent_indexes {
-    if found is some(parent) { children[parent] = at }
+  var turns = Map<Size, Size>()
+  for turn, at in order {
+    if parent_indexes[at] is some(parent) { turns[parent] = turn }
   }
 
-  children
+  turns
 }
 
 // Whether a descendant's note that isn't marked `(parent)` names this position.
@@ -128,6 +130,7 @@ pub spec fn is_passed_up(all_notes: [Note], named: [Set<Position>], at: Int) -> 
 pub fn positions_named_by_descendants(
   all_notes: [Note],
   parent_indexes: [Size?],
+  order: [Size],
 ) -> List<Set<Position>> {
   proved require parent_indexes.size == all_notes.size
   proved require every at, parent in parent_indexes { parent == parent_of(all_notes, at) }
@@ -136,18 +139,18 @@ pub fn positions_named_by_descendants(
   claim every at, positions in result { are_named_below(all_notes, at, positions) }
 
   var named = List.filled(all_notes.size, Set<Position>())
-  for at, note in reverse all_notes {
-    invariant every done in at..all_notes.size { is_passed_up(all_notes, named, done) }
+  for turn, at in reverse order {
+    invariant every done in order[turn..] { is_passed_up(all_notes, named, done) }
     invariant every above in 0..all_notes.size {
       every position: Position {
-        named[above].has(position) == any child in at..all_notes.size {
+        named[above].has(position) == any child in order[turn..] {
           parent_of(all_notes, child) == above
             and (names(all_notes[child], position) or is_named_below(all_notes, child, position))
         }
       }
     }
 
-    :variant(recipe) = note.body else continue
+    :variant(recipe) = all_notes[at].body else continue
     parent = parent_indexes[at] else continue
     var positions = copy named[at]
     if recipe.stated != :parent { positions.extend(recipe.edits.keys()) }

@@ -13,7 +13,8 @@ expect parents(notes.parse(family)) == [none, 0, none, 1, 3, 4, none, none]
 
 test "a position is named for every ancestor of a note that may count from the original" {
   all_notes = notes.parse(family)
-  named = positions_named_by_descendants(all_notes, parents(all_notes))
+  found = parents(all_notes)
+  named = positions_named_by_descendants(all_notes, found, parents_first(found))
   expect named.map(each => each.map(position => "{position}").sorted().join(" "))
     == ["1 2 4", "1 4", "", "1", "1", "", "", ""]
 }

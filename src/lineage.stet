@@ -1,4 +1,4 @@
-// Follows a file's notes from the top, handing each variant's edits down to its children.
+// Follows a file's notes, parents first, handing each variant's edits down to its children.
 part lineage_rules, proofs/lineage
 
 import ./ancestry { parent_of, recipe_of, root_of }
@@ -79,18 +79,21 @@ pub fn follow(all_notes: [Note], limit: Limit = max_histories) -> List<Variant> 
   }
 
   parents = ancestry.parents(all_notes)
-  named = ancestry.positions_named_by_descendants(all_notes, parents)
-  last_children = ancestry.last_children(parents)
-  var variants = List<Variant>(), heritages = List<Heritage?>()
-  for at, note in all_notes {
-    invariant variants.size == at and heritages.size == at
-    invariant every done in 0..at { is_reported_rightly(all_notes, variants, done, limit) }
-    invariant every done in 0..at {
-      if last_children.get(done) is some(child) and child >= at {
+  order = ancestry.parents_first(parents)
+  named = ancestry.positions_named_by_descendants(all_notes, parents, order)
+  last_child_turns = ancestry.last_child_turns(parents, order)
+  var variants = all_notes.map(before_reading)
+  var heritages = List<Heritage?>.filled(all_notes.size, none)
+  for turn, at in order {
+    invariant variants.size == all_notes.size and heritages.size == all_notes.size
+    invariant every done in order[..turn] { is_reported_rightly(all_notes, variants, done, limit) }
+    invariant every done in order[..turn] {
+      if last_child_turns.get(done) is some(last) and last >= turn {
         hands_down(all_notes, done, variants[done], heritages[done], named[done], limit)
       }
     }
 
+    note = all_notes[at]
     (outcome, heritage) = match note.body {
       :original(sequence) => {
         proof histories.an_original_has_one_history(all_notes, at, limit)
@@ -128,11 +131,13 @@ pub fn follow(all_notes: [Note], limit: Limit = max_histories) -> List<Variant> 
     }
 
     // Histories can take far more memory than a report, so they go once no child needs them.
-    if parents[at] is some(parent) and last_children.get(parent) == at { heritages[parent] = none }
+    if parents[at] is some(parent) and last_child_turns.get(parent) == turn {
+      heritages[parent] = none
+    }
 
-    heritages.push(if last_children.has(at) { heritage } else { none })
-    variants.push(Variant { name: note.name, outcome })
-    prove every done in 0..at { is_reported_rightly(all_notes, variants, done, limit) }
+    if last_child_turns.has(at) { heritages[at] = heritage }
+    variants[at].outcome = outcome
+    prove every done in order[..turn] { is_reported_rightly(all_notes, variants, done, limit) }
     prove every candidate in variants[at].outcome.candidates() {
       comes_from_parent(all_notes, variants, at, candidate.letters)
     }
@@ -142,6 +147,16 @@ pub fn follow(all_notes: [Note], limit: Limit = max_histories) -> List<Variant> 
   }
 
   variants
+}
+
+// A variant is blocked until its turn comes. For one in or below a circle, it never does.
+fn before_reading(note: Note) -> Variant {
+  outcome: Outcome = match note.body {
+    :original(sequence) => :original(sequence)
+    :variant(recipe) => :blocked(:no_sequence(recipe.parent))
+  }
+
+  Variant { name: note.name, outcome }
 }
 
 fn begin(name: Str, sequence: Sequence) -> (Outcome, Heritage?) {
