@@ -26,10 +26,14 @@ class Entry:
     sequence: str | None
     is_supported: bool = True
 
+    @property
+    def is_refused(self):
+        return self.sequence is None and self.is_supported
+
 
 def read_notes(text):
-    """Returns an Entry for each original and variant, in order."""
-    entries = {}
+    """Returns an Entry for each original and variant, in order. A parent may be on any line."""
+    entries, waiting = {}, {}
     for raw_line in text.split("\n"):
         line = raw_line.partition("#")[0].strip()
         if original := ORIGINAL_LINE.fullmatch(line):
@@ -37,12 +41,24 @@ def read_notes(text):
         elif variant := VARIANT_LINE.fullmatch(line):
             words = re.findall(r"[^\s,/+]+", variant[3] or "")
             entry = _read_variant(variant[1], entries.get(variant[2]), words)
+            if entry.is_refused:  # Its parent, or an ancestor, may be still to come.
+                waiting.setdefault(variant[2], []).append((entry.name, words))
         elif line:
             raise ValueError(f"not a note: {line!r}")
         else:
             continue
-        entries[entry.name] = entry
+        _record(entry, entries, waiting)
     return list(entries.values())
+
+
+def _record(first, entries, waiting):
+    """Records an entry, and reads again each descendant that was waiting for it."""
+    ready = [first]
+    while ready:
+        entry = ready.pop()
+        entries[entry.name] = entry
+        if not entry.is_refused:
+            ready += [_read_variant(name, entry, words) for name, words in waiting.pop(entry.name, [])]
 
 
 def _read_original(name, written):

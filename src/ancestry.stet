@@ -2,17 +2,46 @@
 import ./notes { Note, Recipe }
 import ./positions { Position }
 
-// The earlier note that a variant names as its parent.
-pub spec fn parent_of(all_notes: [Note], at: Int) -> Int? {
-  claim if result is some(parent) { 0 <= parent < at < all_notes.size }
+// The note that a variant names as its parent, on whichever line it stands.
+pub spec fn named_parent(all_notes: [Note], at: Int) -> Int? {
+  claim if result is some(parent) { 0 <= parent < all_notes.size and 0 <= at < all_notes.size }
 
   :variant(recipe) = (try all_notes.get(at)).body else return none
-  all_notes[..at].find_last_where(note => note.name == recipe.parent)
+  all_notes.find_last_where(note => note.name == recipe.parent)
 }
 
-// The note at the top of a lineage, which is an original unless a parent is missing.
+// How many steps lead up from a note, from parent to parent, counting no further than `most`.
+pub spec fn steps_up(all_notes: [Note], at: Int, most: Int) -> Int {
+  decreases most
+  claim 0 <= result <= max(most, 0)
+
+  if most <= 0 { return 0 }
+  parent = named_parent(all_notes, at) else return 0
+  1 + steps_up(all_notes, parent, most - 1)
+}
+
+pub spec fn generation(all_notes: [Note], at: Int) -> Int {
+  steps_up(all_notes, at, all_notes.size)
+}
+
+// Whether a note is in a circle or descends from one. Nothing else has a step up for every note in
+// the file.
+pub spec fn is_circular(all_notes: [Note], at: Int) -> Bool {
+  generation(all_notes, at) == all_notes.size
+}
+
+// The note that a variant inherits from. Nothing is handed down around a circle.
+pub spec fn parent_of(all_notes: [Note], at: Int) -> Int? {
+  claim if result is some(parent) {
+    generation(all_notes, parent) < generation(all_notes, at) < all_notes.size
+  }
+
+  if is_circular(all_notes, at) { none } else { named_parent(all_notes, at) }
+}
+
+// The note at the top of a lineage, which is an original unless a parent is missing or circular.
 pub spec fn root_of(all_notes: [Note], at: Int) -> Int {
-  decreases at
+  decreases generation(all_notes, at)
 
   if parent_of(all_notes, at) is some(parent) { root_of(all_notes, parent) } else { at }
 }
@@ -32,19 +61,22 @@ pub spec fn recipe_of(all_notes: [Note], at: Int) -> Recipe? {
 
 pub fn parents(all_notes: [Note]) -> List<Size?> {
   claim result.size == all_notes.size
-  claim every at, parent in result { parent == parent_of(all_notes, at) }
+  claim every at, parent in result { parent == named_parent(all_notes, at) }
 
-  var found = List<Size?>(), earlier = Map<Str, Size>()
+  var by_name = Map<Str, Size>()
   for at, note in all_notes {
     invariant every name: Str {
-      earlier.get(name) == all_notes[..at].find_last_where(each => each.name == name)
+      by_name.get(name) == all_notes[..at].find_last_where(each => each.name == name)
     }
 
-    found.push(if note.body is :variant(recipe) { earlier.get(recipe.parent) } else { none })
-    earlier[note.name] = at
+    by_name[note.name] = at
   }
 
-  found
+  all_notes.map(note => if note.body is :variant(recipe) {
+    by_name.get(recipe.parent)
+  } else {
+    none
+  })
 }
 
 type Progress = unseen | seen | placed
@@ -91,9 +123,9 @@ pub fn last_child_turns(parent_indexes: [Size?], order: [Size]) -> Map<Size, Siz
 
 // Whether a descendant's note that isn't marked `(parent)` names this position.
 pub spec fn is_named_below(all_notes: [Note], at: Int, position: Position) -> Bool {
-  decreases all_notes.size - at
+  decreases all_notes.size - generation(all_notes, at)
 
-  any child in at + 1..all_notes.size {
+  any child in 0..all_notes.size {
     parent_of(all_notes, child) == at
       and (names(all_notes[child], position) or is_named_below(all_notes, child, position))
   }
@@ -133,7 +165,7 @@ pub fn positions_named_by_descendants(
   order: [Size],
 ) -> List<Set<Position>> {
   proved require parent_indexes.size == all_notes.size
-  proved require every at, parent in parent_indexes { parent == parent_of(all_notes, at) }
+  proved require every at, parent in parent_indexes { parent == named_parent(all_notes, at) }
   claim result.size == all_notes.size
   claim every at in 0..all_notes.size { is_passed_up(all_notes, result, at) }
   claim every at, positions in result { are_named_below(all_notes, at, positions) }

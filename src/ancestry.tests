@@ -9,14 +9,14 @@ const family = """
   E = wt
   """
 
-expect parents(notes.parse(family)) == [none, 0, none, 1, 3, 4, none, none]
+expect parents(notes.parse(family)) == [none, 0, 3, 1, 3, 4, 6, none]
 
 test "a position is named for every ancestor of a note that may count from the original" {
   all_notes = notes.parse(family)
   found = parents(all_notes)
   named = positions_named_by_descendants(all_notes, found, parents_first(found))
   expect named.map(each => each.map(position => "{position}").sorted().join(" "))
-    == ["1 2 4", "1 4", "", "1", "1", "", "", ""]
+    == ["1 2 4 5", "1 4 5", "", "1 5", "1", "", "", ""]
 }
 
 test "notes stay in the file's order if each parent already comes first" {

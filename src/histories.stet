@@ -3,7 +3,7 @@
 // could tell apart are kept.
 part proofs/histories
 
-import ./ancestry { are_named_below, covers, is_named_below, parent_of, recipe_of }
+import ./ancestry { are_named_below, covers, generation, is_named_below, parent_of, recipe_of }
 import ./chains { Chain, Residue, edit_to, edited, successors, tracked }
 import ./edits { Edits, Letter }
 import ./notes { Note, Numbering, Recipe }
@@ -13,7 +13,7 @@ import ./verdicts { Reading, are_all_readings, can_read, has_reading, leads_to }
 // Whether some choice of numberings fits every note from the original down to this one, and ends in
 // `chain`. It's what the notes mean, whichever histories the code keeps.
 pub spec fn is_history(all_notes: [Note], at: Int, chain: Chain) -> Bool {
-  decreases at
+  decreases generation(all_notes, at)
 
   note = all_notes.get(at) else return false
   match note.body {

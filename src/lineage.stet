@@ -1,7 +1,7 @@
 // Follows a file's notes, parents first, handing each variant's edits down to its children.
 part lineage_rules, proofs/lineage
 
-import ./ancestry { parent_of, recipe_of, root_of }
+import ./ancestry { named_parent, parent_of, recipe_of, root_of }
 import ./chains { Chain, edited }
 import ./changes
 import ./edits { Edits, Letter }
@@ -29,7 +29,7 @@ pub type Outcome =
   | ambiguous(List<Candidate>)
   | mismatched(List<Refusal>)
   | blocked(Obstacle)
-  | orphaned(parent: Text)  // The parent isn't on an earlier line.
+  | orphaned(parent: Text)  // No line has the parent's name.
 
 pub data Variant { name: Text, outcome: Outcome }
 

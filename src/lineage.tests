@@ -61,8 +61,11 @@ test "a variant with no sequence blocks its descendants, and nothing else" {
   ]) == ["MKAAY", "MAAY", "MAGY or MGAY", "blocked", "blocked", "LAAY"]
 }
 
-test "a parent has to come first, so a cycle can't be followed" {
-  expect summaries(["A = B", "B = A", "C = C"]) == ["orphaned", "blocked", "orphaned"]
+test "notes in a circle are blocked, with their descendants and nothing else" {
+  expect summaries(["A = B", "B = A", "C = C"]) == ["blocked", "blocked", "blocked"]
+  expect summaries([
+    "Below = A", "V1 = WT + K2R", "A = B + K2R", "B = A + R2K", "Last = B", "WT: MK",
+  ]) == ["blocked", "MR", "blocked", "blocked", "blocked", "MK"]
 }
 
 test "a descendant that depends on which of two equal letters was deleted is ambiguous" {

@@ -9,15 +9,15 @@ pub spec fn Outcome.candidates(self) -> [Candidate] {
   }
 }
 
-// A note is judged exactly when the parent that it names is on an earlier line, has a sequence, and
-// has no more histories than the limit.
+// A note is judged exactly when the parent that it names is in the file, has a sequence, and has no
+// more histories than the limit.
 pub spec fn has_right_kind(all_notes: [Note], variants: [Variant], at: Int, limit: Int) -> Bool {
-  require 0 <= at < variants.size <= all_notes.size
+  require 0 <= at < variants.size == all_notes.size
 
   outcome = variants[at].outcome
   match all_notes[at].body {
     :original(sequence) => outcome is :original(reported) and reported == sequence
-    :variant(recipe) => match parent_of(all_notes, at) {
+    :variant(recipe) => match named_parent(all_notes, at) {
       none => outcome is :orphaned(name) and name == recipe.parent
       some(parent) => if variants[parent].sequence() is none {
         outcome is :blocked(:no_sequence(name)) and name == recipe.parent
@@ -37,7 +37,7 @@ pub spec fn comes_from_parent(
   at: Int,
   letters: [Letter],
 ) -> Bool {
-  require 0 <= at < variants.size <= all_notes.size
+  require 0 <= at < variants.size == all_notes.size
 
   recipe_of(all_notes, at) is some(recipe)
     and parent_of(all_notes, at) is some(parent)

@@ -14,7 +14,7 @@ const every_outcome = """
   V4 = V1 + A4G
   V5 = V4 + M1L
   V6 = V1 + K2R
-  V7 = V9 + M1L
+  V7 = V0 + M1L
   V8 = V1 + W7WH
   V9 = WT
   """
@@ -51,7 +51,7 @@ const every_outcome_report = """
     counting from the parent, position 2 has T, not K
 
   V7: orphaned
-    its parent V9 isn't on an earlier line
+    its parent V0 isn't in the file
 
   V8: resolved, counting from the original
     changes from WT: K2del W7WH

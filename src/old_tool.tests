@@ -52,3 +52,15 @@ test "the writer uses delins for each word, and for nothing else" {
     }
   }
 }
+
+test "the old reader finds a parent on a later line" {
+  expect answers("V2 = V1 + R2S\nV3 = V2 + A4G\nWrong = V1 + K2S\nV1 = WT + K2R\nWT: MKTA")
+    == [:sequence("MSTA"), :sequence("MSTG"), :refused, :sequence("MRTA"), :sequence("MKTA")]
+  expect answers("V3 = V2 + M1A\nV2 = V1\nV1 = WT + K2del\nWT: MKTA")[..3]
+    == [:unsupported, :unsupported, :unsupported]
+}
+
+test "the old reader refuses a circle, unless it can't read a note in it" {
+  expect answers("A = B + K2R\nB = A + R2K\nC = C") == [:refused, :refused, :refused]
+  expect answers("A = B + K2R\nB = A + R2del") == [:unsupported, :unsupported]
+}

@@ -1,5 +1,5 @@
 // Numbering only renames positions. This module has no code, just that claim and its proof.
-import ./ancestry { parent_of, recipe_of }
+import ./ancestry { generation, parent_of, recipe_of }
 import ./chains { Chain, Residue, edit_to, edited, successors, tracked }
 import ./edits { Edits, Letter }
 import ./histories { can_mean, gives, has_more_histories, is_history }
@@ -31,7 +31,7 @@ pub spec fn is_one_to_one(names: Names) -> Bool {
 // Whether each note from the original down to this one is the same in both files, apart from the
 // names of the original's positions, and states its numbering.
 pub spec fn is_renamed_lineage(a: [Note], b: [Note], at: Int, names: Names) -> Bool {
-  decreases at
+  decreases generation(a, at)
   claim if result { 0 <= at < a.size and at < b.size }
 
   if a.get(at)?.body is some(:original(x)) and b.get(at)?.body is some(:original(y)) {
@@ -131,7 +131,7 @@ proof fn histories_are_renamed(
 ) {
   require is_one_to_one(names), is_renamed_lineage(a, b, at, names)
   require is_history(a, at, of_a), is_history(b, at, of_b)
-  decreases at
+  decreases generation(a, at)
   claim are_renamed(of_a.residues, of_b.residues, names)
 
   parent = parent_of(a, at) else return
@@ -235,7 +235,7 @@ proof fn outcomes_are_same(
 ) {
   require is_one_to_one(names), is_renamed_lineage(a, b, at, names)
   require is_followed(a, of_a, limit), is_followed(b, of_b, limit), limit >= 1
-  decreases at
+  decreases generation(a, at)
   claim are_same(of_a[at].outcome, of_b[at].outcome)
 
   parent = parent_of(a, at) else return

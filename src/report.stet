@@ -39,7 +39,7 @@ fn describe(outcome: Outcome) -> Text {
     :blocked(:no_sequence(parent)) => "blocked\n  its parent {parent} has no sequence\n"
     :blocked(:too_many_histories(parent)) =>
       "blocked\n  its parent {parent} has too many histories; state the numbering in its lineage\n"
-    :orphaned(parent) => "orphaned\n  its parent {parent} isn't on an earlier line\n"
+    :orphaned(parent) => "orphaned\n  its parent {parent} isn't in the file\n"
   }
 }
 

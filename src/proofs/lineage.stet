@@ -2,7 +2,7 @@
 part of lineage
 
 spec fn is_reported_rightly(all_notes: [Note], variants: [Variant], at: Int, limit: Int) -> Bool {
-  require 0 <= at < variants.size <= all_notes.size
+  require 0 <= at < variants.size == all_notes.size
 
   outcome = variants[at].outcome
   variants[at].name == all_notes[at].name
