@@ -649,3 +649,263 @@ test "Savinase is read by the trade's numbers" with scenarios {
     expect run_command("read -", input: written) == CommandResult { stdout: printed }
   })
 }
+
+test "a parent may come after its child" with scenarios {
+  written = """
+    WT: MKTAAYW
+    V10 = V2 + Y6F
+    V2 = WT + K2del
+    """
+  printed = """
+    WT: original
+      sequence: MKTAAYW
+
+    V10: resolved, counting from the original
+      changes from WT: K2del Y6F
+      sequence: MTAAFW
+
+    V2: resolved, counting from the original or the parent
+      changes from WT: K2del
+      sequence: MTAAYW
+
+    no duplicates
+
+    """
+  with_tool(() => {
+    expect run_command("read -", input: written) == CommandResult { stdout: printed }
+  })
+}
+
+test "a lineage may run upward, to an original on the last line" with scenarios {
+  written = """
+    V3 = V2 + W7F (original)
+    V2 = V1 + G3S (parent)
+    V1 = WT + K2KG
+    WT: MKTAAYW
+    """
+  printed = """
+    V3: resolved, counting from the original
+      changes from WT: K2KS W7F
+      sequence: MKSTAAYF
+
+    V2: resolved, counting from the parent
+      changes from WT: K2KS
+      sequence: MKSTAAYW
+
+    V1: resolved, counting from the original or the parent
+      changes from WT: K2KG
+      sequence: MKGTAAYW
+
+    WT: original
+      sequence: MKTAAYW
+
+    no duplicates
+
+    """
+  with_tool(() => {
+    expect run_command("read -", input: written) == CommandResult { stdout: printed }
+  })
+}
+
+test "a variant whose parent comes later has the same doubts and reasons" with scenarios {
+  written = """
+    V2 = V1 + A4G
+    V3 = V2 + W7F
+    WT: MKTAAYW
+    V4 = V1 + K2del (original)
+    V1 = WT + K2del
+    """
+  printed = """
+    V2: ambiguous
+      counting from the original
+        changes from WT: K2del A4G
+        sequence: MTGAYW
+      counting from the parent
+        changes from WT: K2del A5G
+        sequence: MTAGYW
+
+    V3: blocked
+      its parent V2 has no sequence
+
+    WT: original
+      sequence: MKTAAYW
+
+    V4: mismatched
+      counting from the original, no letter has position 2
+
+    V1: resolved, counting from the original or the parent
+      changes from WT: K2del
+      sequence: MTAAYW
+
+    no duplicates
+
+    """
+  with_tool(() => {
+    expect run_command("read -", input: written) == CommandResult {
+      exit_code: 1,
+      stdout: printed,
+      stderr: "variants: no sequence for 3 variants\n",
+    }
+  })
+}
+
+test "always numbered reaches descendants that stand above their original" with scenarios {
+  written = """
+    V2 = V1 + A2G
+    V1 = WT + K-1del
+    V3 = V1 + T2S (parent)
+    WT: MKTAAYW (always numbered -2..2, 2a, 5..6)
+    """
+  printed = """
+    V2: resolved, counting from the original
+      changes from WT: K-1del A2G
+      sequence: MTGAYW
+
+    V1: resolved, counting from the original
+      changes from WT: K-1del
+      sequence: MTAAYW
+
+    V3: resolved, counting from the parent
+      changes from WT: K-1del T1S
+      sequence: MSAAYW
+
+    WT: original
+      sequence: MKTAAYW
+      numbered: -2..2, 2a, 5..6
+
+    no duplicates
+
+    """
+  with_tool(() => {
+    expect run_command("read -", input: written) == CommandResult { stdout: printed }
+  })
+}
+
+test "a variant is orphaned only if its parent isn't in the file" with scenarios {
+  written = """
+    V2 = V1 + T3del
+    WT: MKTAAYW
+    V1 = V9 + K2del
+    """
+  printed = """
+    V2: blocked
+      its parent V1 has no sequence
+
+    WT: original
+      sequence: MKTAAYW
+
+    V1: orphaned
+      its parent V9 isn't in the file
+
+    no duplicates
+
+    """
+  with_tool(() => {
+    expect run_command("read -", input: written) == CommandResult {
+      exit_code: 1,
+      stdout: printed,
+      stderr: "variants: no sequence for 2 variants\n",
+    }
+  })
+}
+
+test "duplicates are in the file's order, wherever their parents stand" with scenarios {
+  written = """
+    B2 = B1 + K2del
+    A2 = A1 + W7WG
+    A1 = WT + K2del
+    B1 = WT + W7WG
+    Same = WT
+    Copy = A1
+    WT: MKTAAYW
+    """
+  printed = """
+    B2: resolved, counting from the original or the parent
+      changes from WT: K2del W7WG
+      sequence: MTAAYWG
+
+    A2: resolved, counting from the original
+      changes from WT: K2del W7WG
+      sequence: MTAAYWG
+
+    A1: resolved, counting from the original or the parent
+      changes from WT: K2del
+      sequence: MTAAYW
+
+    B1: resolved, counting from the original or the parent
+      changes from WT: W7WG
+      sequence: MKTAAYWG
+
+    Same: resolved, counting from the original or the parent
+      changes from WT: none
+      sequence: MKTAAYW
+
+    Copy: resolved, counting from the original or the parent
+      changes from WT: K2del
+      sequence: MTAAYW
+
+    WT: original
+      sequence: MKTAAYW
+
+    duplicates: B2 A2
+    duplicates: A1 Copy
+    duplicates: Same WT
+
+    """
+  with_tool(() => {
+    expect run_command("read -", input: written) == CommandResult { stdout: printed }
+  })
+}
+
+test "a message gives a line's number as the file was written" with scenarios {
+  with_tool(() => {
+    written = "V2 = V1 + T3S\n\nV3 = V2 + Y6\nV1 = WT + K2R\nWT: MKTAAYW\n"
+    expect run_command("read -", input: written) == CommandResult {
+      exit_code: 2,
+      stderr: "variants: line 3: \"Y6\" isn't an edit such as K2R, K2del or K2KGG\n",
+    }
+
+    expect run_command("read -", input: "V1 = WT\nV1 = WT + K2R\nWT: MK\n")
+      == CommandResult { exit_code: 2, stderr: "variants: line 2: the name V1 is already taken\n" }
+  })
+}
+
+test "each note in a circle is reported as blocked" with scenarios {
+  written = """
+    A = B + K2R
+    B = A + R2K
+    C = C
+    WT: MK
+    """
+  printed = """
+    A: blocked
+      its parent B has no sequence
+
+    B: blocked
+      its parent A has no sequence
+
+    C: blocked
+      its parent C has no sequence
+
+    WT: original
+      sequence: MK
+
+    no duplicates
+
+    """
+  with_tool(() => {
+    expect run_command("read -", input: written) == CommandResult {
+      exit_code: 1,
+      stdout: printed,
+      stderr: "variants: no sequence for 3 variants\n",
+    }
+  })
+}
+
+test "compare follows a parent on a later line" with scenarios {
+  with_tool(() => {
+    written = "V2 = V1 + T3S\nV4 = V3 + M1L\nV3 = WT + K2del\nV1 = WT + K2R\nWT: MKTAAYW\n"
+    expect run_command("compare -", input: written)
+      == CommandResult { stdout: "same: 3, different: 0, beyond the old reader: 2\n" }
+  })
+}
