@@ -26,10 +26,6 @@ class Entry:
     sequence: str | None
     is_supported: bool = True
 
-    @property
-    def is_refused(self):
-        return self.sequence is None and self.is_supported
-
 
 def read_notes(text):
     """Returns an Entry for each original and variant, in order. A parent may be on any line."""
@@ -41,23 +37,25 @@ def read_notes(text):
         elif variant := VARIANT_LINE.fullmatch(line):
             words = re.findall(r"[^\s,/+]+", variant[3] or "")
             entry = _read_variant(variant[1], entries.get(variant[2]), words)
-            if entry.is_refused:  # Its parent, or an ancestor, may be still to come.
+            if entry.sequence is None and entry.is_supported:  # An ancestor may be still to come.
                 waiting.setdefault(variant[2], []).append((entry.name, words))
         elif line:
             raise ValueError(f"not a note: {line!r}")
         else:
             continue
-        _record(entry, entries, waiting)
+        entries[entry.name] = entry
+        if entry.name in waiting:
+            _read_descendants(entry, entries, waiting)
     return list(entries.values())
 
 
-def _record(first, entries, waiting):
-    """Records an entry, and reads again each descendant that was waiting for it."""
-    ready = [first]
+def _read_descendants(ancestor, entries, waiting):
+    """Reads again each variant that was refused for want of this ancestor."""
+    ready = [ancestor]
     while ready:
         entry = ready.pop()
         entries[entry.name] = entry
-        if not entry.is_refused:
+        if entry.sequence is not None or not entry.is_supported:
             ready += [_read_variant(name, entry, words) for name, words in waiting.pop(entry.name, [])]
 
 

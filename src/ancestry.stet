@@ -106,14 +106,15 @@ pub fn parents_first(parent_indexes: [Size?]) -> List<Size> {
 }
 
 // For each note that has children, the last one's turn in `order`.
-pub fn last_child_turns(parent_indexes: [Size?], order: [Size]) -> Map<Size, Size> {
+pub fn last_child_turns(parent_indexes: [Size?], order: [Size]) -> List<Size?> {
+  claim result.size == parent_indexes.size
   claim every turn, at in order {
     if parent_indexes.get(at) is some(some(parent)) {
-      result.get(parent) is some(last) and turn <= last
+      result.get(parent) is some(some(last)) and turn <= last
     }
   }
 
-  var turns = Map<Size, Size>()
+  var turns = List<Size?>.filled(parent_indexes.size, none)
   for turn, at in order {
     if parent_indexes[at] is some(parent) { turns[parent] = turn }
   }

@@ -88,7 +88,7 @@ pub fn follow(all_notes: [Note], limit: Limit = max_histories) -> List<Variant> 
     invariant variants.size == all_notes.size and heritages.size == all_notes.size
     invariant every done in order[..turn] { is_reported_rightly(all_notes, variants, done, limit) }
     invariant every done in order[..turn] {
-      if last_child_turns.get(done) is some(last) and last >= turn {
+      if last_child_turns[done] is some(last) and last >= turn {
         hands_down(all_notes, done, variants[done], heritages[done], named[done], limit)
       }
     }
@@ -131,11 +131,9 @@ pub fn follow(all_notes: [Note], limit: Limit = max_histories) -> List<Variant> 
     }
 
     // Histories can take far more memory than a report, so they go once no child needs them.
-    if parents[at] is some(parent) and last_child_turns.get(parent) == turn {
-      heritages[parent] = none
-    }
+    if parents[at] is some(parent) and last_child_turns[parent] == turn { heritages[parent] = none }
 
-    if last_child_turns.has(at) { heritages[at] = heritage }
+    if last_child_turns[at] is not none { heritages[at] = heritage }
     variants[at].outcome = outcome
     prove every done in order[..turn] { is_reported_rightly(all_notes, variants, done, limit) }
     prove every candidate in variants[at].outcome.candidates() {
