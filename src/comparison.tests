@@ -1,3 +1,4 @@
+import ./helpers { shuffled }
 import ./notes
 import ./old_tool { Entry, OldTool }
 
@@ -40,6 +41,16 @@ test "the readers agree on any substitutions" (lines: List<(Parent, List<Substit
   }
 
   expect compared(text) == Comparison { agreed: lines.size + 1, skipped: 0, differences: [] }
+}
+
+test "made-up notes compare the same in any order" {
+  :ok(written) = OldTool.write_notes(each(0..4), 30, 200, "AGKM") else fail NoAnswer {}
+  in_order = compared(written.notes)
+  expect in_order.agreed > 1 and in_order.differences == []
+
+  lines = written.notes.lines().map(line => "{line}")
+  expect compared(lines.reversed().join("\n")) == in_order
+  expect compared(shuffled(lines, 1).join("\n")) == in_order
 }
 
 test "an old reader that loses a line isn't compared" {

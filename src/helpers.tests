@@ -1,3 +1,4 @@
+import random
 import ./edits { Edits, Letter }
 import ./notes { Sequence }
 import ./positions { Position }
@@ -37,4 +38,11 @@ pub fn doubtful_pairs(pairs: Int) -> Text {
   }
 
   text + "Last = V{pairs} +{words} (original)\n"
+}
+
+// Lists of one size are all shuffled alike by one seed.
+pub fn shuffled(take lines: List<Text>, seed: Int) -> List<Text> {
+  var rng = random.new(seed), mixed = lines
+  rng.shuffle(edit mixed)
+  mixed
 }

@@ -1,6 +1,6 @@
 import tasks
 import ./edits { letters_text }
-import ./helpers { doubtful_pairs }
+import ./helpers { doubtful_pairs, shuffled }
 import ./old_tool { OldTool }
 
 // An outcome's kind, and its sequences in alphabetical order.
@@ -191,6 +191,10 @@ test "a long lineage doesn't keep every generation's histories" {
   written = doubtful_pairs(8).replace("Last = V8", "{renamings}Last = V500")
   found = tasks.isolated(limits: tasks.Limits { memory: 1 << 23 }, () => summaries(written.lines()))
   expect found.last() == "M" + "SG".repeat(8)
+
+  upward = written.lines().reversed()
+  found_upward = tasks.isolated(limits: tasks.Limits { memory: 1 << 23 }, () => summaries(upward))
+  expect found_upward == found.reversed()
 }
 
 test "a made-up variant gets the sequence that Python's writer meant, or no sequence" {
@@ -359,7 +363,14 @@ fn written_step(steps: [Step], at: Int, spots: Str) -> Text {
   "V{at + 1} = V{model_parent(steps, at)} + {words.join(" ")} {tag}"
 }
 
-fn check_against_model(scheme: Scheme, original: Str, steps: [Step], limit: Limit) {
+// The model knows nothing of lines, so it holds for a file that `seed` has shuffled too.
+fn check_against_model(
+  scheme: Scheme,
+  original: Str,
+  steps: [Step],
+  limit: Limit,
+  seed: Int? = none,
+) {
   var lines: List<Text> = ["V0: {original} {scheme.ending}"], expected: List<Text> = [original]
   var worlds: List<List<World>> = [[List.filled_by(original.size, at => (original[at], at + 1))]]
   for at, step in steps {
@@ -382,6 +393,11 @@ fn check_against_model(scheme: Scheme, original: Str, steps: [Step], limit: Limi
     worlds.push(children)
   }
 
+  if seed is some(mix) {
+    lines = shuffled(lines, mix)
+    expected = shuffled(expected, mix)
+  }
+
   expect details(lines.map(line => line[..]), limit) == expected
 }
 
@@ -392,6 +408,11 @@ test "lineages agree with a model that tries every history" (steps: Steps) {
     steps,
     limit: each(1, 2, max_histories),
   )
+}
+
+test "lineages agree with the model in any order of their lines" (steps: Steps, seed: Int) {
+  limit: Limit = each(1, 2, max_histories)
+  check_against_model(each(Scheme.all), each("AAAAAA", "GAAAGA"), steps, limit, seed)
 }
 
 test "every short lineage agrees with the model" {

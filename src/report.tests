@@ -1,4 +1,4 @@
-import ./helpers { all_runs, needs_delins }
+import ./helpers { all_runs, doubtful_pairs, needs_delins, shuffled }
 import ./notes
 import ./old_tool { OldTool }
 
@@ -96,4 +96,62 @@ test "the printed duplicates are just the names whose printed sequences match" {
   groups = names_by_sequence.values().filter(names => names.size > 1)
   expect groups.size > 2 and groups.any(names => names.size > 2)
   expect paragraphs[101..] == [groups.map(names => "duplicates: {names.join(" ")}\n").join("")]
+}
+
+// Checks that the lines, in whatever order they're given, get the paragraphs and the duplicates
+// that `written` does, each in the order of the lines.
+fn expect_same_report(written: Str, lines: [Text]) {
+  parts = report_on(written).split_text("\n\n").map(part => "{part}")
+  paragraphs = Map.of(parts[..lines.size], shown => ("{shown.cut(':').0}", "{shown}\n\n"))
+  names = lines.map(line => "{line.cut(' ').0.trim_suffix(":")}")
+  groups = parts[lines.size].lines().filter_map(line => line.strip_prefix("duplicates: "))
+
+  var expected = names.map(name => paragraphs[name]).join("")
+  if groups.is_empty() { expected.add("no duplicates\n") }
+  members = groups.map(group => names.filter(name => group.words().has(name)))
+  for group in members.sorted_by(group => names.find(group[0]) else panic("an unknown name")) {
+    expected.add("duplicates: {group.join(" ")}\n")
+  }
+
+  expect report_on(lines.join("\n")) == expected
+}
+
+fn lines_of(written: Str) -> List<Text> { written.lines().map(line => "{line}") }
+
+test "made-up notes get the same report when they're sorted by name, reversed or shuffled" {
+  alphabet = each("AG", "ACDEFGHIKLMNPQRSTVWY")
+  :ok(written) = OldTool.write_notes(each(0..3), each(6, 275), 200, alphabet) else fail NoAnswer {}
+  lines = lines_of(written.notes)
+  expect_same_report(written.notes, lines[..1] + lines[1..].sorted())
+  expect_same_report(written.notes, lines.reversed())
+  expect_same_report(written.notes, shuffled(lines, 1))
+}
+
+test "the limit on histories falls in the same place however the lines are ordered" {
+  written = doubtful_pairs(each(8, 9))
+  expect_same_report(written, shuffled(lines_of(written), each(0..5)))
+}
+
+table Line      | text: Str {
+  plain         | ": AAGAA"
+  numbered      | ": AAGAA (numbered 2..6)"
+  always        | ": AAAGA (always numbered -1..4)"
+  renamed       | " = ?"
+  deleted       | " = ? + A1del"
+  doubled       | " = ? + A2AA"
+  substituted   | " = ? + A2G"
+  two_edits     | " = ? + A4G G3del"
+  from_original | " = ? + A2del (original)"
+  from_parent   | " = ? + A3G (parent)"
+}
+
+type Parent = Int where 0 <= it <= 7
+type Lines = List<(Line, Parent)> where it.size <= 12
+
+// These have several originals or none, missing parents and circles.
+test "reordering any file changes only the order of its report" (drawn: Lines, seed: Int) {
+  var lines = List<Text>()
+  for at, (line, parent) in drawn { lines.push("V{at}{line.text.replace("?", "V{parent}")}") }
+
+  expect_same_report(lines.join("\n"), shuffled(lines, seed))
 }
