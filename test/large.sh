@@ -12,6 +12,16 @@ test "$code" = 1
 test "$(grep -cE '^V[0-9]+: (resolved|ambiguous|blocked)' out)" = 20000
 grep -q '^duplicates: ' out
 
+# Sorted by name, with the original last, they get the same paragraphs and the same comparison.
+paragraphs() { awk -v RS= '!/^duplicates: / { gsub(/\n/, "|"); print }' "$1" | sort; }
+sort notes > sorted
+code=0
+"$PROGRAM" read sorted > out_sorted 2> err || code=$?
+test "$code" = 1
+test "$(paragraphs out | cksum)" = "$(paragraphs out_sorted | cksum)"
+test "$(grep -c '^duplicates: ' out)" = "$(grep -c '^duplicates: ' out_sorted)"
+test "$("$PROGRAM" compare notes)" = "$("$PROGRAM" compare sorted)"
+
 # One lineage of 20,000 generations, which inserts a letter and deletes it again.
 awk 'BEGIN {
   print "V0: MKTAY"
@@ -19,6 +29,20 @@ awk 'BEGIN {
 }' > deep
 "$PROGRAM" read deep > out
 test "$(grep -c 'sequence: MKTAY$' out)" = 10001
+
+# A lineage of 200,000 substitutions that's written upward, and then the same closed into a circle.
+awk 'BEGIN { for (i = 200000; i >= 1; i--) print "V" i " = V" i - 1 " + " (i % 2 ? "K2R" : "R2K") }' > upward
+{ cat upward; echo 'V0 = V200000'; } > circle
+echo 'V0: MKTAY' >> upward
+"$PROGRAM" read upward > out
+test "$(grep -c 'sequence: MKTAY$' out)" = 100001
+code=0
+"$PROGRAM" read circle > out 2> err || code=$?
+test "$code" = 1
+test "$(grep -c ': blocked' out)" = 200001
+for file in upward circle; do
+  "$PROGRAM" compare "$file" | grep -q '^same: 200001, different: 0,'
+done
 
 # Nineteen notes each delete either of two A's in a 275-letter enzyme, and a descendant names them all.
 awk 'BEGIN {
