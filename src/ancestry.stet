@@ -1,4 +1,6 @@
 // Works out how a file's notes are related. Each is known by its index in the file.
+part proofs/ancestry
+
 import ./notes { Note, Recipe }
 import ./positions { Position }
 
@@ -34,6 +36,10 @@ pub spec fn is_circular(all_notes: [Note], at: Int) -> Bool {
 pub spec fn parent_of(all_notes: [Note], at: Int) -> Int? {
   claim if result is some(parent) {
     generation(all_notes, parent) < generation(all_notes, at) < all_notes.size
+  } by {
+    if all_notes.size > 0 and named_parent(all_notes, at) is some(parent) {
+      steps_are_capped(all_notes, parent, all_notes.size)
+    }
   }
 
   if is_circular(all_notes, at) { none } else { named_parent(all_notes, at) }
@@ -59,9 +65,13 @@ pub spec fn recipe_of(all_notes: [Note], at: Int) -> Recipe? {
   }
 }
 
+pub spec fn are_parents(all_notes: [Note], parent_indexes: [Size?]) -> Bool {
+  parent_indexes.size == all_notes.size
+    and every at, parent in parent_indexes { parent == named_parent(all_notes, at) }
+}
+
 pub fn parents(all_notes: [Note]) -> List<Size?> {
-  claim result.size == all_notes.size
-  claim every at, parent in result { parent == named_parent(all_notes, at) }
+  claim are_parents(all_notes, result)
 
   var by_name = Map<Str, Size>()
   for at, note in all_notes {
@@ -79,15 +89,64 @@ pub fn parents(all_notes: [Note]) -> List<Size?> {
   })
 }
 
+// Whether each note in `order` is there once, and after its parent.
+pub spec fn has_parents_first(parent_indexes: [Size?], order: [Size]) -> Bool {
+  every turn, at in order {
+    at < parent_indexes.size
+      and not order[..turn].has(at)
+      and if parent_indexes[at] is some(parent) { order[..turn].has(parent) }
+  }
+}
+
+// Whether a note is only left out of `order` if it has a parent that's left out too.
+pub spec fn is_complete(parent_indexes: [Size?], order: [Size]) -> Bool {
+  every at, found in parent_indexes {
+    order.has(at) or (found is some(parent) and not order.has(parent))
+  }
+}
+
+pub spec fn has_all_but_circular(all_notes: [Note], order: [Size]) -> Bool {
+  every at in 0..all_notes.size { order.has(at) == not is_circular(all_notes, at) }
+}
+
 type Progress = unseen | seen | placed
 
 // The order to read the notes in. It's the file's, except that a note's ancestors are brought
 // forward to come before it. Notes that are in a circle, or descend from one, are left out.
 pub fn parents_first(parent_indexes: [Size?]) -> List<Size> {
+  claim has_parents_first(parent_indexes, result) and is_complete(parent_indexes, result)
+
+  // No circle is followed forever.
+  claim terminates
+
   var order = List<Size>(), progress = List<Progress>.filled(parent_indexes.size, :unseen)
   for start in 0..parent_indexes.size {
+    invariant progress.size == parent_indexes.size and has_parents_first(parent_indexes, order)
+    invariant every at, mark in progress { (mark == :placed) == order.has(at) }
+    invariant every at in 0..start { progress[at] != :unseen }
+    invariant every at, mark in progress {
+      if mark == :seen {
+        parent_indexes[at] is some(parent) and progress.get(parent) == :seen
+      }
+    }
+
+    spec before = progress
     var climbed = List<Size>(), next: Size? = start
     while next is some(at) and progress[at] == :unseen {
+      decreases progress.count(mark => mark == :unseen)
+      invariant progress.size == before.size
+      invariant (climbed.first() else next) == start
+      invariant every each, mark in progress {
+        mark == if climbed.has(each) { :seen } else { before[each] }
+      }
+
+      invariant every step, each in climbed {
+        each < before.size
+          and before[each] == :unseen
+          and not climbed[..step].has(each)
+          and parent_indexes[each] == if step + 1 < climbed.size { climbed[step + 1] } else { next }
+      }
+
       progress[at] = :seen
       climbed.push(at)
       next = parent_indexes[at]
@@ -96,7 +155,12 @@ pub fn parents_first(parent_indexes: [Size?]) -> List<Size> {
     // The climb has met itself, or an earlier one that did.
     if next is some(at) and progress[at] == :seen { continue }
 
-    for at in reverse climbed {
+    for step, at in reverse climbed {
+      invariant progress.size == before.size and has_parents_first(parent_indexes, order)
+      invariant every each, mark in progress { (mark == :placed) == order.has(each) }
+      invariant every each, mark in progress { climbed.has(each) or mark == before[each] }
+      invariant every place, each in climbed { (progress[each] == :placed) == (place >= step) }
+
       progress[at] = :placed
       order.push(at)
     }
@@ -165,8 +229,8 @@ pub fn positions_named_by_descendants(
   parent_indexes: [Size?],
   order: [Size],
 ) -> List<Set<Position>> {
-  proved require parent_indexes.size == all_notes.size
-  proved require every at, parent in parent_indexes { parent == named_parent(all_notes, at) }
+  proved require are_parents(all_notes, parent_indexes)
+  proved require has_parents_first(parent_indexes, order), has_all_but_circular(all_notes, order)
   claim result.size == all_notes.size
   claim every at in 0..all_notes.size { is_passed_up(all_notes, result, at) }
   claim every at, positions in result { are_named_below(all_notes, at, positions) }

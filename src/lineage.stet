@@ -1,7 +1,7 @@
 // Follows a file's notes, parents first, handing each variant's edits down to its children.
 part lineage_rules, proofs/lineage
 
-import ./ancestry { named_parent, parent_of, recipe_of, root_of }
+import ./ancestry { is_circular, named_parent, parent_of, recipe_of, root_of }
 import ./chains { Chain, edited }
 import ./changes
 import ./edits { Edits, Letter }
@@ -78,14 +78,25 @@ pub fn follow(all_notes: [Note], limit: Limit = max_histories) -> List<Variant> 
     if variant.sequence() is some(letters) { is_certain(all_notes, at, letters) }
   }
 
+  // A circle gives nobody a sequence.
+  claim every at, variant in result {
+    if is_circular(all_notes, at) { variant.outcome is :blocked(:no_sequence(_)) }
+  }
+
   parents = ancestry.parents(all_notes)
   order = ancestry.parents_first(parents)
+  proof ancestry.only_circles_are_left_out(all_notes, parents, order)
   named = ancestry.positions_named_by_descendants(all_notes, parents, order)
   last_child_turns = ancestry.last_child_turns(parents, order)
   var variants = all_notes.map(before_reading)
   var heritages = List<Heritage?>.filled(all_notes.size, none)
   for turn, at in order {
     invariant variants.size == all_notes.size and heritages.size == all_notes.size
+    invariant every each, variant in variants {
+      variant.name == all_notes[each].name
+        and (order.has(each) or is_left_blocked(all_notes[each], variant))
+    }
+
     invariant every done in order[..turn] { is_reported_rightly(all_notes, variants, done, limit) }
     invariant every done in order[..turn] {
       if last_child_turns[done] is some(last) and last >= turn {
@@ -109,6 +120,14 @@ pub fn follow(all_notes: [Note], limit: Limit = max_histories) -> List<Variant> 
           some(inherited) => {
             (judged, chains) = derive(as_read(recipe, inherited.original), inherited, named[at])
             proof holds_for_every_history(all_notes, named, at, inherited.chains, judged, chains)
+            prove if judged is :resolved(candidate) {
+              is_certain(all_notes, at, candidate.letters)
+            } by {
+              if judged is :resolved(candidate) {
+                one_sequence_is_certain(all_notes, at, chains, named[at], candidate.letters)
+              }
+            }
+
             prove hands_down(all_notes, parent, variants[parent], inherited, named[parent], limit)
             prove every candidate in judged.candidates() {
               comes_from_original(all_notes, at, candidate)
@@ -129,6 +148,9 @@ pub fn follow(all_notes: [Note], limit: Limit = max_histories) -> List<Variant> 
         }
       }
     }
+
+    prove if outcome is :original(sequence) { is_certain(all_notes, at, sequence.letters) }
+    prove if outcome is :resolved(candidate) { is_certain(all_notes, at, candidate.letters) }
 
     // Histories can take far more memory than a report, so they go once no child needs them.
     if parents[at] is some(parent) and last_child_turns[parent] == turn { heritages[parent] = none }

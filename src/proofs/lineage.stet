@@ -20,6 +20,14 @@ spec fn is_reported_rightly(all_notes: [Note], variants: [Variant], at: Int, lim
     }
 }
 
+spec fn is_left_blocked(note: Note, variant: Variant) -> Bool {
+  if note.body is :variant(recipe) {
+    variant.outcome is :blocked(:no_sequence(name)) and name == recipe.parent
+  } else {
+    true
+  }
+}
+
 // A variant hands down its histories and its original exactly if it has a sequence, and no more
 // histories than the limit.
 spec fn hands_down(
@@ -124,4 +132,16 @@ proof fn holds_for_every_history(
       named[at],
     )
   }
+}
+
+proof fn one_sequence_is_certain(
+  all_notes: [Note],
+  at: Int,
+  kept: [Chain],
+  named: Set<Position>,
+  letters: [Letter],
+) {
+  require kept.size > 0, stand_for_all(kept, all_notes, at, named)
+  require every chain in kept { chain.letters() == letters }
+  claim is_certain(all_notes, at, letters)
 }
