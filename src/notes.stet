@@ -92,6 +92,12 @@ spec fn note_on(line: Str) -> Note? {
   }
 }
 
+pub spec fn has_unique_names(all_notes: [Note]) -> Bool {
+  every later in 0..all_notes.size {
+    every earlier in 0..later { all_notes[earlier].name != all_notes[later].name }
+  }
+}
+
 // Fails with every line that has a mistake, so that they can be mended in one pass.
 pub fn parse(text: Str) -> List<Note> {
   // Each line that has a note becomes that note, in order.
@@ -99,6 +105,9 @@ pub fn parse(text: Str) -> List<Note> {
     result.size == text.lines().count(line => has_note(line))
       and result == text.lines().filter_map(line => note_on(line))
   }
+
+  // So a parent's name never fits two notes.
+  claim if succeeds { has_unique_names(result) }
 
   // Or else the file is refused, for its bad lines and no others.
   claim fails == any at in 0..text.lines().size { is_bad(text.lines(), at) }
@@ -124,6 +133,8 @@ pub fn parse(text: Str) -> List<Note> {
     }
 
     invariant if bad_lines.is_empty() { notes.size == lines[..at].count(each => has_note(each)) }
+    invariant every note in notes { names.has(note.name) }
+    invariant if bad_lines.is_empty() { has_unique_names(notes) }
 
     if may_hide_a_note(line) {
       bad_lines.push(BadLine { number: at + 1, mistake: :break_in_comment })
