@@ -121,6 +121,7 @@ pub fn parents_first(parent_indexes: [Size?]) -> List<Size> {
 
   var order = List<Size>(), progress = List<Progress>.filled(parent_indexes.size, :unseen)
   for start in 0..parent_indexes.size {
+    // Between climbs, each note that's been met is placed after its parent, or is stuck with it.
     invariant progress.size == parent_indexes.size and has_parents_first(parent_indexes, order)
     invariant every at, mark in progress { (mark == :placed) == order.has(at) }
     invariant every at in 0..start { progress[at] != :unseen }
@@ -134,7 +135,6 @@ pub fn parents_first(parent_indexes: [Size?]) -> List<Size> {
     var climbed = List<Size>(), next: Size? = start
     while next is some(at) and progress[at] == :unseen {
       decreases progress.count(mark => mark == :unseen)
-      invariant progress.size == before.size
       invariant (climbed.first() else next) == start
       invariant every each, mark in progress {
         mark == if climbed.has(each) { :seen } else { before[each] }
@@ -157,7 +157,6 @@ pub fn parents_first(parent_indexes: [Size?]) -> List<Size> {
 
     for step, at in reverse climbed {
       invariant progress.size == before.size and has_parents_first(parent_indexes, order)
-      invariant every each, mark in progress { (mark == :placed) == order.has(each) }
       invariant every each, mark in progress { climbed.has(each) or mark == before[each] }
       invariant every place, each in climbed { (progress[each] == :placed) == (place >= step) }
 

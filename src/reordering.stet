@@ -5,10 +5,9 @@ import ./ancestry {
 }
 import ./chains { Chain }
 import ./edits { Letter }
-import ./histories { are_different_histories, can_mean, disagree, has_more_histories, is_history }
+import ./histories { can_mean, has_more_histories, is_history }
 import ./lineage {
-  Candidate, Limit, Outcome, Variant, are_rivals, comes_from_original, follow, has_every_meaning,
-  has_right_kind,
+  Candidate, Limit, Outcome, Variant, are_rivals, follow, has_every_meaning, has_right_kind,
 }
 import ./notes { Note, Numbering, has_unique_names }
 import ./positions { Position }
@@ -86,7 +85,6 @@ proof fn steps_are_same(a: [Note], b: [Note], in_a: Int, in_b: Int, most: Int) {
   decreases most
   claim steps_up(a, in_a, most) == steps_up(b, in_b, most)
 
-  named_parents_are_same(a, b, in_a, in_b)
   if most > 0 and named_parent(a, in_a) is some(x) and named_parent(b, in_b) is some(y) {
     steps_are_same(a, b, x, y, most - 1)
   }
@@ -97,7 +95,6 @@ proof fn parents_are_same(a: [Note], b: [Note], in_a: Int, in_b: Int) {
   claim is_circular(a, in_a) == is_circular(b, in_b)
   claim are_same_or_none(a, b, parent_of(a, in_a), parent_of(b, in_b))
 
-  named_parents_are_same(a, b, in_a, in_b)
   steps_are_same(a, b, in_a, in_b, a.size)
 }
 
@@ -161,16 +158,6 @@ proof fn counts_are_same(a: [Note], b: [Note], in_a: Int, in_b: Int, limit: Int)
     is_named_below(a, in_a, position) == is_named_below(b, in_b, position)
   } by {
     position_is_named_in_both(a, b, in_a, in_b, position)
-  }
-
-  prove every first: Chain {
-    every second: Chain {
-      disagree(a, in_a, first, second) == disagree(b, in_b, first, second)
-    }
-  }
-
-  prove every chains: List<Chain> {
-    are_different_histories(a, in_a, chains) == are_different_histories(b, in_b, chains)
   }
 }
 
