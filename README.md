@@ -59,7 +59,11 @@ the doubt is in an ancestor's insertion or deletion, so state that note's number
 | ambiguous | Its note fits in ways that give different sequences. |
 | mismatched | No way to read its note finds all the letters that it claims. |
 | blocked | Its parent has no sequence, or has more than 256 histories (see below). |
-| orphaned | Its parent isn't on an earlier line. |
+| orphaned | No line has its parent's name. |
+
+A parent may stand on any line, so the file can be sorted in any way. Paragraphs and duplicates are
+printed in the file's order. Notes that name each other in a circle, as `A = B` and `B = A` do, never
+reach an original, so they're all blocked.
 
 A note that inserts or deletes among equal letters may give the same sequence in both numberings.
 Its variant then has two *histories*, and each such note in a lineage can double them. Two histories
@@ -132,9 +136,10 @@ Proved, for one note and its parent:
   first copy of it in the replacement, or else to the first new letter. No position is made up.
 
 Proved, for a whole file of notes, however many generations it has:
-- Each note gets one outcome, in order. A variant is orphaned exactly when its parent isn't on an
-  earlier line, and blocked exactly when that parent has no sequence or too many histories, counted
+- Each note gets one outcome, in the file's order. A variant is orphaned exactly when no line has its
+  parent's name, and blocked exactly when that parent has no sequence or too many histories, counted
   as above. No variant hands down more than the limit.
+- A note that's in a circle, or descends from one, is blocked, and no circle is followed forever.
 - Any other variant gets exactly the sequences that its histories give, with the numberings that
   give each. It's resolved if there's one, ambiguous if there are more, and mismatched if there's none.
   So no sequence is a guess, although the program keeps only some of the histories.
@@ -143,6 +148,8 @@ Proved, for a whole file of notes, however many generations it has:
   original, by its own positions, gives the sequence. If it's unnumbered, either numbering does.
 - If each note in a lineage states its numbering, then numbering its original, and renaming the
   positions in its `(original)` notes to match, changes no variant's kind of outcome or sequence.
+- Reordering the notes changes no variant's kind of outcome, its sequences, the numberings that give
+  each, or why it's blocked or orphaned.
 - Variants are grouped as duplicates only if their whole sequences are known and equal. Every such
   pair is in a group, and no sequence has two groups.
 
@@ -167,6 +174,8 @@ Only tested:
 - Which of several equivalent lists of changes is given, and the order of the changes and of an
   ambiguous variant's sequences. These are compared with a model that tries every history.
 - That numbering an original only renames the positions in the listed changes.
+- That reordering the lines leaves the rest of each paragraph alone too: its changes, the order of its
+  sequences and the reasons for a mismatch. Also that `duplicates:` lines come in the file's order.
 - That the limit on histories is 256, and that they're dropped when no child needs them.
 - Which other lines count as malformed, including a replacement that looks like a word, a `#` after a
   parent's name, the layout of a list of positions, and a comment that could hide a note.
@@ -178,7 +187,8 @@ Only tested:
 
 ## Time and memory
 `read` takes about a second and 450 MB for 100,000 variants of 275 letters. Two kinds of file cost far
-more, and if memory runs out there's no report.
+more, and if memory runs out there's no report. Notes are read from the top, except that a variant's
+ancestors are read just before it if they stand further down.
 - In that enzyme, a variant with 256 histories takes about 2 ms for each child, and holds 0.8 MB until
   its last child has been read. So a thousand of them that all have children further down take 800 MB.
 - A single line of 10,000 generations that each name a different position takes 2 GB or more.
