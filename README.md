@@ -124,12 +124,14 @@ ended with `(original)`. One that's marked `(parent)` still counts from its pare
 negative or lettered position.
 
 ## What's proved, and what's only tested
-A *history* of a variant is a choice of numbering for each note from its original down to it, such
-that all those notes fit. It starts from the original's declared positions, or else from 1, 2, 3. A
-note that states its numbering, or gets one from `always numbered`, has no other choice. The proofs
-are about calls that finish, so they don't rule out a panic or running out of memory.
+The proofs cover how sequences are worked out from the notes. **Reading each edit from the file, and
+printing the answers, are only tested.** No proof rules out a crash or running out of memory.
 
-Proved, for one note and its parent:
+A *history* of a variant is a choice of numbering for each note from its original down to it, such
+that all those notes fit. A note that states its numbering, or gets one from `always numbered`, has
+no other choice. A mistaken note that happens to fit still counts, as with A3S above.
+
+Proved, for one note and its parent, in either numbering:
 - The note is applied exactly when every letter that it claims is there, and it changes only the
   letters that it names. If it doesn't fit, the edit that's blamed claims a letter that isn't there.
 - Every other letter keeps its position in the original. An edited letter's position goes to the
@@ -137,52 +139,52 @@ Proved, for one note and its parent:
 
 Proved, for a whole file of notes, however many generations it has:
 - Each note gets one outcome, in the file's order. A variant is orphaned exactly when no line has its
-  parent's name, and blocked exactly when that parent has no sequence or too many histories, counted
-  as above. No variant hands down more than the limit.
+  parent's name, and blocked exactly when that parent has no sequence or too many histories.
 - A note that's in a circle, or descends from one, is blocked, and no circle is followed forever.
-- Any other variant gets exactly the sequences that its histories give, with the numberings that
-  give each. It's resolved if there's one, ambiguous if there are more, and mismatched if there's none.
-  So no sequence is a guess, although the program keeps only some of the histories.
-- Each of those sequences is what the note makes of the sequence that's reported for its parent.
-- Each names the original at the top of its own lineage, and making the listed changes to that
-  original, by its own positions, gives the sequence. If it's unnumbered, either numbering does.
-- If each note in a lineage states its numbering, then numbering its original, and renaming the
-  positions in its `(original)` notes to match, changes no variant's kind of outcome or sequence.
+- A variant that's neither orphaned nor blocked gets exactly the sequences that its histories give,
+  with the numberings that give each. It's resolved if there's one sequence, ambiguous if there are
+  more, and mismatched if there's none. So the reader never picks one of several possible sequences.
+- Each of those sequences is what the note makes of its parent's sequence.
+- Each comes with the name of its own original, and a list of changes that turns that original into
+  the sequence. The list counts by the original's declared positions, or else 1, 2, 3.
+- If each note in a lineage states its numbering, you can declare positions for its original and
+  rewrite its `(original)` notes to match. No variant's kind of outcome or sequence changes.
 - Reordering the notes changes no variant's kind of outcome, its sequences, the numberings that give
   each, or why it's blocked or orphaned.
 - Variants are grouped as duplicates only if their whole sequences are known and equal. Every such
   pair is in a group, and no sequence has two groups.
 
 Proved, on the way in and out:
-- Each line that has anything but white space before its comment becomes one note, in order, under
-  the name that's written there. Otherwise the file is refused, with the number of every line that's
-  malformed or reuses a well-formed line's name, and no others.
-- An original gets every letter that's written for it, in order, or the line is malformed.
-- An original's declared positions rise strictly, there's one for each letter, and they're exactly
-  those that its list's items cover. A list whose items can be read is refused only if they don't
-  rise or the count is wrong. Reading each item is only tested.
-- All that's between a variant's `=` and its comment becomes its parent's name, its list of edits and
-  its stated numbering, and each word in that list an edit of its own, or the line is malformed.
+- No line is skipped, unless it's blank or just a comment. Either each line becomes one note, in
+  order, under the name that's written there, or the whole file is refused. A refusal lists exactly
+  the lines that couldn't be read or that reuse a name.
+- An accepted original has every letter that's written before its comment, in order.
+- Its declared positions rise strictly, there's one for each letter, and they're exactly those that
+  its list's items cover. If each item can be read, the list is refused only for its order or its count.
+- Nothing before an accepted variant's comment is ignored. It all becomes the parent's name, the
+  edits or the stated numbering, and each word among the edits becomes one edit.
 - Taken alone, a name or a sequence is accepted exactly when it isn't empty and has only the
   characters that are allowed.
-- The replacement in a printed change is accepted in a note, and means the same letters.
-- The report of `read` begins with a paragraph for each variant, in order, headed by its name.
+- The report of `read` has a paragraph for each variant, in order, headed by its name.
 - Given the old reader's answers, `compare` finds exactly the variants on which the two differ, and
   skips only those that the old reader says are beyond it.
 
 Only tested:
-- Which of several equivalent lists of changes is given, and the order of the changes and of an
-  ambiguous variant's sequences. These are compared with a model that tries every history.
-- That numbering an original only renames the positions in the listed changes.
-- That reordering the lines leaves the rest of each paragraph alone too: its changes, the order of its
-  sequences and the reasons for a mismatch. Also that `duplicates:` lines come in the file's order.
-- That the limit on histories is 256, and that they're dropped when no child needs them.
-- Which other lines count as malformed, including a replacement that looks like a word, a `#` after a
-  parent's name, the layout of a list of positions, and a comment that could hide a note.
-- Which characters separate edits, reading an edit's first letter and its position, and that a whole
-  printed list of changes reads back.
-- Which reasons a mismatched variant is given, the rest of what's printed (including the `numbered`
-  line), the exit codes, and that each command passes its file through these steps.
+- That each edit, and each item in a list of positions, is read as it's written.
+- That a well-formed line is accepted, and that some malformed ones aren't: a replacement that looks
+  like a word, a `#` after a parent's name, a badly laid out list, or a comment that could hide a note.
+- That the printed sequences, changes, reasons, positions and duplicates are the ones that were
+  worked out, and that printed changes can be used as a note. For those, it's proved only that a
+  replacement, taken alone, is spelled so that it reads back as the same letters.
+- That each change is listed at the position that was edited, since other lists can give the same
+  sequence. This is compared with a model that tries every history, and so is the order of the
+  changes and of an ambiguous variant's sequences.
+- That declaring positions only renames those in the listed changes.
+- Which reasons a mismatched variant is given, and that `duplicates:` lines come in the file's order.
+- That reordering the lines changes nothing else in a paragraph: its changes, the order of its
+  sequences or the reasons for a mismatch.
+- That the limit on histories is 256, and that their memory is freed when no child needs them.
+- The exit codes, and that each command passes its file through the proved steps.
 - That the two readers do agree on substitutions in every well-formed file, and all of the Python.
 
 ## Time and memory
