@@ -909,3 +909,51 @@ test "compare follows a parent on a later line" with scenarios {
       == CommandResult { stdout: "same: 3, different: 0, beyond the old reader: 2\n" }
   })
 }
+
+test "a spreadsheet's error value doesn't hide an edit or a row" with scenarios {
+  command = "{each("read", "compare")} -"
+  with_tool(() => {
+    in_note =
+      run_command(command, input: "WT: MKTAAYW\nV1 = WT +\tK2R\t#N/A\tT3S\nV2 = WT +\tK2R\n")
+    expect in_note == CommandResult {
+      exit_code: 2,
+      stderr: "variants: line 2: \"#N/A\" is a spreadsheet's error value; mend the cell that gave it\n",
+    }
+
+    expect run_command(command, input: "WT: MKTAAYW\nV1 = WT + K2R\n#REF!\n") == CommandResult {
+      exit_code: 2,
+      stderr: "variants: line 3: \"#REF!\" is a spreadsheet's error value; mend the cell that gave it\n",
+    }
+  })
+}
+
+test "a comment may mention an error value, and an original may spell its own name" with scenarios {
+  written = """
+    WT: MKTAAYW
+    #V9 = WT + K2R
+    V1 = WT + K2R # N/A
+    V2 = WT + T3S # was #REF!, 37°C
+    RGD: RGD
+    """
+  printed = """
+    WT: original
+      sequence: MKTAAYW
+
+    V1: resolved, counting from the original or the parent
+      changes from WT: K2R
+      sequence: MRTAAYW
+
+    V2: resolved, counting from the original or the parent
+      changes from WT: T3S
+      sequence: MKSAAYW
+
+    RGD: original
+      sequence: RGD
+
+    no duplicates
+
+    """
+  with_tool(() => {
+    expect run_command("read -", input: written) == CommandResult { stdout: printed }
+  })
+}
