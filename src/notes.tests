@@ -170,6 +170,44 @@ test "a # starts a comment anywhere in an original's line" {
   }
 }
 
+const spreadsheet_errors: List<Text> = [
+  "#N/A", "#REF!", "#VALUE!", "#NAME?", "#DIV/0!", "#NUM!", "#NULL!",
+]
+
+// A line of each kind. The last is malformed as it stands.
+const rows: List<Text> = [
+  "",
+  "W2:\tMK TA (numbered 1..4)",
+  "V1\t=\tWT\t+\tK2R,T3S (parent) ",
+  "V2=WT",
+  "V3 = WT + K2",
+]
+
+test "an error value is refused and quoted, whatever stands before it or after it" (after: Text) {
+  value = each(spreadsheet_errors)
+  for row in rows {
+    for at in 0..=row.size {
+      for rest in [row[at..], after.cut('\n').0, "\rV4 = WT"] {
+        [(2, mistake)] = mistakes("WT: MKTA\n{row[..at]}{value}{rest}")
+          else panic("{value} at {at} in \"{row}\" wasn't refused")
+        expect mistake.message().contains("\"{value}\"")
+      }
+    }
+  }
+}
+
+test "a comment that's nearly an error value, or has one further on, is just a comment" {
+  value = each(spreadsheet_errors)
+  var comments: List<Text> = [value.lower_ascii(), "#{value}", "# was {value}"]
+  for at in 1..value.size {
+    comments.extend([value[..at], "{value[..at]} {value[at..]}", "{value[..at]}{value[at + 1..]}"])
+  }
+
+  for row in rows {
+    for comment in comments { expect reading("{row} {comment}") == reading(row) }
+  }
+}
+
 test "a character in an original is a letter or white space, or else the line is malformed" {
   (before, after) = each(("", "MK"), ("M", "K"), ("MK", ""))
   for char in first_plane() {
