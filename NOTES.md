@@ -82,4 +82,6 @@
   file, and each such line is listed. A malformed line doesn't take a name.
 - Lines end with LF or CR LF. A comment that runs on past any other line break (a lone CR, a
   vertical tab, a form feed, U+0085, U+2028 or U+2029) is malformed, since it could hide a note.
+- An error value counts only in capitals, as README.md lists it. Its line's message quotes it, whatever
+  else is wrong with that line.
 - `compare` counts originals too, and counts a note that both readers refuse as the same.

@@ -76,7 +76,11 @@ if the notes or the options can't be read, and 3 if output was lost or Python ga
 
 ## Writing notes
 A line is an original, `NAME: SEQUENCE`, or a variant, `NAME = PARENT + EDITS`. `#` starts a comment,
-but not directly after a parent's name, so `V2 = V1#2 + T3S` is malformed.
+but not directly after a parent's name, so `V2 = V1#2 + T3S` is malformed. So is a line whose first `#`
+begins a spreadsheet's error value, whatever follows: `#N/A`, `#REF!`, `#VALUE!`, `#NAME?`, `#DIV/0!`,
+`#NUM!` or `#NULL!`. **Any other `#` that starts a comment hides the rest of its line,** as in
+`K2R#2 T3S`, which loses T3S with no warning.
+
 Sequences use the capital letters of the twenty standard amino acids, and positions start at 1
 unless the original declares its own (see below). Edits are separated by spaces, commas, `/` or `+`.
 
@@ -172,7 +176,8 @@ Proved, on the way in and out:
 Only tested:
 - That each edit, and each item in a list of positions, is read as it's written.
 - That a well-formed line is accepted, and that some malformed ones aren't: a replacement that looks
-  like a word, a `#` after a parent's name, a badly laid out list, or a comment that could hide a note.
+  like a word, a `#` after a parent's name, a spreadsheet's error value, a badly laid out list, or a
+  comment that could hide a note.
 - That the printed sequences, changes, reasons, positions and duplicates are the ones that were
   worked out, and that printed changes can be used as a note. For those, it's proved only that a
   replacement, taken alone, is spelled so that it reads back as the same letters.

@@ -32,6 +32,7 @@ pub data Note { name: Text, body: Body }
 
 pub type Mistake =
   | not_a_note
+  | error_value(Text)
   | break_in_comment
   | comment_on_parent
   | bad_name(Text)
@@ -47,6 +48,7 @@ pub type Mistake =
 pub fn Mistake.message(self) -> Text {
   match self {
     :not_a_note => "expected NAME: SEQUENCE or NAME = PARENT + EDITS"
+    :error_value(value) => "\"{value}\" is a spreadsheet's error value; mend the cell that gave it"
     :break_in_comment => "a comment runs on past a line break; end each line with LF or CR LF"
     :comment_on_parent => "'#' directly follows the parent's name; put a space before a comment"
     :bad_name(name) => "\"{name}\" isn't a name of letters, digits, '_', '-' and '.'"
@@ -78,14 +80,14 @@ pub spec fn has_note(line: [u8]) -> Bool {
 // Whether a line is malformed, or has a note whose name an earlier one took.
 spec fn is_bad(lines: [Str], at: Int) -> Bool {
   line = lines.get(at) else return false
-  if may_hide_a_note(line) { return true }
+  if mistake_in_comment(line) is not none { return true }
   if not has_note(line) { return false }
   note = note_on(line) else return true
   any earlier in lines[..at] { note_on(earlier)?.name == note.name }
 }
 
 spec fn note_on(line: Str) -> Note? {
-  if has_note(line) and not may_hide_a_note(line) and parse_line(line) returns note {
+  if has_note(line) and mistake_in_comment(line) is none and parse_line(line) returns note {
     note
   } else {
     none
@@ -136,8 +138,8 @@ pub fn parse(text: Str) -> List<Note> {
     invariant every note in notes { names.has(note.name) }
     invariant if bad_lines.is_empty() { has_unique_names(notes) }
 
-    if may_hide_a_note(line) {
-      bad_lines.push(BadLine { number: at + 1, mistake: :break_in_comment })
+    if mistake_in_comment(line) is some(mistake) {
+      bad_lines.push(BadLine { number: at + 1, mistake })
       continue
     }
 
@@ -173,12 +175,24 @@ fn content_of(line: Str) -> Str {
   line.cut('#').0.trim()
 }
 
+// What a spreadsheet writes after a # in a cell that it can't work out.
+const error_values: List<Text> = ["N/A", "REF!", "VALUE!", "NAME?", "DIV/0!", "NUM!", "NULL!"]
+
+// A comment is malformed if it may hide something that wasn't meant as one.
+fn mistake_in_comment(line: Str) -> Mistake? {
+  comment = try line.cut('#').1
+  if error_values.first_where(each => comment.starts_with(each)) is some(value) {
+    return :error_value("#{value}")
+  }
+
+  if may_hide_a_note(comment) { :break_in_comment } else { none }
+}
+
 // All that ends a line in Unicode, apart from LF.
 const other_line_breaks: List<Text> = ["\r", "\u{0b}", "\u{0c}", "\u{85}", "\u{2028}", "\u{2029}"]
 
 // An editor may show what follows one as a new line, but here it would be part of the comment.
-fn may_hide_a_note(line: Str) -> Bool {
-  comment = line.cut('#').1 else return false
+fn may_hide_a_note(comment: Str) -> Bool {
   other_line_breaks.any(ending => comment.cut_text(ending).1 is some(rest) and not rest.is_blank())
 }
 
