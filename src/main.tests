@@ -957,3 +957,13 @@ test "a comment may mention an error value, and an original may spell its own na
     expect run_command("read -", input: written) == CommandResult { stdout: printed }
   })
 }
+
+test "a colon in place of = doesn't make a new enzyme" with scenarios {
+  command = "{each("read", "compare")} -"
+  with_tool(() => {
+    expect run_command(command, input: "V1 = WT + K2R\nV2: WT\nWT: MKTAAYW\n") == CommandResult {
+      exit_code: 2,
+      stderr: "variants: line 2: \"WT\" is another line's name; write = in place of : for a variant of it\n",
+    }
+  })
+}
