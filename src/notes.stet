@@ -77,13 +77,21 @@ pub spec fn has_note(line: [u8]) -> Bool {
   }
 }
 
-// Whether a line is malformed, or has a note whose name an earlier one took.
+// Whether a line is malformed, has a note whose name an earlier one took, or has an original whose
+// letters are another note's name.
 spec fn is_bad(lines: [Str], at: Int) -> Bool {
   line = lines.get(at) else return false
   if mistake_in_comment(line) is not none { return true }
   if not has_note(line) { return false }
   note = note_on(line) else return true
-  any earlier in lines[..at] { note_on(earlier)?.name == note.name }
+  (any earlier in lines[..at] { note_on(earlier)?.name == note.name })
+    or any each in lines { note_on(each) is some(other) and spells_name_of(note, other) }
+}
+
+spec fn spells_name_of(note: Note, other: Note) -> Bool {
+  note.body is :original(sequence)
+    and sequence.letters == other.name.bytes
+    and other.name != note.name
 }
 
 spec fn note_on(line: Str) -> Note? {

@@ -1,6 +1,6 @@
 import unicode
 import ./edits { Edit }
-import ./helpers { all_runs, letters, needs_delins, position }
+import ./helpers { all_runs, letters, needs_delins, position, shuffled }
 
 const two_edits: Edits = Map.of_pairs([
   (position("2"), Edit { letter: 'K', replacement: [] }),
@@ -273,3 +273,64 @@ test "a list comes last, once and whole, or else the line is malformed" {
 }
 
 expect mistakes("V1 = WT + K2R (numbered 1..2)") == [(1, :bad_edit("(numbered"))]
+
+// Few names, so that lines often share or spell one. No original can spell `wt`.
+table Name | text: Str {
+  a        | "A"
+  wt       | "WT"
+  wta      | "WTA"
+  small    | "wt"
+}
+
+table Form | text: Str             | is_original: Bool | is_malformed: Bool {
+  original | ": ?"                 | true              | false
+  spaced   | " :\t_ # a comment"   | true              | false
+  numbered | ": ? (numbered 1..%)" | true              | false
+  variant  | " = ?"                | false             | false
+  no_edits | " = ? +"              | false             | true
+  broken   | ": ? #REF!"           | true              | true
+}
+
+// `word` is an original's letters, or a variant's parent.
+data Row { name: Name, form: Form, word: Name }
+type Rows = List<Row> where it.size <= 6
+
+fn Row.line(self) -> Text {
+  word = @word.text
+  spaced = word.chars.map(char => "{char}").join(" ")
+  @name.text + @form.text.replace("?", word).replace("_", spaced).replace("%", "{word.size}")
+}
+
+fn Row.is_malformed(self) -> Bool {
+  @form.is_malformed or (@form.is_original and @word == :small)
+}
+
+test "just the malformed lines, reused names and spelled names are listed, in order" (drawn: Rows) {
+  // Each line that should be listed, with what its message has to say.
+  var expected = List<(Int, Text)>()
+  for at, row in drawn {
+    if row.is_malformed() {
+      expected.push((at + 1, ""))
+      continue
+    }
+
+    if drawn[..at].any(other => other.name == row.name and not other.is_malformed()) {
+      expected.push((at + 1, "already taken"))
+    }
+
+    is_taken = drawn.any(other => other.name == row.word and not other.is_malformed())
+    if row.form.is_original and is_taken and row.word != row.name {
+      expected.push((at + 1, "\"{row.word.text}\" is another line's name; write ="))
+    }
+  }
+
+  found = mistakes(drawn.map(row => row.line()).join("\n"))
+  expect found.map(bad => bad.0) == expected.map(bad => bad.0)
+  for at, (_, mistake) in found { expect mistake.message().contains(expected[at].1) }
+}
+
+test "whether a file is refused doesn't depend on the order of its lines" (drawn: Rows, seed: Int) {
+  lines = drawn.map(row => row.line())
+  expect mistakes(shuffled(lines, seed).join("\n")).is_empty()
+    == mistakes(lines.join("\n")).is_empty()
+}
