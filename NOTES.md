@@ -34,10 +34,12 @@
 11. A parent may stand on any line. Reordering the lines of a well-formed file changes nothing in
     what `read` prints but the order of its paragraphs and of its duplicates.
 12. A variant is orphaned only when no line has its parent's name.
+13. Whether a file is refused doesn't depend on the order of its lines.
 
 ## Other rules that a user would notice
 - The note format is the one in README.md. What only the old reader takes is refused: letters such as
-  X, names such as Δ1, no-break spaces, a reused name and a position that's edited twice.
+  X, names such as Δ1, no-break spaces, a reused name, an original that spells another line's name and
+  a position that's edited twice.
 - If both numberings give one sequence, as when one A of AAA is deleted, both histories are kept. A
   descendant whose sequence depends on the choice is ambiguous.
 - A child never settles an ambiguous parent. It's blocked until that parent has a sequence.
@@ -78,8 +80,11 @@
   separators are ignored. A stated numbering comes last, and only once.
 - A position may have leading zeros, but no `+`. One above 9,223,372,036,854,775,807 or below
   -9,223,372,036,854,775,808 is malformed.
-- A malformed line, a reused name or a position that's edited twice in one note refuses the whole
-  file, and each such line is listed. A malformed line doesn't take a name.
+- A malformed line, a reused name, an original that spells another line's name or a position that's
+  edited twice in one note refuses the whole file, and each such line is listed, in order. A malformed
+  line doesn't take a name, so nothing reuses or spells it.
+- An original that spells another line's name is refused even if it has a list of positions. It still
+  takes its own name. If that one is reused too, the line gets both messages.
 - Lines end with LF or CR LF. A comment that runs on past any other line break (a lone CR, a
   vertical tab, a form feed, U+0085, U+2028 or U+2029) is malformed, since it could hide a note.
 - An error value counts only in capitals, as README.md lists it. Its line's message quotes it, whatever

@@ -81,6 +81,10 @@ begins a spreadsheet's error value, whatever follows: `#N/A`, `#REF!`, `#VALUE!`
 `#NUM!` or `#NULL!`. **Any other `#` that starts a comment hides the rest of its line,** as in
 `K2R#2 T3S`, which loses T3S with no warning.
 
+A file is refused if two lines have one name, or if an original's letters spell the name of another
+line, earlier or later. So `V2: WT`, a slip for `V2 = WT`, doesn't make a new enzyme. An original may
+spell its own name, as in `RGD: RGD`.
+
 Sequences use the capital letters of the twenty standard amino acids, and positions start at 1
 unless the original declares its own (see below). Edits are separated by spaces, commas, `/` or `+`.
 
@@ -161,7 +165,7 @@ Proved, for a whole file of notes, however many generations it has:
 Proved, on the way in and out:
 - No line is skipped, unless it's blank or just a comment. Either each line becomes one note, in
   order, under the name that's written there, or the whole file is refused. A refusal lists exactly
-  the lines that couldn't be read or that reuse a name.
+  the lines that couldn't be read, that reuse a name, or whose original spells another line's name.
 - An accepted original has every letter that's written before its comment, in order.
 - Its declared positions rise strictly, there's one for each letter, and they're exactly those that
   its list's items cover. If each item can be read, the list is refused only for its order or its count.

@@ -77,8 +77,9 @@ test "the readers agree whatever the names are" {
     for second in name_characters.chars { names.push("{first}{second}") }
   }
 
+  // None of the names is MKT, which no original could then spell.
   expect_agreement(
-    names.map(name => "{name}: MK\n{name}.child = {name} + K2R\n").join(""),
+    names.map(name => "{name}: MKT\n{name}.child = {name} + K2R\n").join(""),
     2 * names.size,
   )
   expect_agreement(names.map(name => "{name} = Nobody\n").join(""), names.size)

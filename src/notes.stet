@@ -37,6 +37,7 @@ pub type Mistake =
   | comment_on_parent
   | bad_name(Text)
   | name_reused(Text)
+  | name_as_sequence(Text)
   | bad_sequence
   | bad_declaration
   | bad_list(positions.Flaw)
@@ -53,6 +54,8 @@ pub fn Mistake.message(self) -> Text {
     :comment_on_parent => "'#' directly follows the parent's name; put a space before a comment"
     :bad_name(name) => "\"{name}\" isn't a name of letters, digits, '_', '-' and '.'"
     :name_reused(name) => "the name {name} is already taken"
+    :name_as_sequence(name) =>
+      "\"{name}\" is another line's name; write = in place of : for a variant of it"
     :bad_sequence => "expected a sequence of the twenty amino acids' capital letters"
     :bad_declaration => "expected the line to end with a list such as (numbered -2..2, 2a, 5..6)"
     :bad_list(flaw) => flaw.message()
@@ -77,21 +80,31 @@ pub spec fn has_note(line: [u8]) -> Bool {
   }
 }
 
-// Whether a line is malformed, has a note whose name an earlier one took, or has an original whose
-// letters are another note's name.
 spec fn is_bad(lines: [Str], at: Int) -> Bool {
+  is_malformed_or_reused(lines, at) or spells_a_name(lines, at)
+}
+
+// Whether a line is malformed, or has a note whose name an earlier one took.
+spec fn is_malformed_or_reused(lines: [Str], at: Int) -> Bool {
   line = lines.get(at) else return false
   if mistake_in_comment(line) is not none { return true }
   if not has_note(line) { return false }
   note = note_on(line) else return true
-  (any earlier in lines[..at] { note_on(earlier)?.name == note.name })
-    or any each in lines { note_on(each) is some(other) and spells_name_of(note, other) }
+  any earlier in lines[..at] { note_on(earlier)?.name == note.name }
 }
 
-spec fn spells_name_of(note: Note, other: Note) -> Bool {
-  note.body is :original(sequence)
-    and sequence.letters == other.name.bytes
-    and other.name != note.name
+// Whether a line has an original whose letters are another note's name, as in `V2: WT`.
+spec fn spells_a_name(lines: [Str], at: Int) -> Bool {
+  line = lines.get(at) else return false
+  any each in lines { note_on(each) is some(other) and spells(line, other.name) }
+}
+
+// Whether a line has an original whose letters are this name, which isn't its own.
+spec fn spells(line: Str, name: Str) -> Bool {
+  note_on(line) is some(note)
+    and note.body is :original(sequence)
+    and sequence.letters == name.bytes
+    and note.name != name
 }
 
 spec fn note_on(line: Str) -> Note? {
@@ -128,6 +141,7 @@ pub fn parse(text: Str) -> List<Note> {
   }
 
   var notes = List<Note>(), names = Set<Text>(), bad_lines = List<BadLine>()
+  var spellings = List<(Int, Text)>()  // By line number, since a later line may have that name.
   lines = text.lines()
   for at, line in lines {
     invariant notes == lines[..at].filter_map(each => note_on(each))
@@ -137,8 +151,17 @@ pub fn parse(text: Str) -> List<Note> {
 
     invariant every bad in bad_lines { 1 <= bad.number <= at and is_bad(lines, bad.number - 1) }
     invariant every done in 0..at {
-      if is_bad(lines, done) {
+      if is_malformed_or_reused(lines, done) {
         any bad in bad_lines { bad.number == done + 1 }
+      }
+    }
+
+    invariant every each in spellings { 1 <= each.0 <= at and spells(lines[each.0 - 1], each.1) }
+    invariant every done in 0..at {
+      every name: Text {
+        if spells(lines[done], name) {
+          any each in spellings { each.0 == done + 1 and each.1 == name }
+        }
       }
     }
 
@@ -162,16 +185,41 @@ pub fn parse(text: Str) -> List<Note> {
       bad_lines.push(BadLine { number: at + 1, mistake: :name_reused(note.name) })
     }
 
+    if spelling_of(note) is some(spelling) { spellings.push((at + 1, spelling)) }
     names.add(note.name)
     notes.push(note)
   }
 
+  slips = spellings.filter_map(((number, name)) => {
+    if names.has(name) { BadLine { number, mistake: :name_as_sequence(name) } } else { none }
+  })
+
+  prove every at in 0..lines.size {
+    every each in lines {
+      if note_on(each) is some(other) and spells(lines[at], other.name) {
+        names.has(other.name) and any slip in slips { slip.number == at + 1 }
+      }
+    }
+  }
+
+  prove every slip in slips { spells_a_name(lines, slip.number - 1) }
+  bad_lines.append(slips)
+  prove every at in 0..lines.size {
+    is_bad(lines, at) == any bad in bad_lines { bad.number == at + 1 }
+  }
+
   if not bad_lines.is_empty() {
     prove is_bad(lines, bad_lines[0].number - 1)
-    fail Unreadable { lines: bad_lines }
+    fail Unreadable { lines: bad_lines.sorted_by(bad => bad.number) }
   }
 
   notes
+}
+
+// An original's letters, unless they spell its own name.
+fn spelling_of(note: Note) -> Text? {
+  :original(sequence) = note.body else return none
+  if sequence.letters == note.name.bytes { none } else { edits.letters_text(sequence.letters) }
 }
 
 fn content_of(line: Str) -> Str {
