@@ -166,6 +166,7 @@ Proved, on the way in and out:
 - No line is skipped, unless it's blank or just a comment. Either each line becomes one note, in
   order, under the name that's written there, or the whole file is refused. A refusal lists exactly
   the lines that couldn't be read, that reuse a name, or whose original spells another line's name.
+- Whether a file's lines are refused doesn't depend on their order.
 - An accepted original has every letter that's written before its comment, in order.
 - Its declared positions rise strictly, there's one for each letter, and they're exactly those that
   its list's items cover. If each item can be read, the list is refused only for its order or its count.

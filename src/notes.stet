@@ -216,6 +216,36 @@ pub fn parse(text: Str) -> List<Note> {
   notes
 }
 
+// Whether a file is refused doesn't depend on the order of its lines.
+pub proof fn order_decides_no_refusal(a: Str, b: Str) {
+  require is_permutation(a.lines(), b.lines())
+  claim (parse(a) fails) == (parse(b) fails)
+
+  prove every at in 0..a.lines().size {
+    if is_bad(a.lines(), at) {
+      any moved in 0..b.lines().size { is_bad(b.lines(), moved) }
+    }
+  } by {
+    a_bad_line_stays(a.lines(), b.lines(), at)
+  }
+
+  prove every at in 0..b.lines().size {
+    if is_bad(b.lines(), at) {
+      any moved in 0..a.lines().size { is_bad(a.lines(), moved) }
+    }
+  } by {
+    a_bad_line_stays(b.lines(), a.lines(), at)
+  }
+}
+
+// It may be another line that's listed, since the later of two with one name is blamed.
+proof fn a_bad_line_stays(a: [Str], b: [Str], at: Int) {
+  require is_permutation(a, b)
+  claim if is_bad(a, at) {
+    any moved in 0..b.size { is_bad(b, moved) }
+  }
+}
+
 // An original's letters, unless they spell its own name.
 fn spelling_of(note: Note) -> Text? {
   :original(sequence) = note.body else return none
