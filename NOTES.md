@@ -89,4 +89,5 @@
   vertical tab, a form feed, U+0085, U+2028 or U+2029) is malformed, since it could hide a note.
 - An error value counts only in capitals, as README.md lists it. Its line's message quotes it, whatever
   else is wrong with that line.
+- `compare` takes about as long with tabs or spaces as with commas, wherever they stand in a line.
 - `compare` counts originals too, and counts a note that both readers refuse as the same.

@@ -11,7 +11,11 @@ from dataclasses import dataclass
 AMINO_ACIDS = "ACDEFGHIKLMNPQRSTVWY"
 
 ORIGINAL_LINE = re.compile(r"([\w.-]+)\s*:(.*)")
-VARIANT_LINE = re.compile(r"([\w.-]+)\s*=\s*([\w.-]+)\s*(?:\+(.*?))?\s*(?:\((?:original|parent)\))?")
+
+# The edits keep any white space after them. If two neighboring parts could both match a run of it,
+# the time would grow with the square of its length.
+VARIANT_LINE = re.compile(r"([\w.-]+)\s*=\s*([\w.-]+)\s*(?:\+(.*?))?(?:\((?:original|parent)\))?")
+
 SUBSTITUTION = re.compile(r"([A-Z])0*([1-9][0-9]*)([A-Z])")
 
 # Letters that look like a word, which a note may only have after "delins".
