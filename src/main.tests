@@ -967,3 +967,79 @@ test "a colon in place of = doesn't make a new enzyme" with scenarios {
     }
   })
 }
+
+test "a variant with no letters is empty, and is nobody's parent or duplicate" with scenarios {
+  written = """
+    WT: MK
+    V1 = WT + M1del K2del
+    V2 = WT + K2del M1del (parent)
+    V3 = V1
+    V4 = WT + M1del T2del
+    V5 = WT + M1del
+    """
+  printed = """
+    WT: original
+      sequence: MK
+
+    V1: empty
+      its note deletes every letter
+
+    V2: empty
+      its note deletes every letter
+
+    V3: blocked
+      its parent V1 has no sequence
+
+    V4: mismatched
+      counting from the original, position 2 has K, not T
+      counting from the parent, position 2 has K, not T
+
+    V5: resolved, counting from the original or the parent
+      changes from WT: M1del
+      sequence: K
+
+    no duplicates
+
+    """
+  with_tool(() => {
+    expect run_command("read -", input: written) == CommandResult {
+      exit_code: 1,
+      stdout: printed,
+      stderr: "variants: no sequence for 4 variants\n",
+    }
+  })
+}
+
+test "a variant is empty if it deletes the last letter that its ancestors left" with scenarios {
+  written = """
+    V3 = V2 + K4R
+    V2 = V1 + K4del
+    V1 = WT + M-1del T5del
+    WT: MKT (always numbered -1, 4..5)
+    """
+  printed = """
+    V3: blocked
+      its parent V2 has no sequence
+
+    V2: empty
+      its note deletes every letter
+
+    V1: resolved, counting from the original
+      changes from WT: M-1del T5del
+      sequence: K
+
+    WT: original
+      sequence: MKT
+      numbered: -1, 4..5
+
+    no duplicates
+
+    """
+  with_tool(() => {
+    expect run_command("read -", input: written) == CommandResult {
+      exit_code: 1,
+      stdout: printed,
+      stderr: "variants: no sequence for 2 variants\n",
+    }
+  })
+}
