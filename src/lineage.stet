@@ -78,6 +78,12 @@ pub fn follow(all_notes: [Note], limit: Limit = max_histories) -> List<Variant> 
     if variant.sequence() is some(letters) { is_certain(all_notes, at, letters) }
   }
 
+  // No sequence is blank, even among an ambiguous variant's.
+  claim every variant in result {
+    (if variant.sequence() is some(letters) { letters.size > 0 } else { true })
+      and every candidate in variant.outcome.candidates() { candidate.letters.size > 0 }
+  }
+
   // A circle gives nobody a sequence.
   claim every at, variant in result {
     if is_circular(all_notes, at) { variant.outcome is :blocked(:no_sequence(_)) }

@@ -319,6 +319,7 @@ fn model_step(
   }
 
   if ways.is_empty() { return ("mismatched", []) }
+  if ways.any(way => way.1.is_empty()) { return ("empty", []) }
   meanings = Set.of(ways.map(way => model_letters(way.1))).keys().map(sequence => {
     giving = ways.filter(way => model_letters(way.1) == sequence)
     numberings = Set.of(giving.map(way => way.0)).keys()
@@ -413,6 +414,10 @@ test "lineages agree with a model that tries every history" (steps: Steps) {
 test "lineages agree with the model in any order of their lines" (steps: Steps, seed: Int) {
   limit: Limit = each(1, 2, max_histories)
   check_against_model(each(Scheme.all), each("AAAAAA", "GAAAGA"), steps, limit, seed)
+}
+
+test "lineages that can run out of letters agree with the model" (steps: Steps, seed: Int) {
+  check_against_model(:plain, each("A", "AA", "GA", "AGA"), steps, max_histories, seed)
 }
 
 test "every short lineage agrees with the model" {

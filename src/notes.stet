@@ -18,6 +18,7 @@ pub type Sequence {
   pub readonly declared: List<Position>?,
   pub readonly is_always_numbered: Bool = false,  // Notes count from it unless they say otherwise.
 }
+  claim @letters.size > 0
   claim if @declared is some(list) { list.size == @letters.size and are_rising(list) }
 
 // The position of an original's letter.
