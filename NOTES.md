@@ -35,6 +35,7 @@
     what `read` prints but the order of its paragraphs and of its duplicates.
 12. A variant is orphaned only when no line has its parent's name.
 13. Whether a file is refused doesn't depend on the order of its lines.
+14. Every sequence that `read` prints has at least one letter.
 
 ## Other rules that a user would notice
 - The note format is the one in README.md. What only the old reader takes is refused: letters such as
@@ -67,7 +68,8 @@
   order too, and those lines are in the order of their first names.
 - `NAME = PARENT`, with no edits, is the parent under another name. That's also the note for
   changes that are printed as `none`.
-- A note may delete every letter. The variant is then resolved, with an empty sequence.
+- A variant whose note fits and leaves no letter is empty, even if only one numbering fits. It has no
+  sequence, so its children are blocked and `read` exits with 1. A note that doesn't fit is mismatched.
 - Names are case-sensitive, and made of ASCII letters, digits, `_`, `-` and `.`.
 - Spaces and tabs may stand around any part of a line, and between an original's letters. So may a
   stray CR or form feed, except between a variant's first `+` and the end of its note, or in a list

@@ -55,8 +55,9 @@ the doubt is in an ancestor's insertion or deletion, so state that note's number
 
 | A variant is | When |
 |-|-|
-| resolved | Its note fits, and every way that fits gives the same sequence. |
+| resolved | Its note fits, and every way that fits gives the same sequence, of at least one letter. |
 | ambiguous | Its note fits in ways that give different sequences. |
+| empty | Its note fits, and deletes every letter. It has no sequence, so it's nobody's duplicate. |
 | mismatched | No way to read its note finds all the letters that it claims. |
 | blocked | Its parent has no sequence, or has more than 256 histories (see below). |
 | orphaned | No line has its parent's name. |
@@ -152,7 +153,9 @@ Proved, for a whole file of notes, however many generations it has:
 - A variant that's neither orphaned nor blocked gets exactly the sequences that its histories give,
   with the numberings that give each. It's resolved if there's one sequence, ambiguous if there are
   more, and mismatched if there's none. So the reader never picks one of several possible sequences.
-- Each of those sequences is what the note makes of its parent's sequence.
+  But if a history leaves no letter, they all do, and the variant is empty and has no sequence.
+- Every sequence has at least one letter, even each of an ambiguous variant's.
+- Each of a variant's sequences is what the note makes of its parent's sequence.
 - Each comes with the name of its own original, and a list of changes that turns that original into
   the sequence. The list counts by the original's declared positions, or else 1, 2, 3.
 - If each note in a lineage states its numbering, you can declare positions for its original and

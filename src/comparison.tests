@@ -14,6 +14,11 @@ test "insertions, deletions and their descendants are skipped" {
     == Comparison { agreed: 2, skipped: 3, differences: [] }
 }
 
+test "an empty variant and its children are skipped" {
+  expect compared("WT: MK\nA = WT + M1del K2del\nB = A")
+    == Comparison { agreed: 1, skipped: 2, differences: [] }
+}
+
 test "a note with a negative or lettered position is skipped, and so are its descendants" {
   expect compared("WT: MKTA\nA = WT + {each("K-2R", "K2aR", "M1L K2dR")}\nB = A + M1L")
     == Comparison { agreed: 1, skipped: 2, differences: [] }

@@ -27,6 +27,7 @@ pub type Outcome =
   | original(Sequence)
   | resolved(Candidate)
   | ambiguous(List<Candidate>)
+  | empty  // The note fits, and leaves no letter.
   | mismatched(List<Refusal>)
   | blocked(Obstacle)
   | orphaned(parent: Text)  // No line has the parent's name.
@@ -37,7 +38,7 @@ pub fn Variant.sequence(self) -> [Letter]? {
   match @outcome {
     :original(original) => original.letters
     :resolved(candidate) => candidate.letters
-    :ambiguous(_) | :mismatched(_) | :blocked(_) | :orphaned(_) => none
+    :ambiguous(_) | :empty | :mismatched(_) | :blocked(_) | :orphaned(_) => none
   }
 }
 
@@ -64,10 +65,8 @@ pub fn follow(all_notes: [Note], limit: Limit = max_histories) -> List<Variant> 
   }
 
   // A variant is resolved if its histories give one sequence, ambiguous if they give more, and
-  // mismatched if it has no history.
-  claim every at, variant in result {
-    variant.outcome is :blocked(_) or has_every_meaning(all_notes, at, variant.outcome.candidates())
-  }
+  // mismatched if it has no history. It's empty if they leave no letter.
+  claim every at, variant in result { is_as_meant(all_notes, at, variant.outcome) }
 
   claim every variant in result {
     if variant.outcome is :ambiguous(candidates) { are_rivals(candidates) }
@@ -201,6 +200,8 @@ fn as_read(recipe: Recipe, original: Original) -> Recipe {
 
 // Returns the note's outcome, and a chain for each history that descendants could tell apart.
 fn derive(recipe: Recipe, parent: Heritage, named: Set<Position>) -> (Outcome, List<Chain>) {
+  proved require every chain in parent.chains { chain.letters() == parent.chains[0].letters() }
+
   // A variant has something to hand down only if it's resolved.
   claim (result.0 is :resolved(_)) == (result.1.size > 0)
 
@@ -211,24 +212,29 @@ fn derive(recipe: Recipe, parent: Heritage, named: Set<Position>) -> (Outcome, L
       and every chain in result.1 { chain.letters() == candidate.letters }
   }
 
-  claim result.0 is :resolved(_) | :ambiguous(_) | :mismatched(_)
+  claim result.0 is :resolved(_) | :ambiguous(_) | :empty | :mismatched(_)
   claim every candidate in result.0.candidates() {
-    can_give(recipe, parent.chains, candidate.letters)
+    candidate.letters.size > 0
+      and can_give(recipe, parent.chains, candidate.letters)
       and candidate.original == parent.original.name
       and is_rebuilt_from(candidate, parent.original.chain)
   }
 
   claim if result.0 is :ambiguous(candidates) { are_rivals(candidates) }
-  claim are_meanings(result.0.candidates(), recipe, parent.chains)
+  claim is_meant_by(result.0, recipe, parent.chains)
   claim if result.1.size > 0 { are_children(result.1, recipe, parent.chains, named) }
   claim are_all_unlike(result.1, named)
 
   match verdicts.judge(recipe, parent.chains) {
+    :resolved(readings) if readings[0].chain.residues.is_empty() => (:empty, [])
     :resolved(readings) => {
       chains = histories.distinct_chains(readings, named)
       (:resolved(candidate_of(readings, parent.original)), chains)
     }
-    :ambiguous(readings) => (:ambiguous(candidates_of(readings, parent.original)), [])
+    :ambiguous(readings) => {
+      proof no_rival_is_empty(readings, recipe, parent.chains)
+      (:ambiguous(candidates_of(readings, parent.original)), [])
+    }
     :mismatched(refusals) => (:mismatched(refusals), [])
   }
 }

@@ -10,6 +10,7 @@ fn summary(outcome: Outcome) -> Text {
     :resolved(candidate) => letters_text(candidate.letters)
     :ambiguous(candidates) =>
       candidates.map(each => letters_text(each.letters)).sorted().join(" or ")
+    :empty => "empty"
     :mismatched(_) => "mismatched"
     :blocked(:no_sequence(_)) => "blocked"
     :blocked(:too_many_histories(_)) => "too many"

@@ -24,7 +24,7 @@ pub spec fn has_right_kind(all_notes: [Note], variants: [Variant], at: Int, limi
       } else if has_more_histories(all_notes, parent, limit) {
         outcome is :blocked(:too_many_histories(name)) and name == recipe.parent
       } else {
-        outcome is :resolved(_) | :ambiguous(_) | :mismatched(_)
+        outcome is :resolved(_) | :ambiguous(_) | :empty | :mismatched(_)
       }
     }
   }
@@ -60,6 +60,25 @@ pub spec fn comes_from_original(all_notes: [Note], at: Int, candidate: Candidate
 pub spec fn is_rebuilt_from(candidate: Candidate, original: Chain) -> Bool {
   original.fits(candidate.changes, :original)
     and edited(original.residues, candidate.changes, :original) == candidate.letters
+}
+
+// Whether an outcome is what the note's histories give, unless the note couldn't be judged.
+pub spec fn is_as_meant(all_notes: [Note], at: Int, outcome: Outcome) -> Bool {
+  match outcome {
+    :blocked(_) => true
+    :empty => leaves_no_letter(all_notes, at)
+    else => has_every_meaning(all_notes, at, outcome.candidates())
+  }
+}
+
+// Whether the note fits in some history, and leaves no letter in any.
+pub spec fn leaves_no_letter(all_notes: [Note], at: Int) -> Bool {
+  (any numbering: Numbering { can_mean(all_notes, at, numbering, []) })
+    and every numbering: Numbering {
+      every letters: List<Letter> {
+        if can_mean(all_notes, at, numbering, letters) { letters.size == 0 }
+      }
+    }
 }
 
 // The candidates are just the sequences that some history gives, each with the numberings that do.

@@ -81,7 +81,7 @@ test "read reports every variant, and exits with 1 if any has no sequence" with 
 }
 
 test "one variant with no sequence, for any reason, is enough for exit code 1" with scenarios {
-  recipe = each("V1 + A3G", "V1 + W3G", "Missing")
+  recipe = each("V1 + A3G", "V1 + W3G", "Missing", "V1 + M1del A2del A3del Y4del")
   with_tool(() => {
     ran = run_command("read -", input: "WT: MKAAY\nV1 = WT + K2del\nV2 = {recipe}")
     expect ran.exit_code == 1 and ran.stderr == "variants: no sequence for 1 variant\n"

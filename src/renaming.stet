@@ -3,7 +3,9 @@ import ./ancestry { generation, parent_of, recipe_of }
 import ./chains { Chain, Residue, edit_to, edited, successors, tracked }
 import ./edits { Edits, Letter }
 import ./histories { can_mean, gives, has_more_histories, is_history }
-import ./lineage { Limit, Outcome, Variant, follow, has_every_meaning, has_right_kind, is_certain }
+import ./lineage {
+  Limit, Outcome, Variant, follow, has_every_meaning, has_right_kind, is_as_meant, is_certain,
+}
 import ./notes { Note, Numbering, Recipe }
 import ./positions { Position }
 import ./verdicts { can_read, leads_to }
@@ -62,6 +64,7 @@ pub spec fn are_same(a: Outcome, b: Outcome) -> Bool {
   match a {
     :original(x) => b is :original(y) and x.letters == y.letters
     :resolved(x) => b is :resolved(y) and x.letters == y.letters
+    :empty => b is :empty
     :mismatched(_) => b is :mismatched(_)
     :blocked(:no_sequence(_)) => b is :blocked(:no_sequence(_))
     else => false  // A lineage that states every numbering has no doubts.
@@ -217,8 +220,8 @@ proof fn meanings_are_same(a: [Note], b: [Note], at: Int, parent: Int, names: Na
 spec fn is_followed(all_notes: [Note], variants: [Variant], limit: Int) -> Bool {
   variants.size == all_notes.size and every at, variant in variants {
     has_right_kind(all_notes, variants, at, limit)
-      and (variant.outcome is :blocked(_)
-        or has_every_meaning(all_notes, at, variant.outcome.candidates()))
+      and is_as_meant(all_notes, at, variant.outcome)
+      and (every candidate in variant.outcome.candidates() { candidate.letters.size > 0 })
       and (variant.outcome is not :ambiguous(_) or lineage.are_rivals(variant.outcome.candidates()))
       and (variant.sequence() is none or has_history(all_notes, at))
   }
@@ -245,8 +248,10 @@ proof fn outcomes_are_same(
     meanings_are_same(a, b, at, parent, names)
     first = of_a[at].outcome
     second = of_b[at].outcome
-    prove first is :resolved(_) | :ambiguous(_) | :mismatched(_)
-    prove second is :resolved(_) | :ambiguous(_) | :mismatched(_)
+    prove first is :resolved(_) | :ambiguous(_) | :empty | :mismatched(_)
+    prove second is :resolved(_) | :ambiguous(_) | :empty | :mismatched(_)
+    prove (first is :empty) == (second is :empty)
+    if first is :empty { return }
     prove has_every_meaning(a, at, first.candidates())
       and has_every_meaning(b, at, second.candidates())
     prove every candidate in first.candidates() {

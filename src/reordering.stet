@@ -8,6 +8,7 @@ import ./edits { Letter }
 import ./histories { can_mean, has_more_histories, is_history }
 import ./lineage {
   Candidate, Limit, Outcome, Variant, are_rivals, follow, has_every_meaning, has_right_kind,
+  is_as_meant,
 }
 import ./notes { Note, Numbering, has_unique_names }
 import ./positions { Position }
@@ -52,6 +53,7 @@ pub spec fn are_same(a: Outcome, b: Outcome) -> Bool {
   is_same_kind = match a {
     :resolved(_) => b is :resolved(_)
     :ambiguous(_) => b is :ambiguous(_)
+    :empty => b is :empty
     :mismatched(_) => b is :mismatched(_)
     :original(_) | :blocked(_) | :orphaned(_) => a == b
   }
@@ -165,8 +167,8 @@ proof fn counts_are_same(a: [Note], b: [Note], in_a: Int, in_b: Int, limit: Int)
 spec fn is_followed(all_notes: [Note], variants: [Variant], limit: Int) -> Bool {
   variants.size == all_notes.size and every at, variant in variants {
     has_right_kind(all_notes, variants, at, limit)
-      and (variant.outcome is :blocked(_)
-        or has_every_meaning(all_notes, at, variant.outcome.candidates()))
+      and is_as_meant(all_notes, at, variant.outcome)
+      and (every candidate in variant.outcome.candidates() { candidate.letters.size > 0 })
       and (variant.outcome is not :ambiguous(_) or are_rivals(variant.outcome.candidates()))
       and (variant.outcome is :blocked(:no_sequence(_)) or not is_circular(all_notes, at))
   }
@@ -196,6 +198,17 @@ proof fn candidates_are_same(
   }
 }
 
+proof fn empty_in_both(a: [Note], b: [Note], in_a: Int, in_b: Int, of_a: Outcome, of_b: Outcome) {
+  require is_reordering(a, b), is_same_note(a, b, in_a, in_b)
+  require is_as_meant(a, in_a, of_a), is_as_meant(b, in_b, of_b)
+  require of_a is not :blocked(_), of_b is not :blocked(_)
+  require every candidate in of_a.candidates() { candidate.letters.size > 0 }
+  require every candidate in of_b.candidates() { candidate.letters.size > 0 }
+  claim (of_a is :empty) == (of_b is :empty)
+
+  histories_are_same(a, b, in_a, in_b)
+}
+
 proof fn outcomes_are_same(
   a: [Note],
   b: [Note],
@@ -219,8 +232,13 @@ proof fn outcomes_are_same(
   if of_a[x].sequence() is not none and not has_more_histories(a, x, limit) {
     first = of_a[in_a].outcome
     second = of_b[in_b].outcome
-    prove first is :resolved(_) | :ambiguous(_) | :mismatched(_)
-    prove second is :resolved(_) | :ambiguous(_) | :mismatched(_)
+    prove first is :resolved(_) | :ambiguous(_) | :empty | :mismatched(_)
+    prove second is :resolved(_) | :ambiguous(_) | :empty | :mismatched(_)
+    if first is :empty or second is :empty {
+      empty_in_both(a, b, in_a, in_b, first, second)
+      return
+    }
+
     candidates_are_same(a, b, in_a, in_b, first.candidates(), second.candidates())
     prove if first is :ambiguous(rivals) {
       rivals[0].letters != rivals[1].letters and second is :ambiguous(_)

@@ -35,6 +35,7 @@ fn describe(outcome: Outcome) -> Text {
     :resolved(candidate) => "resolved, {describe_candidate(candidate, indent: "  ")}"
     :ambiguous(candidates) => "ambiguous\n"
       + candidates.map(each => "  {describe_candidate(each, indent: "    ")}").join("")
+    :empty => "empty\n  its note deletes every letter\n"
     :mismatched(refusals) => "mismatched\n" + refusals.map(describe_refusal).join("")
     :blocked(:no_sequence(parent)) => "blocked\n  its parent {parent} has no sequence\n"
     :blocked(:too_many_histories(parent)) =>

@@ -7,7 +7,7 @@ spec fn is_reported_rightly(all_notes: [Note], variants: [Variant], at: Int, lim
   outcome = variants[at].outcome
   variants[at].name == all_notes[at].name
     and has_right_kind(all_notes, variants, at, limit)
-    and (outcome is :blocked(_) or has_every_meaning(all_notes, at, outcome.candidates()))
+    and is_as_meant(all_notes, at, outcome)
     and (if variants[at].sequence() is some(letters) {
       is_certain(all_notes, at, letters)
     } else {
@@ -15,7 +15,8 @@ spec fn is_reported_rightly(all_notes: [Note], variants: [Variant], at: Int, lim
     })
     and (outcome is not :ambiguous(_) or are_rivals(outcome.candidates()))
     and every candidate in outcome.candidates() {
-      comes_from_parent(all_notes, variants, at, candidate.letters)
+      candidate.letters.size > 0
+        and comes_from_parent(all_notes, variants, at, candidate.letters)
         and comes_from_original(all_notes, at, candidate)
     }
 }
@@ -64,6 +65,16 @@ spec fn sums_up(candidate: Candidate, readings: [Reading], original: Original) -
     }
 }
 
+// What `is_as_meant` says of a parent's histories, said of just these chains.
+spec fn is_meant_by(outcome: Outcome, recipe: Recipe, parents: [Chain]) -> Bool {
+  if outcome is not :empty { return are_meanings(outcome.candidates(), recipe, parents) }
+  can_give(recipe, parents, []) and every parent in parents {
+    every numbering: Numbering {
+      if verdicts.can_read(recipe, parent, numbering) { gives(recipe, parent, numbering, []) }
+    }
+  }
+}
+
 // What `has_every_meaning` says of a parent's histories, said of just these chains.
 spec fn are_meanings(candidates: [Candidate], recipe: Recipe, parents: [Chain]) -> Bool {
   (every candidate in candidates {
@@ -94,9 +105,9 @@ proof fn holds_for_every_history(
   require recipe_of(all_notes, at) is some(recipe)
     and parent_of(all_notes, at) is some(parent)
     and stand_for_all(kept, all_notes, parent, named[parent])
-    and are_meanings(outcome.candidates(), recipe, kept)
+    and is_meant_by(outcome, recipe, kept)
     and if children.size > 0 { are_children(children, recipe, kept, named[at]) }
-  claim has_every_meaning(all_notes, at, outcome.candidates())
+  claim is_as_meant(all_notes, at, outcome)
   claim if children.size > 0 { stand_for_all(children, all_notes, at, named[at]) }
 
   recipe = recipe_of(all_notes, at) else return
@@ -131,6 +142,28 @@ proof fn holds_for_every_history(
       named[parent],
       named[at],
     )
+  }
+}
+
+// A note that leaves no letter one way leaves none in any way that fits, so it isn't ambiguous.
+proof fn no_rival_is_empty(readings: [Reading], recipe: Recipe, parents: [Chain]) {
+  require every chain in parents { chain.letters() == parents[0].letters() }
+  require every reading in readings { can_give(recipe, parents, reading.chain.letters()) }
+  require any reading in readings { reading.chain.letters() != readings[0].chain.letters() }
+  claim every reading in readings { reading.chain.letters().size > 0 }
+
+  prove every a in parents {
+    every b in parents {
+      every in_a: Numbering {
+        every in_b: Numbering {
+          if gives(recipe, a, in_a, []) and b.fits(recipe.edits, in_b) {
+            edited(b.residues, recipe.edits, in_b).size == 0
+          }
+        }
+      }
+    }
+  } by {
+    chains.emptying_needs_no_numbering(recipe.edits, a, in_a, b, in_b)
   }
 }
 
