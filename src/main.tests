@@ -70,6 +70,10 @@ fn with_tool(scene: fn()) {
   scenarios.run(main, autostart: false, files: [("notes", every_outcome)], scene)
 }
 
+fn not_utf8(number: Int) -> Text {
+  "variants: line {number}: this line isn't UTF-8; save the notes as UTF-8\n"
+}
+
 test "read reports every variant, and exits with 1 if any has no sequence" with scenarios {
   with_tool(() => {
     expect run_command("read notes") == CommandResult {
@@ -108,8 +112,7 @@ test "notes that can't be read print nothing, and exit with 2" with scenarios {
       == CommandResult { exit_code: 2, stderr: "variants: \"x\": no such file or folder\n" }
 
     write_file("latin", [0xe9])
-    expect run_command("read latin")
-      == CommandResult { exit_code: 2, stderr: "variants: the notes aren't UTF-8\n" }
+    expect run_command("read latin") == CommandResult { exit_code: 2, stderr: not_utf8(1) }
   })
 }
 
@@ -1041,5 +1044,14 @@ test "a variant is empty if it deletes the last letter that its ancestors left" 
       stdout: printed,
       stderr: "variants: no sequence for 2 variants\n",
     }
+  })
+}
+
+test "a stray byte is listed by its line, and no other mistake is" with scenarios {
+  command = "{each("read", "compare")} latin"
+  degree: List<u8> = [0xb0]
+  with_tool(() => {
+    write_file("latin", concat(["WT: MK\n# 37", degree, "C\nno note # 37°C\n\n", degree, degree]))
+    expect run_command(command) == CommandResult { exit_code: 2, stderr: not_utf8(2) + not_utf8(5) }
   })
 }

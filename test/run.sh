@@ -26,6 +26,13 @@ expect_text out 'duplicates: V2 V3'
 expect_exit 0 "$PROGRAM" compare notes
 expect_text out 'same: 1, different: 0, beyond the old reader: 3'
 
+# In Latin-1, a degree sign is the byte B0.
+printf 'WT: MKTAY\nV1 = WT + K2R # 37\260C\n' > latin
+for command in read compare; do
+  expect_exit 2 "$PROGRAM" "$command" latin
+  expect_text err "variants: line 2: this line isn't UTF-8; save the notes as UTF-8"
+done
+
 expect_exit 2 "$PROGRAM" read missing
 expect_text err 'no such file or folder'
 
