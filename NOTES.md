@@ -73,7 +73,8 @@
 - Names are case-sensitive, and made of ASCII letters, digits, `_`, `-` and `.`.
 - Spaces and tabs may stand around any part of a line, and between an original's letters. So may a
   stray CR or form feed, except between a variant's first `+` and the end of its note, or in a list
-  of positions. A file may begin with a byte-order mark.
+  of positions. A file may begin with a byte-order mark, which belongs to the file and not to its
+  first line.
 - A list of positions comes last on its line, and only once. It opens with exactly `(numbered` or
   `(always numbered`, and then a space or a tab. A range has no spaces inside it, and no item is
   empty, so a stray comma is malformed.
@@ -87,6 +88,8 @@
   line doesn't take a name, so nothing reuses or spells it.
 - An original that spells another line's name is refused even if it has a list of positions. It still
   takes its own name. If that one is reused too, the line gets both messages.
+- A file that isn't UTF-8 is refused with just the lines that aren't, in order. Its other mistakes
+  are listed only once those are mended.
 - Lines end with LF or CR LF. A comment that runs on past any other line break (a lone CR, a
   vertical tab, a form feed, U+0085, U+2028 or U+2029) is malformed, since it could hide a note.
 - An error value counts only in capitals, as README.md lists it. Its line's message quotes it, whatever

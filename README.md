@@ -76,6 +76,8 @@ The exit code is 1 if `read` leaves a variant without a sequence or `compare` fi
 if the notes or the options can't be read, and 3 if output was lost or Python gave no usable answer.
 
 ## Writing notes
+Notes have to be UTF-8, even in comments. Any other file is refused, with a list of the lines that aren't.
+
 A line is an original, `NAME: SEQUENCE`, or a variant, `NAME = PARENT + EDITS`. `#` starts a comment,
 but not directly after a parent's name, so `V2 = V1#2 + T3S` is malformed. So is a line whose first `#`
 begins a spreadsheet's error value, whatever follows: `#N/A`, `#REF!`, `#VALUE!`, `#NAME?`, `#DIV/0!`,
@@ -166,6 +168,8 @@ Proved, for a whole file of notes, however many generations it has:
   pair is in a group, and no sequence has two groups.
 
 Proved, on the way in and out:
+- A file is taken as text, unchanged, exactly when it's UTF-8. Otherwise at least one line is listed,
+  and a line is listed exactly when it isn't UTF-8.
 - No line is skipped, unless it's blank or just a comment. Either each line becomes one note, in
   order, under the name that's written there, or the whole file is refused. A refusal lists exactly
   the lines that couldn't be read, that reuse a name, or whose original spells another line's name.
@@ -186,6 +190,7 @@ Only tested:
 - That a well-formed line is accepted, and that some malformed ones aren't: a replacement that looks
   like a word, a `#` after a parent's name, a spreadsheet's error value, a badly laid out list, or a
   comment that could hide a note.
+- That a refused file's lines are listed in order, and what their messages say.
 - That the printed sequences, changes, reasons, positions and duplicates are the ones that were
   worked out, and that printed changes can be used as a note. For those, it's proved only that a
   replacement, taken alone, is spelled so that it reads back as the same letters.
@@ -198,6 +203,7 @@ Only tested:
   sequences or the reasons for a mismatch.
 - That the limit on histories is 256, and that their memory is freed when no child needs them.
 - The exit codes, and that each command passes its file through the proved steps.
+- That long runs of tabs or spaces don't slow `compare` down.
 - That the two readers do agree on substitutions in every well-formed file, and all of the Python.
 
 ## Time and memory

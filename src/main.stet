@@ -36,17 +36,21 @@ data Failure { trouble: Trouble, messages: List<Text> }
 
 fn failure(trouble: Trouble, message: Str) -> Failure { Failure { trouble, messages: [message] } }
 
-fn read_text(file: cli.FileOrDash) -> Text {
-  bytes = io.reader_or_stdin(file.path()).read_all() catch e { fail failure(:bad_input, "{e}") }
-  bytes.into_text() else fail failure(:bad_input, "the notes aren't UTF-8")
+fn refusal(unreadable: notes.Unreadable) -> Failure {
+  messages = unreadable.lines.map(line => "line {line.number}: {line.mistake.message()}")
+  Failure { trouble: :bad_input, messages }
+}
+
+fn read_bytes(file: cli.FileOrDash) -> List<u8> {
+  io.reader_or_stdin(file.path()).read_all() catch e { fail failure(:bad_input, "{e}") }
+}
+
+fn as_text(bytes: [u8]) -> Str {
+  notes.decode(bytes) catch e { fail refusal(e) }
 }
 
 fn read_variants(text: Str) -> List<Variant> {
-  parsed = notes.parse(text) catch e {
-    messages = e.lines.map(line => "line {line.number}: {line.mistake.message()}")
-    fail Failure { trouble: :bad_input, messages }
-  }
-
+  parsed = notes.parse(text) catch e { fail refusal(e) }
   lineage.follow(parsed)
 }
 
@@ -55,7 +59,7 @@ fn print(text: Str) {
 }
 
 fn read(file: cli.FileOrDash) {
-  variants = read_variants(read_text(file))
+  variants = read_variants(as_text(read_bytes(file)))
   print(report.text(variants))
 
   unresolved = variants.count(variant => variant.sequence() is none)
@@ -65,7 +69,8 @@ fn read(file: cli.FileOrDash) {
 }
 
 fn compare(file: cli.FileOrDash) {
-  text = read_text(file)
+  bytes = read_bytes(file)
+  text = as_text(bytes)
   variants = read_variants(text)
   compared = comparison.with_old_reader(text, variants) catch e {
     fail failure(:old_tool_broke, e.message)

@@ -32,6 +32,7 @@ pub type Body = original(Sequence) | variant(Recipe)
 pub data Note { name: Text, body: Body }
 
 pub type Mistake =
+  | not_utf8
   | not_a_note
   | error_value(Text)
   | break_in_comment
@@ -49,6 +50,7 @@ pub type Mistake =
 
 pub fn Mistake.message(self) -> Text {
   match self {
+    :not_utf8 => "this line isn't UTF-8; save the notes as UTF-8"
     :not_a_note => "expected NAME: SEQUENCE or NAME = PARENT + EDITS"
     :error_value(value) => "\"{value}\" is a spreadsheet's error value; mend the cell that gave it"
     :break_in_comment => "a comment runs on past a line break; end each line with LF or CR LF"
@@ -71,6 +73,47 @@ pub fn Mistake.message(self) -> Text {
 
 pub data BadLine { number: Int, mistake: Mistake }
 pub data Unreadable { lines: List<BadLine> }
+
+// Fails with each line that isn't UTF-8.
+pub fn decode(bytes: [u8]) -> Str {
+  claim succeeds == is_utf8(bytes)
+  claim if succeeds { result.bytes == bytes }
+  claim if fails Unreadable(refusal) {
+    refusal.lines.size > 0 and every at, line in bytes.lines() {
+      is_utf8(line) != any bad in refusal.lines { bad.number == at + 1 }
+    }
+  }
+
+  if bytes.utf8() is some(text) { return text }
+
+  var bad_lines = List<BadLine>()
+  for at, line in bytes.lines() {
+    if line.utf8() is none {
+      bad_lines.push(BadLine { number: at + 1, mistake: :not_utf8 })
+    }
+  }
+
+  proof a_bad_byte_has_a_line(bytes)
+  fail Unreadable { lines: bad_lines }
+}
+
+proof fn a_bad_byte_has_a_line(bytes: [u8]) {
+  decreases bytes.size
+  claim is_utf8(bytes) or any line in bytes.line_list() { not is_utf8(line) }
+
+  end = bytes.find_or_end('\n')
+  if end == bytes.size { return }
+  first = bytes.line_list()[0]
+  ending = bytes[first.size..end + 1]
+  rest = bytes[end + 1..]
+  a_bad_byte_has_a_line(rest)
+  prove bytes == first + ending + rest
+  if is_utf8(first) and is_utf8(rest) {
+    utf8_ascii(ending)
+    utf8_join(first, ending)
+    utf8_join(first + ending, rest)
+  }
+}
 
 spec fn is_white(byte: u8) -> Bool { byte is ' ' | '\t' | '\n' | '\r' | 0x0c }
 
@@ -194,6 +237,16 @@ pub fn parse(text: Str) -> List<Note> {
   slips = spellings.filter_map(((number, name)) => {
     if names.has(name) { BadLine { number, mistake: :name_as_sequence(name) } } else { none }
   })
+
+  prove every each in spellings {
+    if names.has(each.1) {
+      any slip in slips { slip.number == each.0 }
+    }
+  }
+
+  prove every each in lines {
+    if note_on(each) is some(other) { names.has(other.name) }
+  }
 
   prove every at in 0..lines.size {
     every each in lines {
