@@ -1,12 +1,5 @@
 # Notes
 
-## Open questions about the spec
-- Should notes that name each other in a circle, as `A = B` and `B = A` or `C = C` do, get a reason of
-  their own? They're neither orphaned nor malformed, so for now each is blocked, with the usual
-  `its parent B has no sequence`.
-- May the old Python reader learn to find a parent on a later line? Rule 5 needs that, so it has.
-  Left as it was, it would refuse those variants, and `compare` would call each one a difference.
-
 ## Rules that must always hold
 1. An edit is applied only when the letter that it claims to replace is really there. A note is
    applied whole or not at all, and the letters that it doesn't name stay as they were.
@@ -43,6 +36,8 @@
   a position that's edited twice.
 - If both numberings give one sequence, as when one A of AAA is deleted, both histories are kept. A
   descendant whose sequence depends on the choice is ambiguous.
+- Notes that name each other in a circle, as `A = B` and `B = A` or `C = C` do, are blocked, with the
+  usual `its parent B has no sequence`.
 - A child never settles an ambiguous parent. It's blocked until that parent has a sequence.
 - A child may settle which of two equal letters went, for itself and its descendants. Siblings don't
   constrain each other. If V2 lost A4 or A5, one child may edit A4 and another A5.
@@ -94,5 +89,6 @@
   vertical tab, a form feed, U+0085, U+2028 or U+2029) is malformed, since it could hide a note.
 - An error value counts only in capitals, as README.md lists it. Its line's message quotes it, whatever
   else is wrong with that line.
+- The old Python reader finds a parent on any line too.
 - `compare` takes about as long with tabs or spaces as with commas, wherever they stand in a line.
 - `compare` counts originals too, and counts a note that both readers refuse as the same.

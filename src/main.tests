@@ -905,6 +905,36 @@ test "each note in a circle is reported as blocked" with scenarios {
   })
 }
 
+test "a circle's descendant is blocked for the usual reason too" with scenarios {
+  written = "A = B\nB = A + K2R\nC = C\nD = A\nWT: MKTAAYW\n"
+  printed = """
+    A: blocked
+      its parent B has no sequence
+
+    B: blocked
+      its parent A has no sequence
+
+    C: blocked
+      its parent C has no sequence
+
+    D: blocked
+      its parent A has no sequence
+
+    WT: original
+      sequence: MKTAAYW
+
+    no duplicates
+
+    """
+  with_tool(() => {
+    expect run_command("read -", input: written) == CommandResult {
+      exit_code: 1,
+      stdout: printed,
+      stderr: "variants: no sequence for 4 variants\n",
+    }
+  })
+}
+
 test "compare follows a parent on a later line" with scenarios {
   with_tool(() => {
     written = "V2 = V1 + T3S\nV4 = V3 + M1L\nV3 = WT + K2del\nV1 = WT + K2R\nWT: MKTAAYW\n"
