@@ -87,7 +87,16 @@ pub fn decode(bytes: [u8]) -> Str {
   if bytes.utf8() is some(text) { return text }
 
   var bad_lines = List<BadLine>()
-  for at, line in bytes.lines() {
+  lines = bytes.lines()
+  for at, line in lines {
+    invariant every bad in bad_lines {
+      1 <= bad.number <= at and not is_utf8(lines[bad.number - 1])
+    }
+
+    invariant every done in 0..at {
+      is_utf8(lines[done]) or any bad in bad_lines { bad.number == done + 1 }
+    }
+
     if line.utf8() is none {
       bad_lines.push(BadLine { number: at + 1, mistake: :not_utf8 })
     }
