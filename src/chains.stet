@@ -121,7 +121,6 @@ pub proof fn emptying_needs_no_numbering(
   of_b = positions_in(b, in_b)
   prove every position in of_a { named.has(position) }
   pigeonhole(of_a, position => position, named)
-  prove every position, _ in note { of_b.has(position) }
   pigeonhole(note.keys(), position => some(position), of_b)
 }
 

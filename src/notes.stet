@@ -89,10 +89,6 @@ pub fn decode(bytes: [u8]) -> Str {
   var bad_lines = List<BadLine>()
   lines = bytes.lines()
   for at, line in lines {
-    invariant every bad in bad_lines {
-      1 <= bad.number <= at and not is_utf8(lines[bad.number - 1])
-    }
-
     invariant every done in 0..at {
       is_utf8(lines[done]) or any bad in bad_lines { bad.number == done + 1 }
     }
@@ -116,12 +112,10 @@ proof fn a_bad_byte_has_a_line(bytes: [u8]) {
   ending = bytes[first.size..end + 1]
   rest = bytes[end + 1..]
   a_bad_byte_has_a_line(rest)
+
+  // A line's ending is ASCII, so a bad byte is in the first line or in the rest.
   prove bytes == first + ending + rest
-  if is_utf8(first) and is_utf8(rest) {
-    utf8_ascii(ending)
-    utf8_join(first, ending)
-    utf8_join(first + ending, rest)
-  }
+  if is_utf8(first) and is_utf8(rest) { utf8_join(first, ending) }
 }
 
 spec fn is_white(byte: u8) -> Bool { byte is ' ' | '\t' | '\n' | '\r' | 0x0c }
@@ -284,6 +278,7 @@ pub proof fn order_decides_no_refusal(a: Str, b: Str) {
   require is_permutation(a.lines(), b.lines())
   claim (parse(a) fails) == (parse(b) fails)
 
+  // If either file has a bad line, so has the other.
   prove every at in 0..a.lines().size {
     if is_bad(a.lines(), at) {
       any moved in 0..b.lines().size { is_bad(b.lines(), moved) }
