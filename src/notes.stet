@@ -143,15 +143,13 @@ spec fn is_malformed_or_reused(lines: [Str], at: Int) -> Bool {
 // Whether a line has an original whose letters are another note's name, as in `V2: WT`.
 spec fn spells_a_name(lines: [Str], at: Int) -> Bool {
   line = lines.get(at) else return false
-  any each in lines { note_on(each) is some(other) and spells(line, other.name) }
+  note = note_on(line) else return false
+  any each in lines { note_on(each) is some(other) and spells(note, other.name) }
 }
 
-// Whether a line has an original whose letters are this name, which isn't its own.
-spec fn spells(line: Str, name: Str) -> Bool {
-  note_on(line) is some(note)
-    and note.body is :original(sequence)
-    and sequence.letters == name.bytes
-    and note.name != name
+// Whether a note is an original whose letters are this name, which isn't its own.
+spec fn spells(note: Note, name: Str) -> Bool {
+  note.body is :original(sequence) and sequence.letters == name.bytes and note.name != name
 }
 
 spec fn note_on(line: Str) -> Note? {
@@ -188,7 +186,7 @@ pub fn parse(text: Str) -> List<Note> {
   }
 
   var notes = List<Note>(), names = Set<Text>(), bad_lines = List<BadLine>()
-  var spellings = List<(Int, Text)>()  // By line number, since a later line may have that name.
+  var numbers = List<Int>()  // The line of each note.
   lines = text.lines()
   for at, line in lines {
     invariant notes == lines[..at].filter_map(each => note_on(each))
@@ -203,15 +201,11 @@ pub fn parse(text: Str) -> List<Note> {
       }
     }
 
-    invariant every each in spellings { 1 <= each.0 <= at and spells(lines[each.0 - 1], each.1) }
-    invariant every done in 0..at {
-      every name: Text {
-        if spells(lines[done], name) {
-          any each in spellings { each.0 == done + 1 and each.1 == name }
-        }
-      }
+    invariant numbers.size == notes.size and every index, number in numbers {
+      1 <= number <= at and note_on(lines[number - 1]) == notes[index]
     }
 
+    invariant every done in 0..at { note_on(lines[done]) is none or numbers.has(done + 1) }
     invariant if bad_lines.is_empty() { notes.size == lines[..at].count(each => has_note(each)) }
     invariant every note in notes { names.has(note.name) }
     invariant if bad_lines.is_empty() { has_unique_names(notes) }
@@ -232,29 +226,23 @@ pub fn parse(text: Str) -> List<Note> {
       bad_lines.push(BadLine { number: at + 1, mistake: :name_reused(note.name) })
     }
 
-    if spelling_of(note) is some(spelling) { spellings.push((at + 1, spelling)) }
     names.add(note.name)
     notes.push(note)
+    numbers.push(at + 1)
   }
 
-  slips = spellings.filter_map(((number, name)) => {
-    if names.has(name) { BadLine { number, mistake: :name_as_sequence(name) } } else { none }
-  })
-
-  prove every each in spellings {
-    if names.has(each.1) {
-      any slip in slips { slip.number == each.0 }
-    }
-  }
-
+  // These wait until every name is known, since an original may spell a later one.
+  slips = spelled_names(notes, numbers, names)
   prove every each in lines {
     if note_on(each) is some(other) { names.has(other.name) }
   }
 
   prove every at in 0..lines.size {
     every each in lines {
-      if note_on(each) is some(other) and spells(lines[at], other.name) {
-        names.has(other.name) and any slip in slips { slip.number == at + 1 }
+      if note_on(lines[at]) is some(note)
+          and note_on(each) is some(other)
+          and spells(note, other.name) {
+        any slip in slips { slip.number == at + 1 }
       }
     }
   }
@@ -304,10 +292,33 @@ proof fn a_bad_line_stays(a: [Str], b: [Str], at: Int) {
   }
 }
 
-// An original's letters, unless they spell its own name.
-fn spelling_of(note: Note) -> Text? {
-  :original(sequence) = note.body else return none
-  if sequence.letters == note.name.bytes { none } else { edits.letters_text(sequence.letters) }
+// The line of each original that spells one of the names, other than its own.
+fn spelled_names(notes: [Note], numbers: [Int], names: Set<Text>) -> List<BadLine> {
+  require notes.size == numbers.size
+  claim every slip in result {
+    any at, note in notes {
+      numbers[at] == slip.number and any name in names { spells(note, name) }
+    }
+  }
+
+  claim every at, note in notes {
+    every name in names {
+      if spells(note, name) {
+        any slip in result { slip.number == numbers[at] }
+      }
+    }
+  }
+
+  var slips = List<BadLine>()
+  for at, note in notes {
+    :original(sequence) = note.body else continue
+    name = Text.of(sequence.letters.map(letter => Ascii(letter)))
+    if name != note.name and names.has(name) {
+      slips.push(BadLine { number: numbers[at], mistake: :name_as_sequence(name) })
+    }
+  }
+
+  slips
 }
 
 fn content_of(line: Str) -> Str {
