@@ -266,7 +266,7 @@ pub proof fn order_decides_no_refusal(a: Str, b: Str) {
   require is_permutation(a.lines(), b.lines())
   claim (parse(a) fails) == (parse(b) fails)
 
-  // If either file has a bad line, so has the other.
+  // If `a` has a bad line, so has `b`.
   prove every at in 0..a.lines().size {
     if is_bad(a.lines(), at) {
       any moved in 0..b.lines().size { is_bad(b.lines(), moved) }
@@ -275,6 +275,7 @@ pub proof fn order_decides_no_refusal(a: Str, b: Str) {
     a_bad_line_stays(a.lines(), b.lines(), at)
   }
 
+  // The same goes the other way.
   prove every at in 0..b.lines().size {
     if is_bad(b.lines(), at) {
       any moved in 0..a.lines().size { is_bad(a.lines(), moved) }
