@@ -1,4 +1,4 @@
-import ./helpers { shuffled }
+import ./helpers { lines_of, made_up, shuffled }
 import ./notes
 import ./old_tool { Entry, OldTool }
 
@@ -49,11 +49,11 @@ test "the readers agree on any substitutions" (lines: List<(Parent, List<Substit
 }
 
 test "made-up notes compare the same in any order" {
-  :ok(written) = OldTool.write_notes(each(0..4), 30, 200, "AGKM") else fail NoAnswer {}
+  written = made_up(each(0..4), 30, 200, "AGKM")
   in_order = compared(written.notes)
   expect in_order.agreed > 1 and in_order.differences == []
 
-  lines = written.notes.lines().map(line => "{line}")
+  lines = lines_of(written.notes)
   expect compared(lines.reversed().join("\n")) == in_order
   expect compared(shuffled(lines, 1).join("\n")) == in_order
 }

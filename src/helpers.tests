@@ -1,6 +1,7 @@
 import random
 import ./edits { Edits, Letter }
 import ./notes { Sequence }
+import ./old_tool { Length, MadeUp, OldTool }
 import ./positions { Position }
 
 pub fn letters(text: Str) -> List<Letter> { edits.parse_letters(text) else panic("bad letters") }
@@ -39,6 +40,14 @@ pub fn doubtful_pairs(pairs: Int) -> Text {
 
   text + "Last = V{pairs} +{words} (original)\n"
 }
+
+// Notes from the real Python writer.
+pub fn made_up(seed: Int, length: Length, count: Size, alphabet: Str) -> MadeUp {
+  :ok(written) = OldTool.write_notes(seed, length, count, alphabet) else panic("no answer")
+  written
+}
+
+pub fn lines_of(written: Str) -> List<Text> { written.lines().map(line => "{line}") }
 
 // Lists of one size are all shuffled alike by one seed.
 pub fn shuffled(take lines: List<Text>, seed: Int) -> List<Text> {

@@ -1,7 +1,6 @@
 import tasks
 import ./edits { letters_text }
-import ./helpers { doubtful_pairs, shuffled }
-import ./old_tool { OldTool }
+import ./helpers { doubtful_pairs, made_up, shuffled }
 
 // An outcome's kind, and its sequences in alphabetical order.
 fn summary(outcome: Outcome) -> Text {
@@ -200,7 +199,7 @@ test "a long lineage doesn't keep every generation's histories" {
 
 test "a made-up variant gets the sequence that Python's writer meant, or no sequence" {
   alphabet = each("AG", "AGKM", "ACDEFGHIKLMNPQRSTVWY")
-  :ok(written) = OldTool.write_notes(each(0..8), each(5, 60), 150, alphabet) else fail NoAnswer {}
+  written = made_up(each(0..8), each(5, 60), 150, alphabet)
   for at, variant in follow(notes.parse(written.notes)) {
     meant = written.sequences[at]
     match variant.outcome {

@@ -1,14 +1,9 @@
 // These tests call the real Python.
-import ./helpers { all_runs, needs_delins }
+import ./helpers { all_runs, made_up, needs_delins }
 
 fn answers(notes: Str) -> List<Answer> {
   :ok(entries) = OldTool.read_notes(notes) else fail NoAnswer {}
   entries.map(entry => entry.answer)
-}
-
-fn made_up(seed: Int, length: Length, count: Size) -> MadeUp {
-  :ok(written) = OldTool.write_notes(seed, length, count, "AGKM") else fail NoAnswer {}
-  written
 }
 
 test "the old reader follows inherited substitutions" {
@@ -28,12 +23,12 @@ test "the old reader can't follow an insertion or a deletion" {
 }
 
 test "a seed repeats its notes" {
-  expect made_up(1, 30, 20) == made_up(1, 30, 20)
-  expect made_up(1, 30, 20) != made_up(2, 30, 20)
+  expect made_up(1, 30, 20, "AGKM") == made_up(1, 30, 20, "AGKM")
+  expect made_up(1, 30, 20, "AGKM") != made_up(2, 30, 20, "AGKM")
 }
 
 test "the old reader reads back the substitutions that the writer meant" {
-  written = made_up(each(0..5), each(1, 4, 30), 40)
+  written = made_up(each(0..5), each(1, 4, 30), 40, "AGKM")
   read_back = answers(written.notes)
   expect read_back.size == 41 and written.sequences.size == 41
   for at, answer in read_back {
@@ -44,7 +39,7 @@ test "the old reader reads back the substitutions that the writer meant" {
 test "the writer uses delins for each word, and for nothing else" {
   // It replaces a letter with at most three, so it can spell a word from that word's own letters.
   for word in all_runs(3).filter(run => needs_delins(run)) {
-    :ok(written) = OldTool.write_notes(1, 12, 1000, word) else fail NoAnswer {}
+    written = made_up(1, 12, 1000, word)
     expect written.notes.contains("delins{word}")
     for edit_text in written.notes.lines()[1..].flat_map(line => line.words().list()[4..]) {
       spelled = edit_text[edit_text.skip(1, ascii_set("0123456789"))..]

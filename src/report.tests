@@ -1,6 +1,5 @@
-import ./helpers { all_runs, doubtful_pairs, needs_delins, shuffled }
+import ./helpers { all_runs, doubtful_pairs, lines_of, made_up, needs_delins, shuffled }
 import ./notes
-import ./old_tool { OldTool }
 
 fn report_on(written: Str) -> Text { text(lineage.follow(notes.parse(written))) }
 
@@ -12,7 +11,7 @@ test "changes are counted from each variant's own original" {
 }
 
 test "the printed changes, read as a note on the original, give the printed sequence" {
-  :ok(written) = OldTool.write_notes(each(0..4), 12, 100, "AGKM") else fail NoAnswer {}
+  written = made_up(each(0..4), 12, 100, "AGKM")
   ending =
     each("", " (numbered -2..-1, -1d, 2..3, 3a, 3d, 3e, 5..8)", " (always numbered 1..11, 11d)")
   original = "WT: {written.sequences[0]}{ending}"
@@ -82,7 +81,7 @@ test "a mismatched variant shows the first wrong edit in each history, and no re
 }
 
 test "the printed duplicates are just the names whose printed sequences match" {
-  :ok(written) = OldTool.write_notes(each(0..4), 5, 100, "AG") else fail NoAnswer {}
+  written = made_up(each(0..4), 5, 100, "AG")
   paragraphs = report_on(written.notes).split_text("\n\n").map(each => "{each}")
 
   var names_by_sequence = Map<Text, List<Text>>()
@@ -116,11 +115,9 @@ fn expect_same_report(written: Str, lines: [Text]) {
   expect report_on(lines.join("\n")) == expected
 }
 
-fn lines_of(written: Str) -> List<Text> { written.lines().map(line => "{line}") }
-
 test "made-up notes get the same report when they're sorted by name, reversed or shuffled" {
   alphabet = each("AG", "ACDEFGHIKLMNPQRSTVWY")
-  :ok(written) = OldTool.write_notes(each(0..3), each(6, 275), 200, alphabet) else fail NoAnswer {}
+  written = made_up(each(0..3), each(6, 275), 200, alphabet)
   lines = lines_of(written.notes)
   expect_same_report(written.notes, lines[..1] + lines[1..].sorted())
   expect_same_report(written.notes, lines.reversed())
