@@ -2,9 +2,12 @@
 import glue
 import sim
 import tasks
-import server/scenarios { CommandResult, run_command, write_file }
+import server/scenarios { CommandResult }
 import ./helpers { doubtful_pairs }
 import ./old_tool { Entry, Length, OldTool }
+import ./scenes/tool { expect_refusal, expect_report, run_tool }
+
+with scenarios
 
 const every_outcome = """
   WT: MKTAAYW
@@ -66,122 +69,103 @@ const every_outcome_report = """
 
   """
 
-fn with_tool(scene: fn()) {
-  scenarios.run(main, autostart: false, files: [("notes", every_outcome)], scene)
+fn run_on_every_outcome(command: Str) -> CommandResult {
+  run_tool("{command} notes", files: [("notes", every_outcome)])
 }
 
 fn not_utf8(number: Int) -> Text {
   "variants: line {number}: this line isn't UTF-8; save the notes as UTF-8\n"
 }
 
-test "read reports every variant, and exits with 1 if any has no sequence" with scenarios {
-  with_tool(() => {
-    expect run_command("read notes") == CommandResult {
-      exit_code: 1,
-      stdout: every_outcome_report,
-      stderr: "variants: no sequence for 4 variants\n",
-    }
-  })
+test "read reports every variant, and exits with 1 if any has no sequence" {
+  expect run_on_every_outcome("read") == CommandResult {
+    exit_code: 1,
+    stdout: every_outcome_report,
+    stderr: "variants: no sequence for 4 variants\n",
+  }
 }
 
-test "one variant with no sequence, for any reason, is enough for exit code 1" with scenarios {
+test "one variant with no sequence, for any reason, is enough for exit code 1" {
   recipe = each("V1 + A3G", "V1 + W3G", "Missing", "V1 + M1del A2del A3del Y4del")
-  with_tool(() => {
-    ran = run_command("read -", input: "WT: MKAAY\nV1 = WT + K2del\nV2 = {recipe}")
-    expect ran.exit_code == 1 and ran.stderr == "variants: no sequence for 1 variant\n"
-  })
+  ran = run_tool("read -", "WT: MKAAY\nV1 = WT + K2del\nV2 = {recipe}")
+  expect ran.exit_code == 1 and ran.stderr == "variants: no sequence for 1 variant\n"
 }
 
-test "read takes standard input" with scenarios {
-  with_tool(() => {
-    expect run_command("read -", input: "WT: MK")
-      == CommandResult { stdout: "WT: original\n  sequence: MK\n\nno duplicates\n" }
-    expect run_command("read -", input: "") == CommandResult { stdout: "no duplicates\n" }
-  })
+test "read takes standard input" {
+  expect_report("WT: MK", "WT: original\n  sequence: MK\n\nno duplicates\n")
+  expect_report("", "no duplicates\n")
 }
 
-test "notes that can't be read print nothing, and exit with 2" with scenarios {
-  with_tool(() => {
-    expect run_command("read -", input: "WT: MK\nV1 = WT + K2*\nWT: MA") == CommandResult {
-      exit_code: 2,
-      stderr: "variants: line 2: \"K2*\" isn't an edit such as K2R, K2del or K2KGG\n"
-        + "variants: line 3: the name WT is already taken\n",
-    }
+test "notes that can't be read print nothing, and exit with 2" {
+  expect_refusal("WT: MK\nV1 = WT + K2*\nWT: MA", [
+    "line 2: \"K2*\" isn't an edit such as K2R, K2del or K2KGG",
+    "line 3: the name WT is already taken",
+  ])
 
-    expect run_command("read x")
-      == CommandResult { exit_code: 2, stderr: "variants: \"x\": no such file or folder\n" }
+  expect run_tool("read x")
+    == CommandResult { exit_code: 2, stderr: "variants: \"x\": no such file or folder\n" }
 
-    write_file("latin", [0xe9])
-    expect run_command("read latin") == CommandResult { exit_code: 2, stderr: not_utf8(1) }
-  })
+  latin: List<u8> = [0xe9]
+  expect run_tool("read latin", files: [("latin", latin)])
+    == CommandResult { exit_code: 2, stderr: not_utf8(1) }
 }
 
-test "compare counts the cases on which the readers agree" with scenarios {
-  with_tool(() => {
-    expect run_command("compare notes")
-      == CommandResult { stdout: "same: 3, different: 0, beyond the old reader: 7\n" }
-  })
+test "compare counts the cases on which the readers agree" {
+  expect run_on_every_outcome("compare")
+    == CommandResult { stdout: "same: 3, different: 0, beyond the old reader: 7\n" }
 }
 
-test "compare shows each difference, and exits with 1" with scenarios {
+test "compare shows each difference, and exits with 1" {
   OldTool.read_notes.answer_next(:ok([
     Entry { name: "WT", answer: :sequence("MK") },
     Entry { name: "A", answer: :refused },
     Entry { name: "B", answer: :sequence("MG") },
   ]))
-  with_tool(() => {
-    expect run_command("compare -", input: "WT: MK\nA = WT + K2R\nB = WT + A2G") == CommandResult {
-      exit_code: 1,
-      stdout: "A: differs\n  old: no sequence\n  new: MR\n\n"
-        + "B: differs\n  old: MG\n  new: no sequence\n\n"
-        + "same: 1, different: 2, beyond the old reader: 0\n",
-      stderr: "variants: the readers differ\n",
-    }
-  })
+  expect run_tool("compare -", "WT: MK\nA = WT + K2R\nB = WT + A2G") == CommandResult {
+    exit_code: 1,
+    stdout: "A: differs\n  old: no sequence\n  new: MR\n\n"
+      + "B: differs\n  old: MG\n  new: no sequence\n\n"
+      + "same: 1, different: 2, beyond the old reader: 0\n",
+    stderr: "variants: the readers differ\n",
+  }
 }
 
-test "one difference is enough for exit code 1" with scenarios {
+test "one difference is enough for exit code 1" {
   OldTool.read_notes.answer_next(:ok([Entry { name: "WT", answer: :sequence("MR") }]))
-  with_tool(() => {
-    expect run_command("compare -", input: "WT: MK") == CommandResult {
-      exit_code: 1,
-      stdout: "WT: differs\n  old: MR\n  new: MK\n\nsame: 0, different: 1, beyond the old reader: 0\n",
-      stderr: "variants: the readers differ\n",
-    }
-  })
+  expect run_tool("compare -", "WT: MK") == CommandResult {
+    exit_code: 1,
+    stdout: "WT: differs\n  old: MR\n  new: MK\n\nsame: 0, different: 1, beyond the old reader: 0\n",
+    stderr: "variants: the readers differ\n",
+  }
 }
 
-test "if Python gives no usable answer, nothing is printed and the code is 3" with scenarios {
+test "if Python gives no usable answer, nothing is printed and the code is 3" {
   OldTool.read_notes.answer_next(:malformed)
   OldTool.read_notes.answer_next(:ok([Entry { name: "Other", answer: :sequence("MK") }]))
   OldTool.write_notes.answer_next(:malformed)
-  with_tool(() => {
-    expect run_command("compare -", input: "WT: MK")
-      == CommandResult { exit_code: 3, stderr: "variants: the old reader didn't answer\n" }
-    expect run_command("compare -", input: "WT: MK") == CommandResult {
-      exit_code: 3,
-      stderr: "variants: the old reader found different names in the notes\n",
-    }
+  expect run_tool("compare -", "WT: MK")
+    == CommandResult { exit_code: 3, stderr: "variants: the old reader didn't answer\n" }
+  expect run_tool("compare -", "WT: MK") == CommandResult {
+    exit_code: 3,
+    stderr: "variants: the old reader found different names in the notes\n",
+  }
 
-    expect run_command("sample")
-      == CommandResult { exit_code: 3, stderr: "variants: the old writer didn't answer\n" }
-  })
+  expect run_tool("sample")
+    == CommandResult { exit_code: 3, stderr: "variants: the old writer didn't answer\n" }
 }
 
-test "an exception in Python is shown, and the code is 3" with scenarios {
+test "an exception in Python is shown, and the code is 3" {
   OldTool.read_notes.answer_next(:failed(glue.LibraryError { message: "ValueError: no" }))
   OldTool.write_notes.answer_next(:failed(glue.LibraryError { message: "MemoryError" }))
-  with_tool(() => {
-    expect run_command("compare notes") == CommandResult {
-      exit_code: 3,
-      stderr: "variants: Python raised ValueError: no\nvariants: the old reader didn't answer\n",
-    }
+  expect run_on_every_outcome("compare") == CommandResult {
+    exit_code: 3,
+    stderr: "variants: Python raised ValueError: no\nvariants: the old reader didn't answer\n",
+  }
 
-    expect run_command("sample") == CommandResult {
-      exit_code: 3,
-      stderr: "variants: Python raised MemoryError\nvariants: the old writer didn't answer\n",
-    }
-  })
+  expect run_tool("sample") == CommandResult {
+    exit_code: 3,
+    stderr: "variants: Python raised MemoryError\nvariants: the old writer didn't answer\n",
+  }
 }
 
 // A call of the real Python panics too, if its process ends.
@@ -201,26 +185,21 @@ DeadPython is OldTool {
   }
 }
 
-test "if Python dies, each command that needs it exits with 3"
-    with scenarios, OldTool = DeadPython {} {
+test "if Python dies, each command that needs it exits with 3" with OldTool = DeadPython {} {
   sim.allow_panics(2)
-  with_tool(() => {
-    expect run_command("compare notes")
-      == CommandResult { exit_code: 3, stderr: "variants: the old reader didn't answer\n" }
-    expect run_command("sample")
-      == CommandResult { exit_code: 3, stderr: "variants: the old writer didn't answer\n" }
-    expect run_command("read notes").stdout == every_outcome_report
-  })
+  expect run_on_every_outcome("compare")
+    == CommandResult { exit_code: 3, stderr: "variants: the old reader didn't answer\n" }
+  expect run_tool("sample")
+    == CommandResult { exit_code: 3, stderr: "variants: the old writer didn't answer\n" }
+  expect run_on_every_outcome("read").stdout == every_outcome_report
 }
 
-test "sample writes notes that both readers take" with scenarios {
-  with_tool(() => {
-    written = run_command("sample --seed 7 --length 40 --count 30")
-    lines = written.stdout.lines()
-    expect written.exit_code == 0 and lines.size == 31 and lines[0].size == "WT: ".size + 40
-    expect run_command("compare -", input: written.stdout).exit_code == 0
-    expect run_command("sample --length 0").exit_code == 2
-  })
+test "sample writes notes that both readers take" {
+  written = run_tool("sample --seed 7 --length 40 --count 30")
+  lines = written.stdout.lines()
+  expect written.exit_code == 0 and lines.size == 31 and lines[0].size == "WT: ".size + 40
+  expect run_tool("compare -", written.stdout).exit_code == 0
+  expect run_tool("sample --length 0").exit_code == 2
 }
 
 test "damaged notes don't crash or hang the reader" (position: u16, new_byte: u8?) {
@@ -232,22 +211,20 @@ test "damaged notes don't crash or hang the reader" (position: u16, new_byte: u8
   })
 }
 
-test "a word isn't read as letters" with scenarios {
-  with_tool(() => {
-    written = "WT: MKTAAYW\nV1 = WT + K2DEL\nV2 = WT + A4GLY\nV3 = WT + K2INSGG\n"
-    ran = run_command("read -", input: written)
-    expect ran.exit_code == 2 and ran.stdout == ""
+test "a word isn't read as letters" {
+  written = "WT: MKTAAYW\nV1 = WT + K2DEL\nV2 = WT + A4GLY\nV3 = WT + K2INSGG\n"
+  ran = run_tool("read -", written)
+  expect ran.exit_code == 2 and ran.stdout == ""
 
-    messages = ran.stderr.lines()
-    expect messages.size == 3
-    for at, word in ["K2DEL", "A4GLY", "K2INSGG"] {
-      expect messages[at].starts_with("variants: line {at + 2}: \"{word}\"")
-      expect messages[at].contains("delins")
-    }
-  })
+  messages = ran.stderr.lines()
+  expect messages.size == 3
+  for at, word in ["K2DEL", "A4GLY", "K2INSGG"] {
+    expect messages[at].starts_with("variants: line {at + 2}: \"{word}\"")
+    expect messages[at].contains("delins")
+  }
 }
 
-test "delins spells any letters, and is printed only where it's needed" with scenarios {
+test "delins spells any letters, and is printed only where it's needed" {
   written = """
     WT: MKTAAYW
     V1 = WT + K2delinsDEL
@@ -283,19 +260,14 @@ test "delins spells any letters, and is printed only where it's needed" with sce
     duplicates: V1 V3
 
     """
-  with_tool(() => {
-    expect run_command("read -", input: written) == CommandResult { stdout: printed }
-  })
+  expect_report(written, printed)
 }
 
-test "a # in a parent's name doesn't make the edits vanish" with scenarios {
-  with_tool(() => {
-    written = "WT: MKTAAYW\nV1 = WT + K2R# a comment\nV2 = V1#2 + T3S\n"
-    expect run_command("read -", input: written) == CommandResult {
-      exit_code: 2,
-      stderr: "variants: line 3: '#' directly follows the parent's name; put a space before a comment\n",
-    }
-  })
+test "a # in a parent's name doesn't make the edits vanish" {
+  written = "WT: MKTAAYW\nV1 = WT + K2R# a comment\nV2 = V1#2 + T3S\n"
+  expect_refusal(written, [
+    "line 3: '#' directly follows the parent's name; put a space before a comment",
+  ])
 }
 
 test "a lineage with a billion histories doesn't lose the report" {
@@ -322,7 +294,7 @@ fn report_on_pairs(pairs: Int) -> Text {
   printed
 }
 
-test "a variant with 256 histories has children" with scenarios {
+test "a variant with 256 histories has children" {
   ending = """
     Last: resolved, counting from the original
       changes from WT: K2del A3S A4del A6S A7del A9S A10del A12S A13del A15S A16del A18S A19del A21S A22del A24S A25del
@@ -331,14 +303,10 @@ test "a variant with 256 histories has children" with scenarios {
     no duplicates
 
     """
-  with_tool(() => {
-    expect run_command("read -", input: doubtful_pairs(8))
-      == CommandResult { stdout: report_on_pairs(8) + ending }
-  })
+  expect_report(doubtful_pairs(8), report_on_pairs(8) + ending)
 }
 
-test "a variant with 512 histories is resolved, and only its descendants are blocked"
-    with scenarios {
+test "a variant with 512 histories is resolved, and only its descendants are blocked" {
   ending = """
     Last: blocked
       its parent V9 has too many histories; state the numbering in its lineage
@@ -353,44 +321,29 @@ test "a variant with 512 histories is resolved, and only its descendants are blo
     no duplicates
 
     """
-  with_tool(() => {
-    written = doubtful_pairs(9) + "Next = Last + M1L\nOther = WT + K2R\n"
-    expect run_command("read -", input: written) == CommandResult {
-      exit_code: 1,
-      stdout: report_on_pairs(9) + ending,
-      stderr: "variants: no sequence for 2 variants\n",
-    }
-  })
+  written = doubtful_pairs(9) + "Next = Last + M1L\nOther = WT + K2R\n"
+  expect_report(written, report_on_pairs(9) + ending, without_sequence: 2)
 }
 
-test "an original with a letter that's no amino acid is refused" with scenarios {
-  with_tool(() => {
-    expect run_command("read -", input: "WT: MKXTAAYW\nV1 = WT + A5G\n") == CommandResult {
-      exit_code: 2,
-      stderr: "variants: line 1: expected a sequence of the twenty amino acids' capital letters\n",
-    }
-  })
+test "an original with a letter that's no amino acid is refused" {
+  expect_refusal("WT: MKXTAAYW\nV1 = WT + A5G\n", [
+    "line 1: expected a sequence of the twenty amino acids' capital letters",
+  ])
 }
 
-test "edits after a stated numbering aren't dropped" with scenarios {
-  with_tool(() => {
-    expect run_command("read -", input: "WT: MKTAAYW\nV1 = WT + K2R (parent) A4G\n")
-      == CommandResult {
-        exit_code: 2,
-        stderr: "variants: line 2: \"(parent)\" isn't an edit such as K2R, K2del or K2KGG\n",
-      }
-  })
+test "edits after a stated numbering aren't dropped" {
+  expect_refusal("WT: MKTAAYW\nV1 = WT + K2R (parent) A4G\n", [
+    "line 2: \"(parent)\" isn't an edit such as K2R, K2del or K2KGG",
+  ])
 }
 
-test "compare takes names that begin with a digit, and a tab in a sequence" with scenarios {
-  with_tool(() => {
-    written = "10R: MK\tTA\n2b = 10R + K2R# a comment\n3c = 2b # another name\n"
-    expect run_command("compare -", input: written)
-      == CommandResult { stdout: "same: 3, different: 0, beyond the old reader: 0\n" }
-  })
+test "compare takes names that begin with a digit, and a tab in a sequence" {
+  written = "10R: MK\tTA\n2b = 10R + K2R# a comment\n3c = 2b # another name\n"
+  expect run_tool("compare -", written)
+    == CommandResult { stdout: "same: 3, different: 0, beyond the old reader: 0\n" }
 }
 
-test "a gap in an original's positions parts the two numberings" with scenarios {
+test "a gap in an original's positions parts the two numberings" {
   written = """
     WT: MKTAAYW (numbered 1..2, 4..8)
     V1 = WT + Y7F
@@ -439,16 +392,10 @@ test "a gap in an original's positions parts the two numberings" with scenarios 
     duplicates: V1 V2
 
     """
-  with_tool(() => {
-    expect run_command("read -", input: written) == CommandResult {
-      exit_code: 1,
-      stdout: printed,
-      stderr: "variants: no sequence for 3 variants\n",
-    }
-  })
+  expect_report(written, printed, without_sequence: 3)
 }
 
-test "notes and changes name negative and lettered positions" with scenarios {
+test "notes and changes name negative and lettered positions" {
   written = """
     WT: MKTAAYW (numbered -2..2, 2a, 2d, 3)
     V1 = WT + Y2ddel M-2del
@@ -485,16 +432,10 @@ test "notes and changes name negative and lettered positions" with scenarios {
     no duplicates
 
     """
-  with_tool(() => {
-    expect run_command("read -", input: written) == CommandResult {
-      exit_code: 1,
-      stdout: printed,
-      stderr: "variants: no sequence for 1 variant\n",
-    }
-  })
+  expect_report(written, printed, without_sequence: 1)
 }
 
-test "each original has its own positions, printed with the longest ranges" with scenarios {
+test "each original has its own positions, printed with the longest ranges" {
   written = """
     A: MKTAAYW (numbered -1,1, 2..3 ,3a, 4..4, 5)
     B: MRTAAYW
@@ -525,32 +466,20 @@ test "each original has its own positions, printed with the longest ranges" with
     duplicates: B A1
 
     """
-  with_tool(() => {
-    expect run_command("read -", input: written) == CommandResult {
-      exit_code: 1,
-      stdout: printed,
-      stderr: "variants: no sequence for 1 variant\n",
-    }
-  })
+  expect_report(written, printed, without_sequence: 1)
 }
 
-test "a list that doesn't number each letter once is refused" with scenarios {
-  with_tool(() => {
-    written = "WT: MKTAAYW (numbered 1..7)\nW2: MKTAAYW (numbered 1..9000000000000)\n"
-    expect run_command("read -", input: written) == CommandResult {
-      exit_code: 2,
-      stderr: "variants: line 2: the list has 9000000000000 positions, but the sequence has 7 letters\n",
-    }
+test "a list that doesn't number each letter once is refused" {
+  written = "WT: MKTAAYW (numbered 1..7)\nW2: MKTAAYW (numbered 1..9000000000000)\n"
+  expect_refusal(written, [
+    "line 2: the list has 9000000000000 positions, but the sequence has 7 letters",
+  ])
 
-    unsorted = "WT: MKTAAYW (numbered 1..3, 3b, 3a, 4..5)\nV1 = WT + K2R\n"
-    expect run_command("read -", input: unsorted) == CommandResult {
-      exit_code: 2,
-      stderr: "variants: line 1: positions have to rise, but 3a comes after 3b\n",
-    }
-  })
+  unsorted = "WT: MKTAAYW (numbered 1..3, 3b, 3a, 4..5)\nV1 = WT + K2R\n"
+  expect_refusal(unsorted, ["line 1: positions have to rise, but 3a comes after 3b"])
 }
 
-test "declared and lettered positions are beyond the old reader" with scenarios {
+test "declared and lettered positions are beyond the old reader" {
   written = """
     A: MKTAAYW (numbered 2..8)
     A1 = A + K3R
@@ -559,14 +488,11 @@ test "declared and lettered positions are beyond the old reader" with scenarios 
     B1 = B + K2R
     B2 = B + K2aR
     """
-  with_tool(() => {
-    expect run_command("compare -", input: written)
-      == CommandResult { stdout: "same: 2, different: 0, beyond the old reader: 4\n" }
-  })
+  expect run_tool("compare -", written)
+    == CommandResult { stdout: "same: 2, different: 0, beyond the old reader: 4\n" }
 }
 
-test "under an always numbered original, only a note marked (parent) counts from its parent"
-    with scenarios {
+test "under an always numbered original, only a note marked (parent) counts from its parent" {
   written = """
     WT: MKTAAYW (always numbered 1..7)  # we never count from the parent
     V1 = WT + K2del
@@ -602,16 +528,10 @@ test "under an always numbered original, only a note marked (parent) counts from
     no duplicates
 
     """
-  with_tool(() => {
-    expect run_command("read -", input: written) == CommandResult {
-      exit_code: 1,
-      stdout: printed,
-      stderr: "variants: no sequence for 1 variant\n",
-    }
-  })
+  expect_report(written, printed, without_sequence: 1)
 }
 
-test "Savinase is read by the trade's numbers" with scenarios {
+test "Savinase is read by the trade's numbers" {
   written = """
     Savinase: AQSVPWGISRVQAPAAHNRGLTGSGVKVAVLDTGISTHPDLNIRGGASFVPGEPSTQDGNGHGTHVAGTIAALNNSIGVLGVAPSAELYAVKVLGASGSGSVSSIAQGLEWAGNNGMHVANLSLGSPSPSATLEQAVNSATSRGVLVVAASGNSGAGSISYPARYANAMAVGATDQNNNRASFSQYGAGLDIVAPGVNVQSTYPGSTYASLNGTSMATPHVAGAAALVKQKNPSWSNVQIRNHLKNTATSLGSTNLYGSGLVNAEAATR (always numbered 1..35, 37..57, 59..157, 159..161, 165..275)
     R1 = Savinase + S99SE
@@ -648,12 +568,10 @@ test "Savinase is read by the trade's numbers" with scenarios {
     duplicates: R3 R4
 
     """
-  with_tool(() => {
-    expect run_command("read -", input: written) == CommandResult { stdout: printed }
-  })
+  expect_report(written, printed)
 }
 
-test "a parent may come after its child" with scenarios {
+test "a parent may come after its child" {
   written = """
     WT: MKTAAYW
     V10 = V2 + Y6F
@@ -674,12 +592,10 @@ test "a parent may come after its child" with scenarios {
     no duplicates
 
     """
-  with_tool(() => {
-    expect run_command("read -", input: written) == CommandResult { stdout: printed }
-  })
+  expect_report(written, printed)
 }
 
-test "a lineage may run upward, to an original on the last line" with scenarios {
+test "a lineage may run upward, to an original on the last line" {
   written = """
     V3 = V2 + W7F (original)
     V2 = V1 + G3S (parent)
@@ -705,12 +621,10 @@ test "a lineage may run upward, to an original on the last line" with scenarios 
     no duplicates
 
     """
-  with_tool(() => {
-    expect run_command("read -", input: written) == CommandResult { stdout: printed }
-  })
+  expect_report(written, printed)
 }
 
-test "a variant whose parent comes later has the same doubts and reasons" with scenarios {
+test "a variant whose parent comes later has the same doubts and reasons" {
   written = """
     V2 = V1 + A4G
     V3 = V2 + W7F
@@ -743,16 +657,10 @@ test "a variant whose parent comes later has the same doubts and reasons" with s
     no duplicates
 
     """
-  with_tool(() => {
-    expect run_command("read -", input: written) == CommandResult {
-      exit_code: 1,
-      stdout: printed,
-      stderr: "variants: no sequence for 3 variants\n",
-    }
-  })
+  expect_report(written, printed, without_sequence: 3)
 }
 
-test "always numbered reaches descendants that stand above their original" with scenarios {
+test "always numbered reaches descendants that stand above their original" {
   written = """
     V2 = V1 + A2G
     V1 = WT + K-1del
@@ -779,12 +687,10 @@ test "always numbered reaches descendants that stand above their original" with 
     no duplicates
 
     """
-  with_tool(() => {
-    expect run_command("read -", input: written) == CommandResult { stdout: printed }
-  })
+  expect_report(written, printed)
 }
 
-test "a variant is orphaned only if its parent isn't in the file" with scenarios {
+test "a variant is orphaned only if its parent isn't in the file" {
   written = """
     V2 = V1 + T3del
     WT: MKTAAYW
@@ -803,16 +709,10 @@ test "a variant is orphaned only if its parent isn't in the file" with scenarios
     no duplicates
 
     """
-  with_tool(() => {
-    expect run_command("read -", input: written) == CommandResult {
-      exit_code: 1,
-      stdout: printed,
-      stderr: "variants: no sequence for 2 variants\n",
-    }
-  })
+  expect_report(written, printed, without_sequence: 2)
 }
 
-test "duplicates are in the file's order, wherever their parents stand" with scenarios {
+test "duplicates are in the file's order, wherever their parents stand" {
   written = """
     B2 = B1 + K2del
     A2 = A1 + W7WG
@@ -855,25 +755,17 @@ test "duplicates are in the file's order, wherever their parents stand" with sce
     duplicates: Same WT
 
     """
-  with_tool(() => {
-    expect run_command("read -", input: written) == CommandResult { stdout: printed }
-  })
+  expect_report(written, printed)
 }
 
-test "a message gives a line's number as the file was written" with scenarios {
-  with_tool(() => {
-    written = "V2 = V1 + T3S\n\nV3 = V2 + Y6\nV1 = WT + K2R\nWT: MKTAAYW\n"
-    expect run_command("read -", input: written) == CommandResult {
-      exit_code: 2,
-      stderr: "variants: line 3: \"Y6\" isn't an edit such as K2R, K2del or K2KGG\n",
-    }
+test "a message gives a line's number as the file was written" {
+  written = "V2 = V1 + T3S\n\nV3 = V2 + Y6\nV1 = WT + K2R\nWT: MKTAAYW\n"
+  expect_refusal(written, ["line 3: \"Y6\" isn't an edit such as K2R, K2del or K2KGG"])
 
-    expect run_command("read -", input: "V1 = WT\nV1 = WT + K2R\nWT: MK\n")
-      == CommandResult { exit_code: 2, stderr: "variants: line 2: the name V1 is already taken\n" }
-  })
+  expect_refusal("V1 = WT\nV1 = WT + K2R\nWT: MK\n", ["line 2: the name V1 is already taken"])
 }
 
-test "each note in a circle is reported as blocked" with scenarios {
+test "each note in a circle is reported as blocked" {
   written = """
     A = B + K2R
     B = A + R2K
@@ -896,16 +788,10 @@ test "each note in a circle is reported as blocked" with scenarios {
     no duplicates
 
     """
-  with_tool(() => {
-    expect run_command("read -", input: written) == CommandResult {
-      exit_code: 1,
-      stdout: printed,
-      stderr: "variants: no sequence for 3 variants\n",
-    }
-  })
+  expect_report(written, printed, without_sequence: 3)
 }
 
-test "a circle's descendant is blocked for the usual reason too" with scenarios {
+test "a circle's descendant is blocked for the usual reason too" {
   written = "A = B\nB = A + K2R\nC = C\nD = A\nWT: MKTAAYW\n"
   printed = """
     A: blocked
@@ -926,41 +812,26 @@ test "a circle's descendant is blocked for the usual reason too" with scenarios 
     no duplicates
 
     """
-  with_tool(() => {
-    expect run_command("read -", input: written) == CommandResult {
-      exit_code: 1,
-      stdout: printed,
-      stderr: "variants: no sequence for 4 variants\n",
-    }
-  })
+  expect_report(written, printed, without_sequence: 4)
 }
 
-test "compare follows a parent on a later line" with scenarios {
-  with_tool(() => {
-    written = "V2 = V1 + T3S\nV4 = V3 + M1L\nV3 = WT + K2del\nV1 = WT + K2R\nWT: MKTAAYW\n"
-    expect run_command("compare -", input: written)
-      == CommandResult { stdout: "same: 3, different: 0, beyond the old reader: 2\n" }
-  })
+test "compare follows a parent on a later line" {
+  written = "V2 = V1 + T3S\nV4 = V3 + M1L\nV3 = WT + K2del\nV1 = WT + K2R\nWT: MKTAAYW\n"
+  expect run_tool("compare -", written)
+    == CommandResult { stdout: "same: 3, different: 0, beyond the old reader: 2\n" }
 }
 
-test "a spreadsheet's error value doesn't hide an edit or a row" with scenarios {
-  command = "{each("read", "compare")} -"
-  with_tool(() => {
-    in_note =
-      run_command(command, input: "WT: MKTAAYW\nV1 = WT +\tK2R\t#N/A\tT3S\nV2 = WT +\tK2R\n")
-    expect in_note == CommandResult {
-      exit_code: 2,
-      stderr: "variants: line 2: \"#N/A\" is a spreadsheet's error value; mend the cell that gave it\n",
-    }
+test "a spreadsheet's error value doesn't hide an edit or a row" {
+  expect_refusal("WT: MKTAAYW\nV1 = WT +\tK2R\t#N/A\tT3S\nV2 = WT +\tK2R\n", [
+    "line 2: \"#N/A\" is a spreadsheet's error value; mend the cell that gave it",
+  ])
 
-    expect run_command(command, input: "WT: MKTAAYW\nV1 = WT + K2R\n#REF!\n") == CommandResult {
-      exit_code: 2,
-      stderr: "variants: line 3: \"#REF!\" is a spreadsheet's error value; mend the cell that gave it\n",
-    }
-  })
+  expect_refusal("WT: MKTAAYW\nV1 = WT + K2R\n#REF!\n", [
+    "line 3: \"#REF!\" is a spreadsheet's error value; mend the cell that gave it",
+  ])
 }
 
-test "a comment may mention an error value, and an original may spell its own name" with scenarios {
+test "a comment may mention an error value, and an original may spell its own name" {
   written = """
     WT: MKTAAYW
     #V9 = WT + K2R
@@ -986,22 +857,16 @@ test "a comment may mention an error value, and an original may spell its own na
     no duplicates
 
     """
-  with_tool(() => {
-    expect run_command("read -", input: written) == CommandResult { stdout: printed }
-  })
+  expect_report(written, printed)
 }
 
-test "a colon in place of = doesn't make a new enzyme" with scenarios {
-  command = "{each("read", "compare")} -"
-  with_tool(() => {
-    expect run_command(command, input: "V1 = WT + K2R\nV2: WT\nWT: MKTAAYW\n") == CommandResult {
-      exit_code: 2,
-      stderr: "variants: line 2: \"WT\" is another line's name; write = in place of : for a variant of it\n",
-    }
-  })
+test "a colon in place of = doesn't make a new enzyme" {
+  expect_refusal("V1 = WT + K2R\nV2: WT\nWT: MKTAAYW\n", [
+    "line 2: \"WT\" is another line's name; write = in place of : for a variant of it",
+  ])
 }
 
-test "a variant with no letters is empty, and is nobody's parent or duplicate" with scenarios {
+test "a variant with no letters is empty, and is nobody's parent or duplicate" {
   written = """
     WT: MK
     V1 = WT + M1del K2del
@@ -1034,16 +899,10 @@ test "a variant with no letters is empty, and is nobody's parent or duplicate" w
     no duplicates
 
     """
-  with_tool(() => {
-    expect run_command("read -", input: written) == CommandResult {
-      exit_code: 1,
-      stdout: printed,
-      stderr: "variants: no sequence for 4 variants\n",
-    }
-  })
+  expect_report(written, printed, without_sequence: 4)
 }
 
-test "a variant is empty if it deletes the last letter that its ancestors left" with scenarios {
+test "a variant is empty if it deletes the last letter that its ancestors left" {
   written = """
     V3 = V2 + K4R
     V2 = V1 + K4del
@@ -1068,22 +927,15 @@ test "a variant is empty if it deletes the last letter that its ancestors left" 
     no duplicates
 
     """
-  with_tool(() => {
-    expect run_command("read -", input: written) == CommandResult {
-      exit_code: 1,
-      stdout: printed,
-      stderr: "variants: no sequence for 2 variants\n",
-    }
-  })
+  expect_report(written, printed, without_sequence: 2)
 }
 
-test "a stray byte is listed by its line, and no other mistake is" with scenarios {
+test "a stray byte is listed by its line, and no other mistake is" {
   command = "{each("read", "compare")} latin"
   degree: List<u8> = [0xb0]
-  with_tool(() => {
-    write_file("latin", concat(["WT: MK\n# 37", degree, "C\nno note # 37°C\n\n", degree, degree]))
-    expect run_command(command) == CommandResult { exit_code: 2, stderr: not_utf8(2) + not_utf8(5) }
-  })
+  latin = concat(["WT: MK\n# 37", degree, "C\nno note # 37°C\n\n", degree, degree])
+  expect run_tool(command, files: [("latin", latin)])
+    == CommandResult { exit_code: 2, stderr: not_utf8(2) + not_utf8(5) }
 }
 
 table Piece   | bytes: [u8]              | is_utf8: Bool {
@@ -1105,8 +957,7 @@ table Piece   | bytes: [u8]              | is_utf8: Bool {
 data Row { piece: Piece, starts_line: Bool, ends_line: Bool, has_cr: Bool }
 type Rows = List<Row> where it.size <= 8
 
-test "just the lines that aren't UTF-8 are listed, in order" (rows: Rows, has_last_ending: Bool)
-    with scenarios {
+test "just the lines that aren't UTF-8 are listed, in order" (rows: Rows, has_last_ending: Bool) {
   var written = List<u8>(), expected = ""
   for at, row in rows {
     if not row.starts_line { written.extend("V{at} = WT # ") }
@@ -1119,15 +970,12 @@ test "just the lines that aren't UTF-8 are listed, in order" (rows: Rows, has_la
     if not row.piece.is_utf8 { expected.add(not_utf8(at + 1)) }
   }
 
-  with_tool(() => {
-    write_file("drawn", written)
-    for command in ["read", "compare"] {
-      ran = run_command("{command} drawn")
-      if expected.is_empty() {
-        expect not ran.stderr.contains("UTF-8")
-      } else {
-        expect ran == CommandResult { exit_code: 2, stderr: expected }
-      }
+  for command in ["read", "compare"] {
+    ran = run_tool("{command} drawn", files: [("drawn", written)])
+    if expected.is_empty() {
+      expect not ran.stderr.contains("UTF-8")
+    } else {
+      expect ran == CommandResult { exit_code: 2, stderr: expected }
     }
-  })
+  }
 }
