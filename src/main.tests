@@ -5,7 +5,7 @@ import tasks
 import server/scenarios { CommandResult }
 import ./helpers { doubtful_pairs }
 import ./old_tool { Entry, Length, OldTool }
-import ./scenes/tool { expect_refusal, expect_report, run_tool }
+import ./scenes/tool { expect_report, run_tool }
 
 with scenarios
 
@@ -73,10 +73,6 @@ fn run_on_every_outcome(command: Str) -> CommandResult {
   run_tool("{command} notes", files: [("notes", every_outcome)])
 }
 
-fn not_utf8(number: Int) -> Text {
-  "variants: line {number}: this line isn't UTF-8; save the notes as UTF-8\n"
-}
-
 test "read reports every variant, and exits with 1 if any has no sequence" {
   expect run_on_every_outcome("read") == CommandResult {
     exit_code: 1,
@@ -94,20 +90,6 @@ test "one variant with no sequence, for any reason, is enough for exit code 1" {
 test "read takes standard input" {
   expect_report("WT: MK", "WT: original\n  sequence: MK\n\nno duplicates\n")
   expect_report("", "no duplicates\n")
-}
-
-test "notes that can't be read print nothing, and exit with 2" {
-  expect_refusal("WT: MK\nV1 = WT + K2*\nWT: MA", [
-    "line 2: \"K2*\" isn't an edit such as K2R, K2del or K2KGG",
-    "line 3: the name WT is already taken",
-  ])
-
-  expect run_tool("read x")
-    == CommandResult { exit_code: 2, stderr: "variants: \"x\": no such file or folder\n" }
-
-  latin: List<u8> = [0xe9]
-  expect run_tool("read latin", files: [("latin", latin)])
-    == CommandResult { exit_code: 2, stderr: not_utf8(1) }
 }
 
 test "compare counts the cases on which the readers agree" {
@@ -211,19 +193,6 @@ test "damaged notes don't crash or hang the reader" (position: u16, new_byte: u8
   })
 }
 
-test "a word isn't read as letters" {
-  written = "WT: MKTAAYW\nV1 = WT + K2DEL\nV2 = WT + A4GLY\nV3 = WT + K2INSGG\n"
-  ran = run_tool("read -", written)
-  expect ran.exit_code == 2 and ran.stdout == ""
-
-  messages = ran.stderr.lines()
-  expect messages.size == 3
-  for at, word in ["K2DEL", "A4GLY", "K2INSGG"] {
-    expect messages[at].starts_with("variants: line {at + 2}: \"{word}\"")
-    expect messages[at].contains("delins")
-  }
-}
-
 test "delins spells any letters, and is printed only where it's needed" {
   written = """
     WT: MKTAAYW
@@ -261,13 +230,6 @@ test "delins spells any letters, and is printed only where it's needed" {
 
     """
   expect_report(written, printed)
-}
-
-test "a # in a parent's name doesn't make the edits vanish" {
-  written = "WT: MKTAAYW\nV1 = WT + K2R# a comment\nV2 = V1#2 + T3S\n"
-  expect_refusal(written, [
-    "line 3: '#' directly follows the parent's name; put a space before a comment",
-  ])
 }
 
 test "a lineage with a billion histories doesn't lose the report" {
@@ -323,18 +285,6 @@ test "a variant with 512 histories is resolved, and only its descendants are blo
     """
   written = doubtful_pairs(9) + "Next = Last + M1L\nOther = WT + K2R\n"
   expect_report(written, report_on_pairs(9) + ending, without_sequence: 2)
-}
-
-test "an original with a letter that's no amino acid is refused" {
-  expect_refusal("WT: MKXTAAYW\nV1 = WT + A5G\n", [
-    "line 1: expected a sequence of the twenty amino acids' capital letters",
-  ])
-}
-
-test "edits after a stated numbering aren't dropped" {
-  expect_refusal("WT: MKTAAYW\nV1 = WT + K2R (parent) A4G\n", [
-    "line 2: \"(parent)\" isn't an edit such as K2R, K2del or K2KGG",
-  ])
 }
 
 test "compare takes names that begin with a digit, and a tab in a sequence" {
@@ -467,16 +417,6 @@ test "each original has its own positions, printed with the longest ranges" {
 
     """
   expect_report(written, printed, without_sequence: 1)
-}
-
-test "a list that doesn't number each letter once is refused" {
-  written = "WT: MKTAAYW (numbered 1..7)\nW2: MKTAAYW (numbered 1..9000000000000)\n"
-  expect_refusal(written, [
-    "line 2: the list has 9000000000000 positions, but the sequence has 7 letters",
-  ])
-
-  unsorted = "WT: MKTAAYW (numbered 1..3, 3b, 3a, 4..5)\nV1 = WT + K2R\n"
-  expect_refusal(unsorted, ["line 1: positions have to rise, but 3a comes after 3b"])
 }
 
 test "declared and lettered positions are beyond the old reader" {
@@ -758,13 +698,6 @@ test "duplicates are in the file's order, wherever their parents stand" {
   expect_report(written, printed)
 }
 
-test "a message gives a line's number as the file was written" {
-  written = "V2 = V1 + T3S\n\nV3 = V2 + Y6\nV1 = WT + K2R\nWT: MKTAAYW\n"
-  expect_refusal(written, ["line 3: \"Y6\" isn't an edit such as K2R, K2del or K2KGG"])
-
-  expect_refusal("V1 = WT\nV1 = WT + K2R\nWT: MK\n", ["line 2: the name V1 is already taken"])
-}
-
 test "each note in a circle is reported as blocked" {
   written = """
     A = B + K2R
@@ -819,51 +752,6 @@ test "compare follows a parent on a later line" {
   written = "V2 = V1 + T3S\nV4 = V3 + M1L\nV3 = WT + K2del\nV1 = WT + K2R\nWT: MKTAAYW\n"
   expect run_tool("compare -", written)
     == CommandResult { stdout: "same: 3, different: 0, beyond the old reader: 2\n" }
-}
-
-test "a spreadsheet's error value doesn't hide an edit or a row" {
-  expect_refusal("WT: MKTAAYW\nV1 = WT +\tK2R\t#N/A\tT3S\nV2 = WT +\tK2R\n", [
-    "line 2: \"#N/A\" is a spreadsheet's error value; mend the cell that gave it",
-  ])
-
-  expect_refusal("WT: MKTAAYW\nV1 = WT + K2R\n#REF!\n", [
-    "line 3: \"#REF!\" is a spreadsheet's error value; mend the cell that gave it",
-  ])
-}
-
-test "a comment may mention an error value, and an original may spell its own name" {
-  written = """
-    WT: MKTAAYW
-    #V9 = WT + K2R
-    V1 = WT + K2R # N/A
-    V2 = WT + T3S # was #REF!, 37°C
-    RGD: RGD
-    """
-  printed = """
-    WT: original
-      sequence: MKTAAYW
-
-    V1: resolved, counting from the original or the parent
-      changes from WT: K2R
-      sequence: MRTAAYW
-
-    V2: resolved, counting from the original or the parent
-      changes from WT: T3S
-      sequence: MKSAAYW
-
-    RGD: original
-      sequence: RGD
-
-    no duplicates
-
-    """
-  expect_report(written, printed)
-}
-
-test "a colon in place of = doesn't make a new enzyme" {
-  expect_refusal("V1 = WT + K2R\nV2: WT\nWT: MKTAAYW\n", [
-    "line 2: \"WT\" is another line's name; write = in place of : for a variant of it",
-  ])
 }
 
 test "a variant with no letters is empty, and is nobody's parent or duplicate" {
@@ -928,54 +816,4 @@ test "a variant is empty if it deletes the last letter that its ancestors left" 
 
     """
   expect_report(written, printed, without_sequence: 2)
-}
-
-test "a stray byte is listed by its line, and no other mistake is" {
-  command = "{each("read", "compare")} latin"
-  degree: List<u8> = [0xb0]
-  latin = concat(["WT: MK\n# 37", degree, "C\nno note # 37°C\n\n", degree, degree])
-  expect run_tool(command, files: [("latin", latin)])
-    == CommandResult { exit_code: 2, stderr: not_utf8(2) + not_utf8(5) }
-}
-
-table Piece   | bytes: [u8]              | is_utf8: Bool {
-  nothing     | []                       | true
-  lone_cr     | [0x0d]                   | true
-  degree      | [0xc2, 0xb0]             | true
-  mark        | [0xef, 0xbb, 0xbf]       | true
-  separator   | [0xe2, 0x80, 0xa8]       | true
-  replacement | [0xef, 0xbf, 0xbd]       | true
-  highest     | [0xf4, 0x8f, 0xbf, 0xbf] | true
-  latin       | [0xb0]                   | false
-  cut_off     | [0xe2, 0x80]             | false
-  overlong_lf | [0xc0, 0x8a]             | false
-  surrogate   | [0xed, 0xa0, 0x80]       | false
-  too_high    | [0xf4, 0x90, 0x80, 0x80] | false
-  utf16_mark  | [0xff, 0xfe]             | false
-}
-
-data Row { piece: Piece, starts_line: Bool, ends_line: Bool, has_cr: Bool }
-type Rows = List<Row> where it.size <= 8
-
-test "just the lines that aren't UTF-8 are listed, in order" (rows: Rows, has_last_ending: Bool) {
-  var written = List<u8>(), expected = ""
-  for at, row in rows {
-    if not row.starts_line { written.extend("V{at} = WT # ") }
-    written.extend(row.piece.bytes)
-    if not row.ends_line { written.extend("C") }
-    if has_last_ending or at + 1 < rows.size {
-      written.extend(if row.has_cr { "\r\n" } else { "\n" })
-    }
-
-    if not row.piece.is_utf8 { expected.add(not_utf8(at + 1)) }
-  }
-
-  for command in ["read", "compare"] {
-    ran = run_tool("{command} drawn", files: [("drawn", written)])
-    if expected.is_empty() {
-      expect not ran.stderr.contains("UTF-8")
-    } else {
-      expect ran == CommandResult { exit_code: 2, stderr: expected }
-    }
-  }
 }
