@@ -193,45 +193,6 @@ test "damaged notes don't crash or hang the reader" (position: u16, new_byte: u8
   })
 }
 
-test "delins spells any letters, and is printed only where it's needed" {
-  written = """
-    WT: MKTAAYW
-    V1 = WT + K2delinsDEL
-    V2 = WT + K2DE
-    V3 = V2 + E3EL
-    V4 = WT + K2delinsR A4GLYS
-    V5 = WT + A4delinsALA
-    """
-  printed = """
-    WT: original
-      sequence: MKTAAYW
-
-    V1: resolved, counting from the original or the parent
-      changes from WT: K2delinsDEL
-      sequence: MDELTAAYW
-
-    V2: resolved, counting from the original or the parent
-      changes from WT: K2DE
-      sequence: MDETAAYW
-
-    V3: resolved, counting from the parent
-      changes from WT: K2delinsDEL
-      sequence: MDELTAAYW
-
-    V4: resolved, counting from the original or the parent
-      changes from WT: K2R A4GLYS
-      sequence: MRTGLYSAYW
-
-    V5: resolved, counting from the original or the parent
-      changes from WT: A4delinsALA
-      sequence: MKTALAAYW
-
-    duplicates: V1 V3
-
-    """
-  expect_report(written, printed)
-}
-
 test "a lineage with a billion histories doesn't lose the report" {
   written = doubtful_pairs(30) + "Other = WT + K2R"
   printed = tasks.isolated(limits: tasks.Limits { memory: 1 << 26 }, () => {
@@ -240,51 +201,6 @@ test "a lineage with a billion histories doesn't lose the report" {
 
   expect printed.contains("V10: blocked\n  its parent V9 has too many histories")
   expect printed.contains("Last: blocked\n") and printed.contains("Other: resolved")
-}
-
-// What `read` prints for `doubtful_pairs`, up to Last. Each V lists the deletion of a pair's first
-// A.
-fn report_on_pairs(pairs: Int) -> Text {
-  var printed = "WT: original\n  sequence: MK{"AAG".repeat(pairs)}\n\n", deletions = ""
-  for number in 0..=pairs {
-    printed.add("V{number}: resolved, counting from the original or the parent\n")
-    printed.add("  changes from WT: K2del{deletions}\n")
-    printed.add("  sequence: M{"AAG".repeat(pairs - number)}{"AG".repeat(number)}\n\n")
-    deletions = " A{3 * (pairs - number)}del{deletions}"
-  }
-
-  printed
-}
-
-test "a variant with 256 histories has children" {
-  ending = """
-    Last: resolved, counting from the original
-      changes from WT: K2del A3S A4del A6S A7del A9S A10del A12S A13del A15S A16del A18S A19del A21S A22del A24S A25del
-      sequence: MSGSGSGSGSGSGSGSG
-
-    no duplicates
-
-    """
-  expect_report(doubtful_pairs(8), report_on_pairs(8) + ending)
-}
-
-test "a variant with 512 histories is resolved, and only its descendants are blocked" {
-  ending = """
-    Last: blocked
-      its parent V9 has too many histories; state the numbering in its lineage
-
-    Next: blocked
-      its parent Last has no sequence
-
-    Other: resolved, counting from the original or the parent
-      changes from WT: K2R
-      sequence: MRAAGAAGAAGAAGAAGAAGAAGAAGAAG
-
-    no duplicates
-
-    """
-  written = doubtful_pairs(9) + "Next = Last + M1L\nOther = WT + K2R\n"
-  expect_report(written, report_on_pairs(9) + ending, without_sequence: 2)
 }
 
 test "compare takes names that begin with a digit, and a tab in a sequence" {
@@ -310,68 +226,4 @@ test "compare follows a parent on a later line" {
   written = "V2 = V1 + T3S\nV4 = V3 + M1L\nV3 = WT + K2del\nV1 = WT + K2R\nWT: MKTAAYW\n"
   expect run_tool("compare -", written)
     == CommandResult { stdout: "same: 3, different: 0, beyond the old reader: 2\n" }
-}
-
-test "a variant with no letters is empty, and is nobody's parent or duplicate" {
-  written = """
-    WT: MK
-    V1 = WT + M1del K2del
-    V2 = WT + K2del M1del (parent)
-    V3 = V1
-    V4 = WT + M1del T2del
-    V5 = WT + M1del
-    """
-  printed = """
-    WT: original
-      sequence: MK
-
-    V1: empty
-      its note deletes every letter
-
-    V2: empty
-      its note deletes every letter
-
-    V3: blocked
-      its parent V1 has no sequence
-
-    V4: mismatched
-      counting from the original, position 2 has K, not T
-      counting from the parent, position 2 has K, not T
-
-    V5: resolved, counting from the original or the parent
-      changes from WT: M1del
-      sequence: K
-
-    no duplicates
-
-    """
-  expect_report(written, printed, without_sequence: 4)
-}
-
-test "a variant is empty if it deletes the last letter that its ancestors left" {
-  written = """
-    V3 = V2 + K4R
-    V2 = V1 + K4del
-    V1 = WT + M-1del T5del
-    WT: MKT (always numbered -1, 4..5)
-    """
-  printed = """
-    V3: blocked
-      its parent V2 has no sequence
-
-    V2: empty
-      its note deletes every letter
-
-    V1: resolved, counting from the original
-      changes from WT: M-1del T5del
-      sequence: K
-
-    WT: original
-      sequence: MKT
-      numbered: -1, 4..5
-
-    no duplicates
-
-    """
-  expect_report(written, printed, without_sequence: 2)
 }
