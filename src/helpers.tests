@@ -30,6 +30,19 @@ pub fn needs_delins(replacement: Str) -> Bool {
   replacement.first_bytes(3) is "DEL" | "INS" or whole.words().has(replacement)
 }
 
+pub const every_outcome = """
+  WT: MKTAAYW
+  V1 = WT + K2del
+  V2 = V1 + Y6F
+  V3 = V1 + Y5F (parent)
+  V4 = V1 + A4G
+  V5 = V4 + M1L
+  V6 = V1 + K2R
+  V7 = V0 + M1L
+  V8 = V1 + W7WH
+  V9 = WT
+  """
+
 // Notes in which each of V1, V2 and so on deletes either A of a pair. Last names every pair.
 pub fn doubtful_pairs(pairs: Int) -> Text {
   var text = "WT: MK{"AAG".repeat(pairs)}\nV0 = WT + K2del\n", words = ""
