@@ -59,6 +59,44 @@ fn run_on_every_outcome(command: Str) -> CommandResult {
   run_tool("{command} notes", files: [("notes", every_outcome)])
 }
 
+test "read prints what README.md shows" {
+  written = """
+    WT: MKTAAYW
+    V1 = WT + K2del
+    V2 = V1 + Y6F    # counts from the original
+    V3 = V1 + Y5F    # counts from V1
+    V4 = V1 + A4G    # could be either
+    """
+  printed = """
+    WT: original
+      sequence: MKTAAYW
+
+    V1: resolved, counting from the original or the parent
+      changes from WT: K2del
+      sequence: MTAAYW
+
+    V2: resolved, counting from the original
+      changes from WT: K2del Y6F
+      sequence: MTAAFW
+
+    V3: resolved, counting from the parent
+      changes from WT: K2del Y6F
+      sequence: MTAAFW
+
+    V4: ambiguous
+      counting from the original
+        changes from WT: K2del A4G
+        sequence: MTGAYW
+      counting from the parent
+        changes from WT: K2del A5G
+        sequence: MTAGYW
+
+    duplicates: V2 V3
+
+    """
+  expect_report(written, printed, without_sequence: 1)
+}
+
 test "read reports every variant, and exits with 1 if any has no sequence" {
   expect run_on_every_outcome("read") == CommandResult {
     exit_code: 1,
@@ -93,6 +131,22 @@ test "compare follows a parent on a later line" {
   written = "V2 = V1 + T3S\nV4 = V3 + M1L\nV3 = WT + K2del\nV1 = WT + K2R\nWT: MKTAAYW\n"
   expect run_tool("compare -", written)
     == CommandResult { stdout: "same: 3, different: 0, beyond the old reader: 2\n" }
+}
+
+test "compare counts a note that both readers refuse as the same" {
+  written = """
+    V2 = V1 + T3S
+    V1 = WT + W2R
+    V3 = Nobody + K2R
+    V4 = V5
+    V5 = V4 + K2R
+    V6 = V7
+    V7 = V6 + K2del
+    V8 = WT + K2R/T3S (parent)
+    WT: MKTAAYW
+    """
+  expect run_tool("compare -", written)
+    == CommandResult { stdout: "same: 7, different: 0, beyond the old reader: 2\n" }
 }
 
 test "declared and lettered positions are beyond the old reader" {
@@ -130,6 +184,20 @@ test "one difference is enough for exit code 1" {
     stdout: "WT: differs\n  old: MR\n  new: MK\n\nsame: 0, different: 1, beyond the old reader: 0\n",
     stderr: "variants: the readers differ\n",
   }
+}
+
+test "sample always writes the same notes for a seed" {
+  printed = """
+    WT: HEQCMICMAKCC
+    V1 = WT + K10del
+    V2 = WT + C7G K10C H1HM
+    V3 = V2 + Q4D M2W M6H
+    V4 = V3 + C4K D3del
+    V5 = V3 + W2M A10del
+    V6 = V3 + C11del
+
+    """
+  expect run_tool("sample --seed 7 --length 12 --count 6") == CommandResult { stdout: printed }
 }
 
 test "sample writes notes that both readers take" {

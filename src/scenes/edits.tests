@@ -1,4 +1,4 @@
-// Edits that spell a word, and edits that leave no letter.
+// Edits that spell a word, put a letter back or leave no letter.
 import server/scenarios
 import ./tool { expect_report }
 
@@ -41,6 +41,38 @@ test "delins spells any letters, and is printed only where it's needed" {
 
     """
   expect_report(written, printed)
+}
+
+test "a letter that's deleted and inserted again has no position, in a loosely written file" {
+  written = "\u{feff}# round 1\r\nWT: MKT AYW\r\n\r\nV1=WT+M01GGM,/Y5F\r\nV2 = WT + T3del\r\n"
+    + "V3 = V2 + K2KT\r\nV4 = V3 + T3S (original)\r\nV5 = V3 + T3S"
+  printed = """
+    WT: original
+      sequence: MKTAYW
+
+    V1: resolved, counting from the original or the parent
+      changes from WT: M1GGM Y5F
+      sequence: GGMKTAFW
+
+    V2: resolved, counting from the original or the parent
+      changes from WT: T3del
+      sequence: MKAYW
+
+    V3: resolved, counting from the original or the parent
+      changes from WT: K2KT T3del
+      sequence: MKTAYW
+
+    V4: mismatched
+      counting from the original, no letter has position 3
+
+    V5: resolved, counting from the parent
+      changes from WT: K2KS T3del
+      sequence: MKSAYW
+
+    duplicates: WT V3
+
+    """
+  expect_report(written, printed, without_sequence: 1)
 }
 
 test "a variant with no letters is empty, and is nobody's parent or duplicate" {

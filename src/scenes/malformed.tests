@@ -50,6 +50,10 @@ test "a word isn't read as letters" {
   }
 }
 
+test "a position that's edited twice is refused, however it's written" {
+  expect_refusal("WT: MKTAAYW\nV1 = WT + K2R K02del\n", ["line 2: position 2 is edited twice"])
+}
+
 test "edits after a stated numbering aren't dropped" {
   expect_refusal("WT: MKTAAYW\nV1 = WT + K2R (parent) A4G\n", [
     "line 2: \"(parent)\" isn't an edit such as K2R, K2del or K2KGG",
@@ -60,6 +64,12 @@ test "a # in a parent's name doesn't make the edits vanish" {
   written = "WT: MKTAAYW\nV1 = WT + K2R# a comment\nV2 = V1#2 + T3S\n"
   expect_refusal(written, [
     "line 3: '#' directly follows the parent's name; put a space before a comment",
+  ])
+}
+
+test "a comment doesn't hide the note after a lone carriage return" {
+  expect_refusal("WT: MKTAAYW\nV1 = WT + K2R # first\rV2 = WT + T3S\n", [
+    "line 2: a comment runs on past a line break; end each line with LF or CR LF",
   ])
 }
 
