@@ -16,76 +16,96 @@ ORIGINAL_LINE = re.compile(r"([\w.-]+)\s*:(.*)")
 # the time would grow with the square of its length.
 VARIANT_LINE = re.compile(r"([\w.-]+)\s*=\s*([\w.-]+)\s*(?:\+(.*?))?(?:\((?:original|parent)\))?")
 
+EDIT = re.compile(r"[^\s,/+]+")
 SUBSTITUTION = re.compile(r"([A-Z])0*([1-9][0-9]*)([A-Z])")
 
 # Letters that look like a word, which a note may only have after "delins".
 WORD = re.compile(r"(DEL|INS).*|ALA|ARG|ASN|ASP|CYS|GLN|GLY|HIS|ILE|LYS|MET|PHE|SER|TER|THR|TRP|TYR|VAL")
 
 
-@dataclass
+@dataclass(slots=True)
 class Entry:
-    """What the reader made of a line. With no sequence, it either refused the line or can't read it."""
+    """The reader's final answer for a line. A supported line that has no sequence was refused."""
 
     name: str
     sequence: str | None
     is_supported: bool = True
 
 
+@dataclass(slots=True)
+class _Variant:
+    """A note that only substitutes letters, and so can't be judged before its parent."""
+
+    name: str
+    parent: str
+    substitutions: list[tuple[str, str, str]]  # The old letter, its position and the new letter.
+
+
 def read_notes(text):
     """Returns an Entry for each original and variant, in order. A parent may be on any line."""
-    entries, waiting = {}, {}
+    entries = {}  # A variant has None here while it waits.
+    waiting = {}  # The variants that wait for each parent.
     for raw_line in text.split("\n"):
         line = raw_line.partition("#")[0].strip()
-        if original := ORIGINAL_LINE.fullmatch(line):
-            entry = _read_original(original[1], original[2])
-        elif variant := VARIANT_LINE.fullmatch(line):
-            words = re.findall(r"[^\s,/+]+", variant[3] or "")
-            entry = _read_variant(variant[1], entries.get(variant[2]), words)
-            if entry.sequence is None and entry.is_supported:  # An ancestor may be still to come.
-                waiting.setdefault(variant[2], []).append((entry.name, words))
-        elif line:
-            raise ValueError(f"not a note: {line!r}")
-        else:
+        if not line:
             continue
-        entries[entry.name] = entry
-        if entry.name in waiting:
-            _read_descendants(entry, entries, waiting)
-    return list(entries.values())
+
+        note = _parse(line)
+        if isinstance(note, Entry):
+            _record(note, entries, waiting)
+        elif parent := entries.get(note.parent):
+            _record(_substitute(note, parent), entries, waiting)
+        else:
+            entries[note.name] = None
+            waiting.setdefault(note.parent, []).append(note)
+
+    # A variant that still waits is refused, since an ancestor is missing or in a circle.
+    return [entry or Entry(name, None) for name, entry in entries.items()]
 
 
-def _read_descendants(ancestor, entries, waiting):
-    """Reads again each variant that was refused for want of this ancestor."""
-    ready = [ancestor]
+def _record(entry, entries, waiting):
+    """Records an entry, which is final, and then those of the descendants that waited for it."""
+    ready = [entry]
     while ready:
         entry = ready.pop()
         entries[entry.name] = entry
-        if entry.sequence is not None or not entry.is_supported:
-            ready += [_read_variant(name, entry, words) for name, words in waiting.pop(entry.name, [])]
+        for child in waiting.pop(entry.name, ()):
+            ready.append(_substitute(child, entry))
 
 
-def _read_original(name, written):
-    # This reader only counts 1, 2, 3, so it can't use an original's own list of positions.
-    if "(" in written:
-        return Entry(name, None, is_supported=False)
-    return Entry(name, "".join(written.split()))
+def _parse(line):
+    """Returns the line's Entry if no other line can affect it, and otherwise a _Variant."""
+    if original := ORIGINAL_LINE.fullmatch(line):
+        name, written = original.groups()
+
+        # This reader only counts 1, 2, 3, so it can't use an original's own list of positions.
+        if "(" in written:
+            return Entry(name, None, is_supported=False)
+        return Entry(name, "".join(written.split()))
+
+    if variant := VARIANT_LINE.fullmatch(line):
+        name, parent, edits = variant.groups("")
+        substitutions = list(map(SUBSTITUTION.fullmatch, EDIT.findall(edits)))
+
+        # Positions shift after an insertion or a deletion, and this reader never learned to follow them.
+        if not all(substitutions):
+            return Entry(name, None, is_supported=False)
+        return _Variant(name, parent, list(map(re.Match.groups, substitutions)))
+
+    raise ValueError(f"not a note: {line!r}")
 
 
-def _read_variant(name, parent, words):
-    substitutions = [SUBSTITUTION.fullmatch(word) for word in words]
-
-    # Positions shift after an insertion or a deletion, and this reader never learned to follow them.
-    if not all(substitutions) or (parent and not parent.is_supported):
-        return Entry(name, None, is_supported=False)
-    if parent is None or parent.sequence is None:
-        return Entry(name, None)
+def _substitute(variant, parent):
+    if parent.sequence is None:  # The variant is refused or unsupported, as its parent is.
+        return Entry(variant.name, None, parent.is_supported)
 
     letters = list(parent.sequence)
-    for old, position, new in (substitution.groups() for substitution in substitutions):
+    for old, position, new in variant.substitutions:
         index = int(position) - 1
         if parent.sequence[index : index + 1] != old:
-            return Entry(name, None)
+            return Entry(variant.name, None)
         letters[index] = new
-    return Entry(name, "".join(letters))
+    return Entry(variant.name, "".join(letters))
 
 
 def write_notes(seed, length, count, alphabet=AMINO_ACIDS):
