@@ -75,15 +75,15 @@ pub spec fn Chain.has(self, letter: Letter, position: Position, numbering: Numbe
   }
 }
 
-pub spec fn Chain.fits(self, note: Edits, numbering: Numbering) -> Bool {
-  every position, change in note { @has(change.letter, position, numbering) }
+pub spec fn Chain.fits(self, edits: Edits, numbering: Numbering) -> Bool {
+  every position, change in edits { @has(change.letter, position, numbering) }
 }
 
 // The letters of `chain`, with each one that the note names exchanged for its replacement.
-pub spec fn edited(chain: [Residue], note: Edits, numbering: Numbering) -> [Letter] {
+pub spec fn edited(chain: [Residue], edits: Edits, numbering: Numbering) -> [Letter] {
   last = chain.last() else return []
-  before = edited(chain[..chain.size - 1], note, numbering)
-  if edit_to(last, chain.size, note, numbering) is some(change) {
+  before = edited(chain[..chain.size - 1], edits, numbering)
+  if edit_to(last, chain.size, edits, numbering) is some(change) {
     before + change.replacement
   } else {
     before + [last.letter]
@@ -92,36 +92,36 @@ pub spec fn edited(chain: [Residue], note: Edits, numbering: Numbering) -> [Lett
 
 // On an unnumbered original, a note means the same whichever numbering it states, or if it states
 // none.
-pub proof fn numberings_agree_on_unnumbered(chain: Chain, original: Sequence, note: Edits) {
+pub proof fn numberings_agree_on_unnumbered(chain: Chain, original: Sequence, edits: Edits) {
   require chain.is_original(original), original.declared is none
-  claim chain.fits(note, :original) == chain.fits(note, :parent)
-  claim edited(chain.residues, note, :original) == edited(chain.residues, note, :parent)
+  claim chain.fits(edits, :original) == chain.fits(edits, :parent)
+  claim edited(chain.residues, edits, :original) == edited(chain.residues, edits, :parent)
 }
 
 // A note that deletes every letter has a deletion for each, so it also deletes every letter of any
 // other chain of that length that it fits, in either numbering.
 pub proof fn emptying_needs_no_numbering(
-  note: Edits,
+  edits: Edits,
   a: Chain,
   in_a: Numbering,
   b: Chain,
   in_b: Numbering,
 ) {
-  require a.residues.size == b.residues.size, a.fits(note, in_a), b.fits(note, in_b)
-  require edited(a.residues, note, in_a).size == 0
-  claim edited(b.residues, note, in_b).size == 0
+  require a.residues.size == b.residues.size, a.fits(edits, in_a), b.fits(edits, in_b)
+  require edited(a.residues, edits, in_a).size == 0
+  claim edited(b.residues, edits, in_b).size == 0
 
-  empty_means_all_deleted(a.residues, note, in_a)
-  empty_means_all_deleted(b.residues, note, in_b)
-  prove every _, change in note { change.replacement.size == 0 }
+  empty_means_all_deleted(a.residues, edits, in_a)
+  empty_means_all_deleted(b.residues, edits, in_b)
+  prove every _, change in edits { change.replacement.size == 0 }
 
   // The note has at least as many edits as `a` has letters, and each is to another letter of `b`.
-  named = note.keys().map(position => some(position))
+  named = edits.keys().map(position => some(position))
   of_a = positions_in(a, in_a)
   of_b = positions_in(b, in_b)
   prove every position in of_a { named.has(position) }
   pigeonhole(of_a, position => position, named)
-  pigeonhole(note.keys(), position => some(position), of_b)
+  pigeonhole(edits.keys(), position => some(position), of_b)
 }
 
 spec fn positions_in(chain: Chain, numbering: Numbering) -> [Position?] {
@@ -131,23 +131,23 @@ spec fn positions_in(chain: Chain, numbering: Numbering) -> [Position?] {
   range_list(0, chain.residues.size).map(at => position_of(chain.residues[at], at, numbering))
 }
 
-proof fn empty_means_all_deleted(chain: [Residue], note: Edits, numbering: Numbering) {
-  claim (edited(chain, note, numbering).size == 0) == every at, residue in chain {
-    edit_to(residue, at + 1, note, numbering) is some(change) and change.replacement.size == 0
+proof fn empty_means_all_deleted(chain: [Residue], edits: Edits, numbering: Numbering) {
+  claim (edited(chain, edits, numbering).size == 0) == every at, residue in chain {
+    edit_to(residue, at + 1, edits, numbering) is some(change) and change.replacement.size == 0
   }
 
   if chain.size > 0 {
-    empty_means_all_deleted(chain[..chain.size - 1], note, numbering)
+    empty_means_all_deleted(chain[..chain.size - 1], edits, numbering)
   }
 }
 
 // What `edited` gives, but with each letter's position in the original.
-pub spec fn tracked(chain: [Residue], note: Edits, numbering: Numbering) -> [Residue] {
-  claim result.map(residue => residue.letter) == edited(chain, note, numbering)
+pub spec fn tracked(chain: [Residue], edits: Edits, numbering: Numbering) -> [Residue] {
+  claim result.map(residue => residue.letter) == edited(chain, edits, numbering)
 
   last = chain.last() else return []
-  before = tracked(chain[..chain.size - 1], note, numbering)
-  if edit_to(last, chain.size, note, numbering) is some(change) {
+  before = tracked(chain[..chain.size - 1], edits, numbering)
+  if edit_to(last, chain.size, edits, numbering) is some(change) {
     before + successors(last, change.replacement)
   } else {
     before + [last]
@@ -155,11 +155,11 @@ pub spec fn tracked(chain: [Residue], note: Edits, numbering: Numbering) -> [Res
 }
 
 // The edit that a note makes to the residue at `place` in its chain, counting from 1.
-pub spec fn edit_to(residue: Residue, place: Int, note: Edits, numbering: Numbering) -> Edit? {
+pub spec fn edit_to(residue: Residue, place: Int, edits: Edits, numbering: Numbering) -> Edit? {
   match numbering {
-    :original => note.get(try residue.origin)
+    :original => edits.get(try residue.origin)
     :parent => if 1 <= place <= Int.max_value() {
-      note.get(Position { number: place })
+      edits.get(Position { number: place })
     } else {
       none
     }
@@ -183,14 +183,14 @@ pub spec fn is_heir(letter: Letter, replacement: [Letter], at: Int) -> Bool {
 }
 
 // Makes all of a note's edits, or fails with the first Misfit.
-pub fn Chain.apply(self, note: Edits, numbering: Numbering) -> Chain {
-  claim succeeds == @fits(note, numbering)
-  claim if succeeds { result.letters() == edited(@residues, note, numbering) }
-  claim if succeeds { result.residues == tracked(@residues, note, numbering) }
+pub fn Chain.apply(self, edits: Edits, numbering: Numbering) -> Chain {
+  claim succeeds == @fits(edits, numbering)
+  claim if succeeds { result.letters() == edited(@residues, edits, numbering) }
+  claim if succeeds { result.residues == tracked(@residues, edits, numbering) }
 
   // The reason that's given for a misfit is true.
   claim if fails Misfit(misfit) {
-    note.get(misfit.position)?.letter == misfit.claimed
+    edits.get(misfit.position)?.letter == misfit.claimed
       and misfit.found == @letter_at(misfit.position, numbering)
       and misfit.found != misfit.claimed
   }
@@ -198,7 +198,7 @@ pub fn Chain.apply(self, note: Edits, numbering: Numbering) -> Chain {
   // A letter that the note doesn't name keeps its position in the original.
   claim if succeeds {
     every at, residue in @residues {
-      if edit_to(residue, at + 1, note, numbering) is none { result.residues.has(residue) }
+      if edit_to(residue, at + 1, edits, numbering) is none { result.residues.has(residue) }
     }
   }
 
@@ -209,7 +209,7 @@ pub fn Chain.apply(self, note: Edits, numbering: Numbering) -> Chain {
     }
   }
 
-  for position, change in note {
+  for position, change in edits {
     found = @letter_at(position, numbering)
     if found != change.letter { fail Misfit { position, claimed: change.letter, found } }
   }
@@ -217,13 +217,13 @@ pub fn Chain.apply(self, note: Edits, numbering: Numbering) -> Chain {
   var child = List<Residue>()
   child.reserve(@residues.size)
   for at, residue in @residues {
-    invariant child == tracked(@residues[..at], note, numbering)
+    invariant child == tracked(@residues[..at], edits, numbering)
     invariant every done in child {
       every later in at..@residues.size { precedes(done, @residues[later]) }
     }
 
     if position_of(residue, at, numbering) is some(position)
-        and note.get(position) is some(change) {
+        and edits.get(position) is some(change) {
       // The first loop found the claimed letter at this position, and no other residue has it.
       prove @has(change.letter, position, numbering)
       child.append(replacement_of(residue, change))

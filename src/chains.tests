@@ -1,4 +1,4 @@
-import ./helpers { note, original }
+import ./helpers { edits_of, original }
 
 // Shows each letter with its position in the original, as in "M1 G K2".
 fn shown(chain: Chain) -> Text {
@@ -14,7 +14,7 @@ fn shown(chain: Chain) -> Text {
 }
 
 fn from_original(words: Str) -> Chain {
-  Chain.of_original(original("MKTAY")).apply(note(words), :original)
+  Chain.of_original(original("MKTAY")).apply(edits_of(words), :original)
 }
 
 expect shown(from_original("")) == "M1 K2 T3 A4 Y5"
@@ -27,37 +27,38 @@ expect shown(from_original("K2delinsDEL")) == "M1 D2 E L T3 A4 Y5"
 expect shown(from_original("Y5delinsGLY")) == "M1 K2 T3 A4 G L Y5"
 
 test "an edit doesn't shift the others in its note" {
-  child = Chain.of_original(original("MKTAY")).apply(note("M1del K2KGG A4S"), each(Numbering.all))
+  child =
+    Chain.of_original(original("MKTAY")).apply(edits_of("M1del K2KGG A4S"), each(Numbering.all))
   expect shown(child) == "K2 G G T3 S4 Y5"
 }
 
 test "the two numberings part after a deletion or an insertion" {
   parent = from_original("K2del A4AGG")
-  expect shown(parent.apply(note("Y5F"), :original)) == "M1 T3 A4 G G F5"
-  expect shown(parent.apply(note("G5S Y6F"), :parent)) == "M1 T3 A4 G S F5"
+  expect shown(parent.apply(edits_of("Y5F"), :original)) == "M1 T3 A4 G G F5"
+  expect shown(parent.apply(edits_of("G5S Y6F"), :parent)) == "M1 T3 A4 G S F5"
 }
 
 test "an edit has to claim the letter that's there now" {
   parent = from_original("K2del A4G")
-  expect parent.apply(note("M1L A4S"), :original) fails Misfit {
+  expect parent.apply(edits_of("M1L A4S"), :original) fails Misfit {
     position: Position { number: 4, .. },
     claimed: 'A',
     found: some('G'),
   }
 
-  expect parent.apply(note("K2R"), :original) fails Misfit {
+  expect parent.apply(edits_of("K2R"), :original) fails Misfit {
     position: Position { number: 2, .. },
     found: none,
     ..,
   }
 
-  expect parent.apply(note("K2R"), :parent) fails Misfit {
+  expect parent.apply(edits_of("K2R"), :parent) fails Misfit {
     position: Position { number: 2, .. },
     found: some('T'),
     ..,
   }
 
-  expect parent.apply(note("Y5F"), :parent) fails Misfit {
+  expect parent.apply(edits_of("Y5F"), :parent) fails Misfit {
     position: Position { number: 5, .. },
     found: none,
     ..,
@@ -66,7 +67,7 @@ test "an edit has to claim the letter that's there now" {
 
 test "counting 1, 2, 3 never reaches a negative or lettered position" {
   chain = from_original("")
-  expect chain.apply(note(each("K2aR", "K-2R", "A-2G")), each(Numbering.all)) fails Misfit {
+  expect chain.apply(edits_of(each("K2aR", "K-2R", "A-2G")), each(Numbering.all)) fails Misfit {
     found: none,
     ..,
   }
@@ -75,6 +76,6 @@ test "counting 1, 2, 3 never reaches a negative or lettered position" {
 test "declared positions are followed, and a letter that fills a gap gets none" {
   start = Chain.of_original(original("MKTAY (numbered -1..1, 3, 3a, 4)"))
   expect shown(start) == "M-1 K1 T3 A3a Y4"
-  expect shown(start.apply(note("K1KG A3aS M-1del"), :original)) == "K1 G T3 S3a Y4"
-  expect shown(start.apply(note("M1del A4S"), :parent)) == "K1 T3 S3a Y4"
+  expect shown(start.apply(edits_of("K1KG A3aS M-1del"), :original)) == "K1 G T3 S3a Y4"
+  expect shown(start.apply(edits_of("M1del A4S"), :parent)) == "K1 T3 S3a Y4"
 }

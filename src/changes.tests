@@ -1,10 +1,10 @@
-import ./helpers { note, original }
+import ./helpers { edits_of, original }
 
 // Applies notes in turn, each counted from its parent.
 fn changes_after(generations: [Str], written: Str = "MKTAYW") -> Text {
   start = Chain.of_original(original(written))
   var variant = start
-  for words in generations { variant = variant.apply(note(words), :parent) }
+  for words in generations { variant = variant.apply(edits_of(words), :parent) }
   since(start, variant).map((position, change) => edits.shorthand(position, change)).join(" ")
 }
 

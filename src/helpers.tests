@@ -14,7 +14,7 @@ pub fn original(written: Str) -> Sequence {
 
 pub fn position(text: Str) -> Position { positions.parse(text) else panic("bad position") }
 
-pub fn note(words: Str) -> Edits {
+pub fn edits_of(words: Str) -> Edits {
   Map.of_pairs(words.words().map(word => edits.parse(word) catch _ { panic("bad edit") }))
 }
 

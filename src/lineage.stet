@@ -10,7 +10,7 @@ import ./histories {
 }
 import ./notes { Note, Numbering, Recipe, Sequence }
 import ./positions { Position }
-import ./verdicts { Reading, Refusal, can_give }
+import ./verdicts { Mismatch, Reading, can_give }
 
 // A sequence that a note can mean.
 pub data Candidate {
@@ -28,7 +28,7 @@ pub type Outcome =
   | resolved(Candidate)
   | ambiguous(List<Candidate>)
   | empty  // The note fits, and leaves no letter.
-  | mismatched(List<Refusal>)
+  | mismatched(List<Mismatch>)
   | blocked(Obstacle)
   | orphaned(parent: Text)  // No line has the parent's name.
 
@@ -235,7 +235,7 @@ fn derive(recipe: Recipe, parent: Heritage, named: Set<Position>) -> (Outcome, L
       proof no_rival_is_empty(readings, recipe, parent.chains)
       (:ambiguous(candidates_of(readings, parent.original)), [])
     }
-    :mismatched(refusals) => (:mismatched(refusals), [])
+    :mismatched(mismatches) => (:mismatched(mismatches), [])
   }
 }
 

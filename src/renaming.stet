@@ -48,10 +48,10 @@ pub spec fn is_renamed_lineage(a: [Note], b: [Note], at: Int, names: Names) -> B
     and recipe_of(b, at) is some(y)
     and x.stated is some(numbering)
     and y.stated == numbering
-    and is_renamed_note(x.edits, y.edits, numbering, names)
+    and are_renamed_edits(x.edits, y.edits, numbering, names)
 }
 
-pub spec fn is_renamed_note(a: Edits, b: Edits, numbering: Numbering, names: Names) -> Bool {
+pub spec fn are_renamed_edits(a: Edits, b: Edits, numbering: Numbering, names: Names) -> Bool {
   if numbering == :parent { return a == b }
   (every position, change in a { names.get(position) is some(name) and b.get(name) == change })
     and every name, change in b {
@@ -84,7 +84,7 @@ spec fn is_renamed(a: Residue, b: Residue, names: Names) -> Bool {
     }
 }
 
-proof fn notes_fit_alike(
+proof fn renamed_edits_fit_alike(
   x: Edits,
   y: Edits,
   numbering: Numbering,
@@ -92,12 +92,12 @@ proof fn notes_fit_alike(
   b: Chain,
   names: Names,
 ) {
-  require is_one_to_one(names), is_renamed_note(x, y, numbering, names)
+  require is_one_to_one(names), are_renamed_edits(x, y, numbering, names)
   require are_renamed(a.residues, b.residues, names)
   claim a.fits(x, numbering) == b.fits(y, numbering)
 }
 
-proof fn notes_edit_alike(
+proof fn renamed_edits_act_alike(
   x: Edits,
   y: Edits,
   numbering: Numbering,
@@ -105,13 +105,13 @@ proof fn notes_edit_alike(
   b: [Residue],
   names: Names,
 ) {
-  require is_one_to_one(names), is_renamed_note(x, y, numbering, names), are_renamed(a, b, names)
+  require is_one_to_one(names), are_renamed_edits(x, y, numbering, names), are_renamed(a, b, names)
   claim are_renamed(tracked(a, x, numbering), tracked(b, y, numbering), names)
   claim edited(a, x, numbering) == edited(b, y, numbering)
 
   if a.size > 0 {
     last = a.size - 1
-    notes_edit_alike(x, y, numbering, a[..last], b[..last], names)
+    renamed_edits_act_alike(x, y, numbering, a[..last], b[..last], names)
     prove is_renamed(a[last], b[last], names)
     prove edit_to(a[last], a.size, x, numbering) == edit_to(b[last], b.size, y, numbering)
     if edit_to(a[last], a.size, x, numbering) is some(change) {
@@ -153,7 +153,9 @@ proof fn histories_are_renamed(
     }
   } by {
     histories_are_renamed(a, b, parent, names, before_a, before_b)
-    notes_edit_alike(x.edits, y.edits, numbering, before_a.residues, before_b.residues, names)
+    renamed_edits_act_alike(
+      x.edits, y.edits, numbering, before_a.residues, before_b.residues, names,
+    )
   }
 }
 
@@ -211,8 +213,8 @@ proof fn meanings_are_same(a: [Note], b: [Note], at: Int, parent: Int, names: Na
     }
   } by {
     histories_are_renamed(a, b, parent, names, of_a, of_b)
-    notes_fit_alike(x.edits, y.edits, numbering, of_a, of_b, names)
-    notes_edit_alike(x.edits, y.edits, numbering, of_a.residues, of_b.residues, names)
+    renamed_edits_fit_alike(x.edits, y.edits, numbering, of_a, of_b, names)
+    renamed_edits_act_alike(x.edits, y.edits, numbering, of_a.residues, of_b.residues, names)
   }
 }
 

@@ -4,7 +4,7 @@ import ./edits { letters_text }
 import ./lineage { Candidate, Outcome, Variant }
 import ./notes { Sequence }
 import ./positions
-import ./verdicts { Refusal }
+import ./verdicts { Mismatch }
 
 // A paragraph for each variant, and then a line for each group of duplicates.
 pub fn text(variants: [Variant]) -> Text {
@@ -36,7 +36,7 @@ fn describe(outcome: Outcome) -> Text {
     :ambiguous(candidates) => "ambiguous\n"
       + candidates.map(each => "  {describe_candidate(each, indent: "    ")}").join("")
     :empty => "empty\n  its note deletes every letter\n"
-    :mismatched(refusals) => "mismatched\n" + refusals.map(describe_refusal).join("")
+    :mismatched(mismatches) => "mismatched\n" + mismatches.map(describe_mismatch).join("")
     :blocked(:no_sequence(parent)) => "blocked\n  its parent {parent} has no sequence\n"
     :blocked(:too_many_histories(parent)) =>
       "blocked\n  its parent {parent} has too many histories; state the numbering in its lineage\n"
@@ -59,13 +59,13 @@ fn describe_candidate(candidate: Candidate, indent: Str) -> Text {
     + "{indent}sequence: {letters_text(candidate.letters)}\n"
 }
 
-fn describe_refusal(refusal: Refusal) -> Text {
-  misfit = refusal.misfit
+fn describe_mismatch(mismatch: Mismatch) -> Text {
+  misfit = mismatch.misfit
   problem = if misfit.found is some(found) {
     "position {misfit.position} has {Char(found)}, not {Char(misfit.claimed)}"
   } else {
     "no letter has position {misfit.position}"
   }
 
-  "  counting from the {refusal.numbering}, {problem}\n"
+  "  counting from the {mismatch.numbering}, {problem}\n"
 }

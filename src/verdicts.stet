@@ -9,9 +9,9 @@ import ./notes { Numbering, Recipe }
 
 // A way to read the note that fits, and one that doesn't.
 pub data Reading { numbering: Numbering, chain: Chain }
-pub data Refusal { numbering: Numbering, misfit: Misfit }
+pub data Mismatch { numbering: Numbering, misfit: Misfit }
 
-pub type Verdict = resolved(List<Reading>) | ambiguous(List<Reading>) | mismatched(List<Refusal>)
+pub type Verdict = resolved(List<Reading>) | ambiguous(List<Reading>) | mismatched(List<Mismatch>)
 
 pub spec fn can_read(recipe: Recipe, parent: Chain, numbering: Numbering) -> Bool {
   (recipe.stated is none or recipe.stated == numbering) and parent.fits(recipe.edits, numbering)
@@ -91,11 +91,11 @@ pub fn judge(recipe: Recipe, parents: [Chain]) -> Verdict {
   }
 
   // The first reading of a sequence supplies its changes, so those from the original all go first.
-  var refusals = List<Refusal>()
-  var readings = readings_of(recipe, parents, :original, edit refusals)
-  readings.append(readings_of(recipe, parents, :parent, edit refusals))
+  var mismatches = List<Mismatch>()
+  var readings = readings_of(recipe, parents, :original, edit mismatches)
+  readings.append(readings_of(recipe, parents, :parent, edit mismatches))
 
-  if readings.is_empty() { return :mismatched(refusals) }
+  if readings.is_empty() { return :mismatched(mismatches) }
   first = readings[0].chain.letters()
   if readings.all(reading => reading.chain.letters() == first) {
     :resolved(readings)
@@ -104,12 +104,12 @@ pub fn judge(recipe: Recipe, parents: [Chain]) -> Verdict {
   }
 }
 
-// Reads the note in one numbering on each chain that it fits, and adds the others to `refusals`.
+// Reads the note in one numbering on each chain that it fits, and adds the others to `mismatches`.
 fn readings_of(
   recipe: Recipe,
   parents: [Chain],
   numbering: Numbering,
-  edit refusals: List<Refusal>,
+  edit mismatches: List<Mismatch>,
 ) -> List<Reading> {
   claim every parent in parents {
     if can_read(recipe, parent, numbering) { has_reading(result, recipe, parent, numbering) }
@@ -122,7 +122,7 @@ fn readings_of(
   var readings = List<Reading>()
   for parent in parents {
     chain = parent.apply(recipe.edits, numbering) catch misfit {
-      refusals.push_unique(Refusal { numbering, misfit })
+      mismatches.push_unique(Mismatch { numbering, misfit })
       continue
     }
 

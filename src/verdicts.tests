@@ -1,14 +1,14 @@
 import ./edits { letters_text }
-import ./helpers { note, original }
+import ./helpers { edits_of, original }
 
 // Judges a note whose parent is the `written` original without its K2.
 fn verdict(written: Str, words: Str, stated: Numbering? = none) -> Text {
-  parent = Chain.of_original(original(written)).apply(note("K2del"), :original)
-  match judge(Recipe { parent: "V1", edits: note(words), stated }, [parent]) {
+  parent = Chain.of_original(original(written)).apply(edits_of("K2del"), :original)
+  match judge(Recipe { parent: "V1", edits: edits_of(words), stated }, [parent]) {
     :resolved(readings) => "resolved: {shown(readings)}"
     :ambiguous(readings) => "ambiguous: {shown(readings)}"
-    :mismatched(refusals) =>
-      "mismatched: {refusals.map(refusal => refusal.numbering.name).join(", ")}"
+    :mismatched(mismatches) =>
+      "mismatched: {mismatches.map(mismatch => mismatch.numbering.name).join(", ")}"
   }
 }
 

@@ -47,7 +47,7 @@ proof fn alike_chains_read_alike(
 }
 
 proof fn edits_keep_alike(
-  note: Edits,
+  edits: Edits,
   numbering: Numbering,
   a: [Residue],
   b: [Residue],
@@ -55,17 +55,17 @@ proof fn edits_keep_alike(
   below: Set<Position>,
 ) {
   require every position in below { above.has(position) }
-  require numbering == :parent or every position, _ in note { above.has(position) }
+  require numbering == :parent or every position, _ in edits { above.has(position) }
   require are_alike(a, b, above)
-  claim are_alike(tracked(a, note, numbering), tracked(b, note, numbering), below)
-  claim edited(a, note, numbering) == edited(b, note, numbering)
+  claim are_alike(tracked(a, edits, numbering), tracked(b, edits, numbering), below)
+  claim edited(a, edits, numbering) == edited(b, edits, numbering)
 
   if a.size > 0 {
     last = a.size - 1
-    edits_keep_alike(note, numbering, a[..last], b[..last], above, below)
+    edits_keep_alike(edits, numbering, a[..last], b[..last], above, below)
     prove looks_like(a[last], b[last], below)
-    prove edit_to(a[last], a.size, note, numbering) == edit_to(b[last], b.size, note, numbering)
-    if edit_to(a[last], a.size, note, numbering) is some(change) {
+    prove edit_to(a[last], a.size, edits, numbering) == edit_to(b[last], b.size, edits, numbering)
+    if edit_to(a[last], a.size, edits, numbering) is some(change) {
       prove are_alike(
         successors(a[last], change.replacement),
         successors(b[last], change.replacement),
