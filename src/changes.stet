@@ -1,6 +1,9 @@
 // Restates all that a variant has inherited as one note, numbered from the original.
+part proofs/changes
+
 import ./chains { Chain, Residue, edited }
 import ./edits { Edit, Edits }
+import ./notes { Sequence }
 import ./positions { Position }
 
 // Cuts the variant into one piece for each position of the original, and returns an edit for each
@@ -41,6 +44,15 @@ pub fn since(original: Chain, variant: Chain) -> Edits {
   changes
 }
 
+// Printed changes can be used as a note. `since` claims that only for one that's marked
+// `(original)`. This is why a note on an unnumbered original needs no mark: it reads the same both
+// ways.
+pub proof fn numberings_agree_on_unnumbered(chain: Chain, original: Sequence, edits: Edits) {
+  require chain.is_original(original), original.declared is none
+  claim chain.fits(edits, :original) == chain.fits(edits, :parent)
+  claim edited(chain.residues, edits, :original) == edited(chain.residues, edits, :parent)
+}
+
 // A position's piece runs up to the next letter that comes from later in the original, so inserted
 // letters go with the surviving position before them.
 fn piece_end(residues: [Residue], start: Size, position: Position) -> Size {
@@ -50,16 +62,4 @@ fn piece_end(residues: [Residue], start: Size, position: Position) -> Size {
   length =
     residues[start..].find_where(residue => residue.origin is some(origin) and origin > position)
   if length is some(found) { start + found } else { residues.size }
-}
-
-proof fn later_edits_are_ignored(residues: [Residue], fewer: Edits, more: Edits) {
-  require every residue in residues {
-    if residue.origin is some(origin) { fewer.get(origin) == more.get(origin) }
-  }
-
-  claim edited(residues, fewer, :original) == edited(residues, more, :original)
-
-  if residues.size > 0 {
-    later_edits_are_ignored(residues[..residues.size - 1], fewer, more)
-  }
 }
