@@ -54,39 +54,7 @@ type Heritage { original: Frozen<Original>, chains: List<Chain> }
   claim @chains.size <= max_histories  // So the work for a note can't grow with its lineage.
 
 pub fn follow(all_notes: [Note], limit: Limit = max_histories) -> List<Variant> {
-  claim result.size == all_notes.size
-  claim every at, note in all_notes { result[at].name == note.name }
-  claim every at in 0..all_notes.size { has_right_kind(all_notes, result, at, limit) }
-  claim every at, variant in result {
-    every candidate in variant.outcome.candidates() {
-      comes_from_parent(all_notes, result, at, candidate.letters)
-        and comes_from_original(all_notes, at, candidate)
-    }
-  }
-
-  // A variant is resolved if its histories give one sequence, ambiguous if they give more, and
-  // mismatched if it has no history. It's empty if they leave no letter.
-  claim every at, variant in result { is_as_meant(all_notes, at, variant.outcome) }
-
-  claim every variant in result {
-    if variant.outcome is :ambiguous(candidates) { are_rivals(candidates) }
-  }
-
-  // A sequence is never a guess, whichever numbering each ancestor's note was written in.
-  claim every at, variant in result {
-    if variant.sequence() is some(letters) { is_certain(all_notes, at, letters) }
-  }
-
-  // No sequence is blank, even among an ambiguous variant's.
-  claim every variant in result {
-    (if variant.sequence() is some(letters) { letters.size > 0 } else { true })
-      and every candidate in variant.outcome.candidates() { candidate.letters.size > 0 }
-  }
-
-  // A circle gives nobody a sequence.
-  claim every at, variant in result {
-    if is_circular(all_notes, at) { variant.outcome is :blocked(:no_sequence(_)) }
-  }
+  claim is_followed(all_notes, result, limit)
 
   parents = ancestry.parents(all_notes)
   order = ancestry.parents_first(parents)

@@ -1,5 +1,47 @@
-// The terms in which `follow` states its claims about a whole file.
+// What `follow` promises about a whole file, and the terms that it's stated in.
 part of lineage
+
+// Each note has the right outcome, in the file's order. Proofs about `follow` all start from this.
+pub spec fn is_followed(all_notes: [Note], variants: [Variant], limit: Int) -> Bool {
+  variants.size == all_notes.size
+    and every at in 0..all_notes.size { is_reported_rightly(all_notes, variants, at, limit) }
+}
+
+pub spec fn is_reported_rightly(
+  all_notes: [Note],
+  variants: [Variant],
+  at: Int,
+  limit: Int,
+) -> Bool {
+  require 0 <= at < variants.size == all_notes.size
+
+  variants[at].name == all_notes[at].name
+    and has_right_kind(all_notes, variants, at, limit)
+    and is_true_to_histories(all_notes, at, variants[at])
+    and every candidate in variants[at].outcome.candidates() {
+      comes_from_parent(all_notes, variants, at, candidate.letters)
+        and comes_from_original(all_notes, at, candidate)
+    }
+}
+
+pub spec fn is_true_to_histories(all_notes: [Note], at: Int, variant: Variant) -> Bool {
+  outcome = variant.outcome
+
+  // A variant is resolved if its histories give one sequence, ambiguous if they give more, and
+  // mismatched if it has no history. It's empty if they leave no letter.
+  is_as_meant(all_notes, at, outcome)
+    and (outcome is not :ambiguous(_) or are_rivals(outcome.candidates()))
+    // A sequence is never a guess, whichever numbering each ancestor's note was written in. Nor is
+    // it blank, even among an ambiguous variant's.
+    and (if variant.sequence() is some(letters) {
+      is_certain(all_notes, at, letters) and letters.size > 0
+    } else {
+      true
+    })
+    and (every candidate in outcome.candidates() { candidate.letters.size > 0 })
+    // A circle gives nobody a sequence.
+    and (not is_circular(all_notes, at) or outcome is :blocked(:no_sequence(_)))
+}
 
 pub spec fn Outcome.candidates(self) -> [Candidate] {
   match self {

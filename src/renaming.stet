@@ -3,9 +3,7 @@ import ./ancestry { generation, parent_of, recipe_of }
 import ./chains { Chain, Residue, edit_to, edited, successors, tracked }
 import ./edits { Edits, Letter }
 import ./histories { can_mean, gives, has_more_histories, is_history }
-import ./lineage {
-  Limit, Outcome, Variant, follow, has_every_meaning, has_right_kind, is_as_meant, is_certain,
-}
+import ./lineage { Limit, Outcome, Variant, follow, has_every_meaning, is_followed }
 import ./notes { Note, Numbering, Recipe }
 import ./positions { Position }
 import ./verdicts { can_read, leads_to }
@@ -16,11 +14,11 @@ pub type Names = Map<Position, Position>
 pub proof fn numbering_only_renames(a: [Note], b: [Note], at: Int, names: Names, limit: Limit) {
   require is_one_to_one(names), is_renamed_lineage(a, b, at, names)
   claim if follow(a, limit) returns of_a and follow(b, limit) returns of_b {
-    are_same(of_a[at].outcome, of_b[at].outcome)
+    have_same_kind_and_letters(of_a[at].outcome, of_b[at].outcome)
   }
 
   if follow(a, limit) returns of_a and follow(b, limit) returns of_b {
-    outcomes_are_same(a, b, of_a, of_b, at, names, limit)
+    renaming_keeps_outcomes(a, b, of_a, of_b, at, names, limit)
   }
 }
 
@@ -60,7 +58,7 @@ pub spec fn are_renamed_edits(a: Edits, b: Edits, numbering: Numbering, names: N
 }
 
 // Whether two outcomes are of one kind, and have the same sequence if they have any.
-pub spec fn are_same(a: Outcome, b: Outcome) -> Bool {
+pub spec fn have_same_kind_and_letters(a: Outcome, b: Outcome) -> Bool {
   match a {
     :original(x) => b is :original(y) and x.letters == y.letters
     :resolved(x) => b is :resolved(y) and x.letters == y.letters
@@ -218,18 +216,7 @@ proof fn meanings_are_same(a: [Note], b: [Note], at: Int, parent: Int, names: Na
   }
 }
 
-// The part of `follow`'s claims that's needed here.
-spec fn is_followed(all_notes: [Note], variants: [Variant], limit: Int) -> Bool {
-  variants.size == all_notes.size and every at, variant in variants {
-    has_right_kind(all_notes, variants, at, limit)
-      and is_as_meant(all_notes, at, variant.outcome)
-      and (every candidate in variant.outcome.candidates() { candidate.letters.size > 0 })
-      and (variant.outcome is not :ambiguous(_) or lineage.are_rivals(variant.outcome.candidates()))
-      and (variant.sequence() is none or has_history(all_notes, at))
-  }
-}
-
-proof fn outcomes_are_same(
+proof fn renaming_keeps_outcomes(
   a: [Note],
   b: [Note],
   of_a: [Variant],
@@ -241,10 +228,10 @@ proof fn outcomes_are_same(
   require is_one_to_one(names), is_renamed_lineage(a, b, at, names)
   require is_followed(a, of_a, limit), is_followed(b, of_b, limit), limit >= 1
   decreases generation(a, at)
-  claim are_same(of_a[at].outcome, of_b[at].outcome)
+  claim have_same_kind_and_letters(of_a[at].outcome, of_b[at].outcome)
 
   parent = parent_of(a, at) else return
-  outcomes_are_same(a, b, of_a, of_b, parent, names, limit)
+  renaming_keeps_outcomes(a, b, of_a, of_b, parent, names, limit)
   if of_a[parent].sequence() is not none {
     has_one_history(a, b, parent, names, limit)
     meanings_are_same(a, b, at, parent, names)

@@ -7,8 +7,7 @@ import ./chains { Chain }
 import ./edits { Letter }
 import ./histories { can_mean, has_more_histories, is_history }
 import ./lineage {
-  Candidate, Limit, Outcome, Variant, are_rivals, follow, has_every_meaning, has_right_kind,
-  is_as_meant,
+  Candidate, Limit, Outcome, Variant, follow, has_every_meaning, is_as_meant, is_followed,
 }
 import ./notes { Note, Numbering, has_unique_names }
 import ./positions { Position }
@@ -22,11 +21,11 @@ pub proof fn reordering_changes_no_outcome(
 ) {
   require is_reordering(a, b), is_same_note(a, b, in_a, in_b)
   claim if follow(a, limit) returns of_a and follow(b, limit) returns of_b {
-    are_same(of_a[in_a].outcome, of_b[in_b].outcome)
+    have_same_meaning(of_a[in_a].outcome, of_b[in_b].outcome)
   }
 
   if follow(a, limit) returns of_a and follow(b, limit) returns of_b {
-    outcomes_are_same(a, b, of_a, of_b, in_a, in_b, limit)
+    reordering_keeps_outcomes(a, b, of_a, of_b, in_a, in_b, limit)
   }
 }
 
@@ -49,7 +48,7 @@ pub spec fn is_same_note(a: [Note], b: [Note], in_a: Int, in_b: Int) -> Bool {
 
 // Whether two outcomes are the same, apart from their changes, the order of their sequences and the
 // reasons for a mismatch.
-pub spec fn are_same(a: Outcome, b: Outcome) -> Bool {
+pub spec fn have_same_meaning(a: Outcome, b: Outcome) -> Bool {
   is_same_kind = match a {
     :resolved(_) => b is :resolved(_)
     :ambiguous(_) => b is :ambiguous(_)
@@ -163,17 +162,6 @@ proof fn counts_are_same(a: [Note], b: [Note], in_a: Int, in_b: Int, limit: Int)
   }
 }
 
-// The part of `follow`'s claims that's needed here.
-spec fn is_followed(all_notes: [Note], variants: [Variant], limit: Int) -> Bool {
-  variants.size == all_notes.size and every at, variant in variants {
-    has_right_kind(all_notes, variants, at, limit)
-      and is_as_meant(all_notes, at, variant.outcome)
-      and (every candidate in variant.outcome.candidates() { candidate.letters.size > 0 })
-      and (variant.outcome is not :ambiguous(_) or are_rivals(variant.outcome.candidates()))
-      and (variant.outcome is :blocked(:no_sequence(_)) or not is_circular(all_notes, at))
-  }
-}
-
 proof fn candidates_are_same(
   a: [Note],
   b: [Note],
@@ -209,7 +197,7 @@ proof fn empty_in_both(a: [Note], b: [Note], in_a: Int, in_b: Int, of_a: Outcome
   histories_are_same(a, b, in_a, in_b)
 }
 
-proof fn outcomes_are_same(
+proof fn reordering_keeps_outcomes(
   a: [Note],
   b: [Note],
   of_a: [Variant],
@@ -221,13 +209,13 @@ proof fn outcomes_are_same(
   require is_reordering(a, b), is_same_note(a, b, in_a, in_b)
   require is_followed(a, of_a, limit), is_followed(b, of_b, limit)
   decreases generation(a, in_a)
-  claim are_same(of_a[in_a].outcome, of_b[in_b].outcome)
+  claim have_same_meaning(of_a[in_a].outcome, of_b[in_b].outcome)
 
   named_parents_are_same(a, b, in_a, in_b)
   parents_are_same(a, b, in_a, in_b)
   x = parent_of(a, in_a) else return
   y = parent_of(b, in_b) else return
-  outcomes_are_same(a, b, of_a, of_b, x, y, limit)
+  reordering_keeps_outcomes(a, b, of_a, of_b, x, y, limit)
   counts_are_same(a, b, x, y, limit)
   if of_a[x].sequence() is not none and not has_more_histories(a, x, limit) {
     first = of_a[in_a].outcome

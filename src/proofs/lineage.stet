@@ -1,26 +1,6 @@
 // What `follow` knows of each note that it has passed, and how that carries on to the next.
 part of lineage
 
-spec fn is_reported_rightly(all_notes: [Note], variants: [Variant], at: Int, limit: Int) -> Bool {
-  require 0 <= at < variants.size == all_notes.size
-
-  outcome = variants[at].outcome
-  variants[at].name == all_notes[at].name
-    and has_right_kind(all_notes, variants, at, limit)
-    and is_as_meant(all_notes, at, outcome)
-    and (if variants[at].sequence() is some(letters) {
-      is_certain(all_notes, at, letters)
-    } else {
-      true
-    })
-    and (outcome is not :ambiguous(_) or are_rivals(outcome.candidates()))
-    and every candidate in outcome.candidates() {
-      candidate.letters.size > 0
-        and comes_from_parent(all_notes, variants, at, candidate.letters)
-        and comes_from_original(all_notes, at, candidate)
-    }
-}
-
 spec fn is_left_blocked(note: Note, variant: Variant) -> Bool {
   if note.body is :variant(recipe) {
     variant.outcome is :blocked(:no_sequence(name)) and name == recipe.parent
