@@ -194,7 +194,6 @@ fn derive(recipe: Recipe, parent: Heritage, named: Set<Position>) -> (Outcome, L
   claim are_all_unlike(result.1, named)
 
   match verdicts.judge(recipe, parent.chains) {
-    :resolved(readings) if readings[0].chain.residues.is_empty() => (:empty, [])
     :resolved(readings) => {
       chains = histories.distinct_chains(readings, named)
       (:resolved(candidate_of(readings, parent.original)), chains)
@@ -203,6 +202,7 @@ fn derive(recipe: Recipe, parent: Heritage, named: Set<Position>) -> (Outcome, L
       proof no_rival_is_empty(readings, recipe, parent.chains)
       (:ambiguous(candidates_of(readings, parent.original)), [])
     }
+    :empty => (:empty, [])
     :mismatched(mismatches) => (:mismatched(mismatches), [])
   }
 }

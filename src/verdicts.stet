@@ -11,7 +11,11 @@ import ./notes { Numbering, Recipe }
 pub data Reading { numbering: Numbering, chain: Chain }
 pub data Mismatch { numbering: Numbering, misfit: Misfit }
 
-pub type Verdict = resolved(List<Reading>) | ambiguous(List<Reading>) | mismatched(List<Mismatch>)
+pub type Verdict =
+  | resolved(List<Reading>)
+  | ambiguous(List<Reading>)
+  | empty  // Every way that fits leaves no letter.
+  | mismatched(List<Mismatch>)
 
 pub spec fn can_read(recipe: Recipe, parent: Chain, numbering: Numbering) -> Bool {
   (recipe.stated is none or recipe.stated == numbering) and parent.fits(recipe.edits, numbering)
@@ -23,6 +27,17 @@ pub spec fn can_give(recipe: Recipe, parents: [Chain], letters: [Letter]) -> Boo
     any numbering: Numbering {
       can_read(recipe, parent, numbering)
         and edited(parent.residues, recipe.edits, numbering) == letters
+    }
+  }
+}
+
+// Whether some way to read the note fits, and none that does leaves a letter.
+pub spec fn always_empties(recipe: Recipe, parents: [Chain]) -> Bool {
+  can_give(recipe, parents, []) and every parent in parents {
+    every numbering: Numbering {
+      if can_read(recipe, parent, numbering) {
+        edited(parent.residues, recipe.edits, numbering).size == 0
+      }
     }
   }
 }
@@ -84,6 +99,10 @@ pub fn judge(recipe: Recipe, parents: [Chain]) -> Verdict {
     }
   }
 
+  // A note that leaves no letter is empty, and is never resolved.
+  claim if result is :resolved(readings) { readings[0].chain.letters().size > 0 }
+  claim if result is :empty { always_empties(recipe, parents) }
+
   // It's ambiguous only if two ways fit and give different sequences.
   claim if result is :ambiguous(readings) {
     (every reading in readings { can_give(recipe, parents, reading.chain.letters()) })
@@ -96,12 +115,9 @@ pub fn judge(recipe: Recipe, parents: [Chain]) -> Verdict {
   readings.append(readings_of(recipe, parents, :parent, edit mismatches))
 
   if readings.is_empty() { return :mismatched(mismatches) }
-  first = readings[0].chain.letters()
-  if readings.all(reading => reading.chain.letters() == first) {
-    :resolved(readings)
-  } else {
-    :ambiguous(readings)
-  }
+  letters = readings[0].chain.letters()
+  if readings.any(reading => reading.chain.letters() != letters) { return :ambiguous(readings) }
+  if letters.is_empty() { :empty } else { :resolved(readings) }
 }
 
 // Reads the note in one numbering on each chain that it fits, and adds the others to `mismatches`.

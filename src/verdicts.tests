@@ -7,6 +7,7 @@ fn verdict(written: Str, words: Str, stated: Numbering? = none) -> Text {
   match judge(Recipe { parent: "V1", edits: edits_of(words), stated }, [parent]) {
     :resolved(readings) => "resolved: {shown(readings)}"
     :ambiguous(readings) => "ambiguous: {shown(readings)}"
+    :empty => "empty"
     :mismatched(mismatches) =>
       "mismatched: {mismatches.map(mismatch => mismatch.numbering.name).join(", ")}"
   }
@@ -24,6 +25,12 @@ expect verdict("MKTAY", "W3G") == "mismatched: original, parent"
 test "two numberings that fit are ambiguous only if their sequences differ" {
   expect verdict("MKAAY", "A3G") == "ambiguous: original MGAY, parent MAGY"
   expect verdict("MKAAY", "A3del") == "resolved: original MAY, parent MAY"
+}
+
+test "a note that leaves no letter is empty, even if only one numbering fits" {
+  expect verdict("MK", "M1del") == "empty"
+  expect verdict("MKT", each("M1del T3del", "M1del T2del")) == "empty"
+  expect verdict("MKT", "T3del") == "resolved: original M"
 }
 
 test "one note can't mix the numberings" {

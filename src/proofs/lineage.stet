@@ -47,11 +47,10 @@ spec fn sums_up(candidate: Candidate, readings: [Reading], original: Original) -
 
 // What `is_as_meant` says of a parent's histories, said of just these chains.
 spec fn is_meant_by(outcome: Outcome, recipe: Recipe, parents: [Chain]) -> Bool {
-  if outcome is not :empty { return are_meanings(outcome.candidates(), recipe, parents) }
-  can_give(recipe, parents, []) and every parent in parents {
-    every numbering: Numbering {
-      if verdicts.can_read(recipe, parent, numbering) { gives(recipe, parent, numbering, []) }
-    }
+  if outcome is :empty {
+    verdicts.always_empties(recipe, parents)
+  } else {
+    are_meanings(outcome.candidates(), recipe, parents)
   }
 }
 
