@@ -52,6 +52,7 @@ pub type Limit = Int where 1 <= it <= max_histories
 // What a variant's children start from.
 type Heritage { original: Frozen<Original>, chains: List<Chain> }
   claim @chains.size <= max_histories  // So the work for a note can't grow with its lineage.
+  claim every chain in @chains { chain.letters() == @chains[0].letters() }
 
 pub fn follow(all_notes: [Note], limit: Limit = max_histories) -> List<Variant> {
   claim is_followed(all_notes, result, limit)
@@ -61,88 +62,41 @@ pub fn follow(all_notes: [Note], limit: Limit = max_histories) -> List<Variant> 
   proof ancestry.only_circles_are_left_out(all_notes, parents, order)
   named = ancestry.positions_named_by_descendants(all_notes, parents, order)
   last_child_turns = ancestry.last_child_turns(parents, order)
+
   var variants = all_notes.map(before_reading)
   var heritages = List<Heritage?>.filled(all_notes.size, none)
   for turn, at in order {
-    invariant variants.size == all_notes.size and heritages.size == all_notes.size
-    invariant every each, variant in variants {
-      variant.name == all_notes[each].name
-        and (order.has(each) or is_left_blocked(all_notes[each], variant))
-    }
-
-    invariant every done in order[..turn] { is_reported_rightly(all_notes, variants, done, limit) }
+    invariant heritages.size == all_notes.size
+    invariant are_read_so_far(all_notes, variants, order[..turn], limit)
     invariant every done in order[..turn] {
       if last_child_turns[done] is some(last) and last >= turn {
         hands_down(all_notes, done, variants[done], heritages[done], named[done], limit)
       }
     }
 
-    note = all_notes[at]
-    (outcome, heritage) = match note.body {
+    heritage: Heritage? = match all_notes[at].body {
       :original(sequence) => {
-        proof histories.an_original_has_one_history(all_notes, at, limit)
-        prove is_history(all_notes, at, Chain.of_original(sequence))
-        begin(note.name, sequence)
+        proof an_original_is_right(all_notes, variants, at, named[at], limit)
+        heritage_of_original(all_notes[at].name, sequence)
       }
-      :variant(recipe) => match parents[at] {
-        none => (:orphaned(recipe.parent), none)
-        some(parent) => match heritages[parent] {
-          none if variants[parent].sequence() is none =>
-            (:blocked(:no_sequence(recipe.parent)), none)
-          none => (:blocked(:too_many_histories(recipe.parent)), none)
-          some(inherited) => {
-            (judged, chains) = derive(as_read(recipe, inherited.original), inherited, named[at])
-            proof holds_for_every_history(all_notes, named, at, inherited.chains, judged, chains)
-            prove if judged is :resolved(candidate) {
-              is_certain(all_notes, at, candidate.letters)
-            } by {
-              if judged is :resolved(candidate) {
-                one_sequence_is_certain(all_notes, at, chains, named[at], candidate.letters)
-              }
-            }
-
-            prove hands_down(all_notes, parent, variants[parent], inherited, named[parent], limit)
-            prove every candidate in judged.candidates() {
-              comes_from_original(all_notes, at, candidate)
-            }
-
-            prove if chains.size > 0 {
-              has_more_histories(all_notes, at, limit) == (chains.size > limit)
-            } by {
-              histories.kept_chains_are_the_count(all_notes, at, chains, named[at], limit)
-            }
-
-            if 1 <= chains.size <= limit {
-              (judged, Heritage { original: inherited.original, chains })
-            } else {
-              (judged, none)
-            }
-          }
-        }
+      :variant(recipe) => {
+        proof a_variant_is_right(all_notes, variants, heritages, named, at, parents[at], limit)
+        (outcome, handed) = read_variant(recipe, parents[at], variants, heritages, named[at], limit)
+        variants[at].outcome = outcome
+        handed
       }
     }
-
-    prove if outcome is :original(sequence) { is_certain(all_notes, at, sequence.letters) }
-    prove if outcome is :resolved(candidate) { is_certain(all_notes, at, candidate.letters) }
 
     // Histories can take far more memory than a report, so they go once no child needs them.
     if parents[at] is some(parent) and last_child_turns[parent] == turn { heritages[parent] = none }
-
     if last_child_turns[at] is not none { heritages[at] = heritage }
-    variants[at].outcome = outcome
-    prove every done in order[..turn] { is_reported_rightly(all_notes, variants, done, limit) }
-    prove every candidate in variants[at].outcome.candidates() {
-      comes_from_parent(all_notes, variants, at, candidate.letters)
-    }
-
-    prove if variants[at].sequence() is some(letters) { is_certain(all_notes, at, letters) }
-    prove is_reported_rightly(all_notes, variants, at, limit)
   }
 
   variants
 }
 
-// A variant is blocked until its turn comes. For one in or below a circle, it never does.
+// An original's outcome is final. A variant is blocked until its turn comes, and for one in or
+// below a circle it never does.
 fn before_reading(note: Note) -> Variant {
   outcome: Outcome = match note.body {
     :original(sequence) => :original(sequence)
@@ -152,10 +106,28 @@ fn before_reading(note: Note) -> Variant {
   Variant { name: note.name, outcome }
 }
 
-fn begin(name: Str, sequence: Sequence) -> (Outcome, Heritage?) {
+fn heritage_of_original(name: Str, sequence: Sequence) -> Heritage {
   chain = Chain.of_original(sequence)
   original = Original { name, chain, is_always_numbered: sequence.is_always_numbered }
-  (:original(sequence), Heritage { original: Frozen.of(original), chains: [chain] })
+  Heritage { original: Frozen.of(original), chains: [chain] }
+}
+
+// Returns a variant's outcome, and what its children start from. Its parent has been read already.
+fn read_variant(
+  recipe: Recipe,
+  parent: Size?,
+  variants: [Variant],
+  heritages: [Heritage?],
+  named: Set<Position>,
+  limit: Limit,
+) -> (Outcome, Heritage?) {
+  at = parent else return (:orphaned(recipe.parent), none)
+  if variants[at].sequence() is none { return (:blocked(:no_sequence(recipe.parent)), none) }
+  inherited = heritages[at] else return (:blocked(:too_many_histories(recipe.parent)), none)
+
+  (outcome, chains) = derive(as_read(recipe, inherited.original), inherited, named)
+  if chains.is_empty() or chains.size > limit { return (outcome, none) }
+  (outcome, Heritage { original: inherited.original, chains })
 }
 
 fn as_read(recipe: Recipe, original: Original) -> Recipe {
@@ -168,8 +140,6 @@ fn as_read(recipe: Recipe, original: Original) -> Recipe {
 
 // Returns the note's outcome, and a chain for each history that descendants could tell apart.
 fn derive(recipe: Recipe, parent: Heritage, named: Set<Position>) -> (Outcome, List<Chain>) {
-  proved require every chain in parent.chains { chain.letters() == parent.chains[0].letters() }
-
   // A variant has something to hand down only if it's resolved.
   claim (result.0 is :resolved(_)) == (result.1.size > 0)
 

@@ -4,21 +4,23 @@ part of lineage
 // Each note has the right outcome, in the file's order. Proofs about `follow` all start from this.
 pub spec fn is_followed(all_notes: [Note], variants: [Variant], limit: Int) -> Bool {
   variants.size == all_notes.size
-    and every at in 0..all_notes.size { is_reported_rightly(all_notes, variants, at, limit) }
+    and every at, variant in variants { is_right_report(all_notes, variants, at, variant, limit) }
 }
 
-pub spec fn is_reported_rightly(
+// Whether `variant` is the right report for a note, given its parent's among `variants`.
+pub spec fn is_right_report(
   all_notes: [Note],
   variants: [Variant],
   at: Int,
+  variant: Variant,
   limit: Int,
 ) -> Bool {
   require 0 <= at < variants.size == all_notes.size
 
-  variants[at].name == all_notes[at].name
-    and has_right_kind(all_notes, variants, at, limit)
-    and is_true_to_histories(all_notes, at, variants[at])
-    and every candidate in variants[at].outcome.candidates() {
+  variant.name == all_notes[at].name
+    and has_right_kind(all_notes, variants, at, variant.outcome, limit)
+    and is_true_to_histories(all_notes, at, variant)
+    and every candidate in variant.outcome.candidates() {
       comes_from_parent(all_notes, variants, at, candidate.letters)
         and comes_from_original(all_notes, at, candidate)
     }
@@ -53,10 +55,15 @@ pub spec fn Outcome.candidates(self) -> [Candidate] {
 
 // A note is judged exactly when the parent that it names is in the file, has a sequence, and has no
 // more histories than the limit.
-pub spec fn has_right_kind(all_notes: [Note], variants: [Variant], at: Int, limit: Int) -> Bool {
+pub spec fn has_right_kind(
+  all_notes: [Note],
+  variants: [Variant],
+  at: Int,
+  outcome: Outcome,
+  limit: Int,
+) -> Bool {
   require 0 <= at < variants.size == all_notes.size
 
-  outcome = variants[at].outcome
   match all_notes[at].body {
     :original(sequence) => outcome is :original(reported) and reported == sequence
     :variant(recipe) => match named_parent(all_notes, at) {

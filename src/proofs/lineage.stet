@@ -1,11 +1,19 @@
 // What `follow` knows of each note that it has passed, and how that carries on to the next.
 part of lineage
 
-spec fn is_left_blocked(note: Note, variant: Variant) -> Bool {
-  if note.body is :variant(recipe) {
-    variant.outcome is :blocked(:no_sequence(name)) and name == recipe.parent
-  } else {
-    true
+// The notes that are `done` are reported rightly, and the others are as they began.
+spec fn are_read_so_far(all_notes: [Note], variants: [Variant], done: [Size], limit: Int) -> Bool {
+  variants.size == all_notes.size
+    and (every at in done {
+      at < all_notes.size and is_right_report(all_notes, variants, at, variants[at], limit)
+    })
+    and every at, variant in variants { done.has(at) or is_unread(all_notes[at], variant) }
+}
+
+spec fn is_unread(note: Note, variant: Variant) -> Bool {
+  variant.name == note.name and match note.body {
+    :original(sequence) => variant.outcome is :original(reported) and reported == sequence
+    :variant(recipe) => variant.outcome is :blocked(:no_sequence(name)) and name == recipe.parent
   }
 }
 
@@ -31,6 +39,76 @@ spec fn hands_down(
     and heritage.original.name == root.name
     and heritage.original.chain.is_original(first)
     and heritage.original.is_always_numbered == first.is_always_numbered
+}
+
+// An original is right from the start, and hands down its one history.
+proof fn an_original_is_right(
+  all_notes: [Note],
+  variants: [Variant],
+  at: Int,
+  named: Set<Position>,
+  limit: Limit,
+) {
+  require 0 <= at < variants.size == all_notes.size, is_unread(all_notes[at], variants[at])
+  claim if all_notes[at].body is :original(sequence)
+      and heritage_of_original(all_notes[at].name, sequence) returns heritage {
+    is_right_report(all_notes, variants, at, variants[at], limit)
+      and hands_down(all_notes, at, variants[at], heritage, named, limit)
+  }
+
+  :original(sequence) = all_notes[at].body else return
+  histories.an_original_has_one_history(all_notes, at, limit)
+  if heritage_of_original(all_notes[at].name, sequence) returns heritage {
+    prove is_history(all_notes, at, heritage.chains[0])
+    prove is_certain(all_notes, at, sequence.letters)
+  }
+}
+
+// If a variant's parent has handed down what it should, `read_variant` gets the variant right, and
+// it hands down what it should in turn.
+proof fn a_variant_is_right(
+  all_notes: [Note],
+  variants: [Variant],
+  heritages: [Heritage?],
+  named: [Set<Position>],
+  at: Int,
+  parent: Size?,
+  limit: Limit,
+) {
+  require 0 <= at < all_notes.size, all_notes.size == variants.size == heritages.size == named.size
+  require parent == named_parent(all_notes, at), not is_circular(all_notes, at)
+  require ancestry.is_passed_up(all_notes, named, at),
+    ancestry.are_named_below(all_notes, at, named[at])
+  require if parent is some(above) {
+    hands_down(all_notes, above, variants[above], heritages[above], named[above], limit)
+  }
+
+  claim if all_notes[at].body is :variant(recipe)
+      and read_variant(recipe, parent, variants, heritages, named[at], limit) returns (
+        outcome,
+        handed,
+      ) {
+    variant = Variant { name: all_notes[at].name, outcome }
+    is_right_report(all_notes, variants, at, variant, limit)
+      and hands_down(all_notes, at, variant, handed, named[at], limit)
+  }
+
+  :variant(recipe) = all_notes[at].body else return
+  above = parent else return
+  inherited = heritages[above] else return
+  if derive(as_read(recipe, inherited.original), inherited, named[at]) returns (outcome, chains) {
+    holds_for_every_history(all_notes, named, at, inherited.chains, outcome, chains)
+    prove every candidate in outcome.candidates() { comes_from_original(all_notes, at, candidate) }
+
+    prove every candidate in outcome.candidates() {
+      comes_from_parent(all_notes, variants, at, candidate.letters)
+    }
+
+    if outcome is :resolved(candidate) {
+      one_sequence_is_certain(all_notes, at, chains, named[at], candidate.letters)
+      histories.kept_chains_are_the_count(all_notes, at, chains, named[at], limit)
+    }
+  }
 }
 
 // Whether some reading gives the candidate's letters, and it names the numberings of those that do.
