@@ -3,7 +3,9 @@ import cli
 import io
 import system
 import ./comparison
+import ./encoding
 import ./lineage { Variant }
+import ./mistakes { Unreadable }
 import ./notes
 import ./old_tool { Length }
 import ./report
@@ -36,7 +38,7 @@ data Failure { trouble: Trouble, messages: List<Text> }
 
 fn failure(trouble: Trouble, message: Str) -> Failure { Failure { trouble, messages: [message] } }
 
-fn refusal(unreadable: notes.Unreadable) -> Failure {
+fn refusal(unreadable: Unreadable) -> Failure {
   messages = unreadable.lines.map(line => "line {line.number}: {line.mistake.message()}")
   Failure { trouble: :bad_input, messages }
 }
@@ -46,7 +48,7 @@ fn read_bytes(file: cli.FileOrDash) -> List<u8> {
 }
 
 fn as_text(bytes: [u8]) -> Str {
-  notes.decode(bytes) catch e { fail refusal(e) }
+  encoding.decode(bytes) catch e { fail refusal(e) }
 }
 
 fn read_variants(text: Str) -> List<Variant> {

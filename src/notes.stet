@@ -4,6 +4,7 @@
 //     V1 = WT + K-1del A2G
 //     V2 = V1 + Y3F (original)             # So is the numbering.
 import ./edits { Edits, Letter }
+import ./mistakes { BadLine, Mistake, Unreadable }
 import ./positions { Position, are_rising }
 
 // What a note's positions count from.
@@ -30,93 +31,6 @@ pub fn Sequence.position(self, at: Size) -> Position {
 
 pub type Body = original(Sequence) | variant(Recipe)
 pub data Note { name: Text, body: Body }
-
-pub type Mistake =
-  | not_utf8
-  | not_a_note
-  | error_value(Text)
-  | break_in_comment
-  | comment_on_parent
-  | bad_name(Text)
-  | name_reused(Text)
-  | name_as_sequence(Text)
-  | bad_sequence
-  | bad_declaration
-  | bad_list(positions.Flaw)
-  | no_edits
-  | bad_edit(Text)
-  | needs_delins(Text)
-  | position_repeated(Position)
-
-pub fn Mistake.message(self) -> Text {
-  match self {
-    :not_utf8 => "this line isn't UTF-8; save the notes as UTF-8"
-    :not_a_note => "expected NAME: SEQUENCE or NAME = PARENT + EDITS"
-    :error_value(value) => "\"{value}\" is a spreadsheet's error value; mend the cell that gave it"
-    :break_in_comment => "a comment runs on past a line break; end each line with LF or CR LF"
-    :comment_on_parent => "'#' directly follows the parent's name; put a space before a comment"
-    :bad_name(name) => "\"{name}\" isn't a name of letters, digits, '_', '-' and '.'"
-    :name_reused(name) => "the name {name} is already taken"
-    :name_as_sequence(name) =>
-      "\"{name}\" is another line's name; write = in place of : for a variant of it"
-    :bad_sequence => "expected a sequence of the twenty amino acids' capital letters"
-    :bad_declaration => "expected the line to end with a list such as (numbered -2..2, 2a, 5..6)"
-    :bad_list(flaw) => flaw.message()
-    :no_edits => "expected an edit after '+'"
-    :bad_edit(word) => "\"{word}\" isn't an edit such as K2R, K2del or K2KGG"
-    :needs_delins(word) =>
-      "\"{word}\" looks like a word; write an edit such as K2del, K2KGG or A4G, "
-        + "or put delins after the position if you mean those letters"
-    :position_repeated(position) => "position {position} is edited twice"
-  }
-}
-
-pub data BadLine { number: Int, mistake: Mistake }
-pub data Unreadable { lines: List<BadLine> }
-
-// Fails with each line that isn't UTF-8.
-pub fn decode(bytes: [u8]) -> Str {
-  claim succeeds == is_utf8(bytes)
-  claim if succeeds { result.bytes == bytes }
-  claim if fails Unreadable(refusal) {
-    refusal.lines.size > 0 and every at, line in bytes.lines() {
-      is_utf8(line) != any bad in refusal.lines { bad.number == at + 1 }
-    }
-  }
-
-  if bytes.utf8() is some(text) { return text }
-
-  var bad_lines = List<BadLine>()
-  lines = bytes.lines()
-  for at, line in lines {
-    invariant every done in 0..at {
-      is_utf8(lines[done]) or any bad in bad_lines { bad.number == done + 1 }
-    }
-
-    if line.utf8() is none {
-      bad_lines.push(BadLine { number: at + 1, mistake: :not_utf8 })
-    }
-  }
-
-  proof a_bad_byte_has_a_line(bytes)
-  fail Unreadable { lines: bad_lines }
-}
-
-proof fn a_bad_byte_has_a_line(bytes: [u8]) {
-  decreases bytes.size
-  claim is_utf8(bytes) or any line in bytes.line_list() { not is_utf8(line) }
-
-  end = bytes.find_or_end('\n')
-  if end == bytes.size { return }
-  first = bytes.line_list()[0]
-  ending = bytes[first.size..end + 1]
-  rest = bytes[end + 1..]
-  a_bad_byte_has_a_line(rest)
-
-  // A line's ending is ASCII, so a bad byte is in the first line or in the rest.
-  prove bytes == first + ending + rest
-  if is_utf8(first) and is_utf8(rest) { utf8_join(first, ending) }
-}
 
 spec fn is_white(byte: u8) -> Bool { byte is ' ' | '\t' | '\n' | '\r' | 0x0c }
 

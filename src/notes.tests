@@ -15,7 +15,7 @@ fn unnumbered(name: Str, written: Str) -> Note {
   Note { name, body: :original(Sequence { letters: letters(written), declared: none }) }
 }
 
-fn mistakes(text: Str) -> List<(Int, Mistake)> {
+fn mistakes_in(text: Str) -> List<(Int, Mistake)> {
   _ = parse(text) catch e { return e.lines.map(line => (line.number, line.mistake)) }
   []
 }
@@ -40,7 +40,7 @@ test "a replacement is read as its letters, unless it's a word with no delins be
     meant: Edits = Map.of_pairs([(position("2"), Edit { letter: 'K', replacement: letters(run) })])
     plain = "V1 = WT + K2{run}"
     if needs_delins(run) {
-      [(1, mistake)] = mistakes(plain) else panic("{plain} was accepted")
+      [(1, mistake)] = mistakes_in(plain) else panic("{plain} was accepted")
       expect mistake.message().contains("\"K2{run}\"") and mistake.message().contains("delins")
     } else {
       expect parse(plain) == [variant("V1", "WT", meant, none)]
@@ -68,7 +68,7 @@ test "every bad line is reported, with its number" {
     V4 = WT + K2R K2del
     V5 = WT + K2R K2aR K-2R K02adel
     """
-  expect mistakes(text) == [
+  expect mistakes_in(text) == [
     (2, :not_a_note),
     (3, :bad_name("W T")),
     (5, :name_reused("WT")),
@@ -83,16 +83,17 @@ test "every bad line is reported, with its number" {
 }
 
 test "a comment can't swallow the notes after a lone carriage return" {
-  expect mistakes("# Round 1\rWT: MKT\rV1 = WT + K2R\r") == [(1, :break_in_comment)]
-  expect mistakes("WT: MKT\nV1 = WT + K2R #\rV2 = V1\n") == [(2, :break_in_comment)]
+  expect mistakes_in("# Round 1\rWT: MKT\rV1 = WT + K2R\r") == [(1, :break_in_comment)]
+  expect mistakes_in("WT: MKT\nV1 = WT + K2R #\rV2 = V1\n") == [(2, :break_in_comment)]
 
   // Nothing is hidden if the line ends there anyway.
   expect parse("WT: MKT # a\r\r\nV1 = WT # b\r").map(note => note.name) == ["WT", "V1"]
 }
 
 test "a comment can't swallow the notes after a word processor's line break" {
-  expect mistakes("WT: MKT\nV1 = WT + K2R # first\u{2028}V2 = WT + K2R\n").map(bad => bad.0) == [2]
-  expect mistakes("WT: MKT # Round 1\u{0b}V1 = WT + K2R\n").map(bad => bad.0) == [1]
+  expect mistakes_in("WT: MKT\nV1 = WT + K2R # first\u{2028}V2 = WT + K2R\n").map(bad => bad.0)
+    == [2]
+  expect mistakes_in("WT: MKT # Round 1\u{0b}V1 = WT + K2R\n").map(bad => bad.0) == [1]
 }
 
 // Unicode's own tables say where a line ends, so that these tests share no list with the code.
@@ -143,7 +144,7 @@ test "however its lines end, a file is refused or has all its notes read" {
 
 // The notes in a file, or else its mistakes.
 fn reading(text: Str) -> (List<Note>, List<(Int, Mistake)>) {
-  (parse(text) catch _ { [] }, mistakes(text))
+  (parse(text) catch _ { [] }, mistakes_in(text))
 }
 
 test "a # starts a comment wherever it stands, unless it's stuck to a parent's name" {
@@ -188,7 +189,7 @@ test "an error value is refused and quoted, whatever stands before it or after i
   for row in rows {
     for at in 0..=row.size {
       for rest in [row[at..], after.cut('\n').0, "\rV4 = WT"] {
-        [(2, mistake)] = mistakes("WT: MKTA\n{row[..at]}{value}{rest}")
+        [(2, mistake)] = mistakes_in("WT: MKTA\n{row[..at]}{value}{rest}")
           else panic("{value} at {at} in \"{row}\" wasn't refused")
         expect mistake.message().contains("\"{value}\"")
       }
@@ -228,7 +229,7 @@ test "a stated numbering comes last and only once, or else the line is malformed
   stated = "{each("", " ")}({each(Numbering.all)})"
   for at in 0..=line.size {
     is_last = at == line.size and not line.ends_with(")")
-    expect mistakes("{line[..at]}{stated}{line[at..]}").is_empty() == is_last
+    expect mistakes_in("{line[..at]}{stated}{line[at..]}").is_empty() == is_last
   }
 }
 
@@ -269,10 +270,10 @@ test "a list comes last, once and whole, or else the line is malformed" {
     ("MK (always 1..2)", :bad_sequence),
     ("MK (original)", :bad_sequence),
   )
-  expect mistakes("WT: {written}") == [(1, mistake)]
+  expect mistakes_in("WT: {written}") == [(1, mistake)]
 }
 
-expect mistakes("V1 = WT + K2R (numbered 1..2)") == [(1, :bad_edit("(numbered"))]
+expect mistakes_in("V1 = WT + K2R (numbered 1..2)") == [(1, :bad_edit("(numbered"))]
 
 // Few names, so that lines often share or spell one. No original can spell `wt`.
 table Name | text: Str {
@@ -324,13 +325,13 @@ test "just the malformed lines, reused names and spelled names are listed, in or
     }
   }
 
-  found = mistakes(drawn.map(row => row.line()).join("\n"))
+  found = mistakes_in(drawn.map(row => row.line()).join("\n"))
   expect found.map(bad => bad.0) == expected.map(bad => bad.0)
   for at, (_, mistake) in found { expect mistake.message().contains(expected[at].1) }
 }
 
 test "whether a file is refused doesn't depend on the order of its lines" (drawn: Rows, seed: Int) {
   lines = drawn.map(row => row.line())
-  expect mistakes(shuffled(lines, seed).join("\n")).is_empty()
-    == mistakes(lines.join("\n")).is_empty()
+  expect mistakes_in(shuffled(lines, seed).join("\n")).is_empty()
+    == mistakes_in(lines.join("\n")).is_empty()
 }
