@@ -48,9 +48,8 @@ spec fn is_bad(lines: [Str], at: Int) -> Bool {
 // Whether a line is malformed, or has a note whose name an earlier one took.
 spec fn is_malformed_or_reused(lines: [Str], at: Int) -> Bool {
   line = lines.get(at) else return false
-  if mistake_in_comment(line) is not none { return true }
-  if not has_note(line) { return false }
-  note = note_on(line) else return true
+  if parse_line(line) fails { return true }
+  note = note_on(line) else return false
   any earlier in lines[..at] { note_on(earlier)?.name == note.name }
 }
 
@@ -67,11 +66,7 @@ spec fn spells(note: Note, name: Str) -> Bool {
 }
 
 spec fn note_on(line: Str) -> Note? {
-  if has_note(line) and mistake_in_comment(line) is none and parse_line(line) returns note {
-    note
-  } else {
-    none
-  }
+  if parse_line(line) returns found { found } else { none }
 }
 
 pub spec fn has_unique_names(all_notes: [Note]) -> Bool {
@@ -124,18 +119,12 @@ pub fn parse(text: Str) -> List<Note> {
     invariant every note in notes { names.has(note.name) }
     invariant if bad_lines.is_empty() { has_unique_names(notes) }
 
-    if mistake_in_comment(line) is some(mistake) {
+    found = parse_line(line) catch mistake {
       bad_lines.push(BadLine { number: at + 1, mistake })
       continue
     }
 
-    if content_of(line).is_empty() { continue }
-
-    note = parse_line(line) catch mistake {
-      bad_lines.push(BadLine { number: at + 1, mistake })
-      continue
-    }
-
+    note = found else continue
     if names.has(note.name) {
       bad_lines.push(BadLine { number: at + 1, mistake: :name_reused(note.name) })
     }
@@ -236,21 +225,59 @@ fn spelled_names(notes: [Note], numbers: [Int], names: Set<Text>) -> List<BadLin
   slips
 }
 
-fn content_of(line: Str) -> Str {
+spec fn content_of(line: Str) -> Str {
   claim result.is_empty() == not has_note(line)
 
   // Only the comment and white space are cut off.
-  claim without_spaces(result) == without_spaces(line.bytes[..line.bytes.find_or_end('#')])
+  claim without_spaces(result) == without_spaces(line.bytes[..line.bytes.find_or_end('#')]) by {
+    trimming_drops_only_spaces(line.bytes[..line.bytes.find_or_end('#')])
+  }
 
   line.cut('#').0.trim()
+}
+
+proof fn trimming_drops_only_spaces(text: [u8]) {
+  claim without_spaces(text.trim()) == without_spaces(text)
+
+  start = text.find_where(byte => not is_white(byte)) else text.size
+  before = text[..start]
+  after = text[start + text.trim().size..]
+  prove text == before + text.trim() + after
+  prove without_spaces(before).size == 0 and without_spaces(after).size == 0
+}
+
+spec fn has_bad_comment(line: Str) -> Bool {
+  line.cut('#').1 is some(comment) and mistake_in(comment) is not none
+}
+
+// Returns none for a line that's blank or just a comment. The first # starts a comment, unless it
+// may hide something that wasn't meant as one.
+fn parse_line(line: Str) -> Note? {
+  // No note is skipped, and a note is all that stands before its comment.
+  claim if succeeds { (result is not none) == has_note(line) }
+  claim if succeeds and result is some(note) {
+    parse_note(content_of(line)) returns whole and identical(whole, note)
+  }
+
+  // A bad comment is always a mistake, and the only one that a line with no note can have.
+  claim if has_bad_comment(line) { fails }
+  claim if fails { has_note(line) or has_bad_comment(line) }
+
+  (before, comment) = line.cut('#')
+  if comment is some(text) and mistake_in(text) is some(mistake) { fail mistake }
+
+  content = before.trim()
+  if content.is_empty() { return none }
+
+  note = parse_note(content)
+  if comment is not none and ends_with_parent(before, note) { fail Mistake.comment_on_parent }
+  note
 }
 
 // What a spreadsheet writes after a # in a cell that it can't work out.
 const error_values: List<Text> = ["N/A", "REF!", "VALUE!", "NAME?", "DIV/0!", "NUM!", "NULL!"]
 
-// A comment is malformed if it may hide something that wasn't meant as one.
-fn mistake_in_comment(line: Str) -> Mistake? {
-  comment = try line.cut('#').1
+fn mistake_in(comment: Str) -> Mistake? {
   if error_values.first_where(each => comment.starts_with(each)) is some(value) {
     return :error_value("#{value}")
   }
@@ -266,41 +293,35 @@ fn may_hide_a_note(comment: Str) -> Bool {
   other_line_breaks.any(ending => comment.cut_text(ending).1 is some(rest) and not rest.is_blank())
 }
 
-fn parse_line(line: Str) -> Note {
-  // The name is the one that's written, and only a line with = is a variant.
+// The # in `V2 = V1#2 + T3S` may be meant as part of the name, and as a comment it hides the edits.
+fn ends_with_parent(text: Str, note: Note) -> Bool {
+  note.body is :variant(recipe) and recipe.edits.is_empty() and text.ends_with(recipe.parent)
+}
+
+// `text` has no comment, and no white space around it.
+fn parse_note(text: Str) -> Note {
+  // The name is the one that's written, and only a note with = is a variant.
   claim if succeeds {
-    written = content_of(line)
-    result.name == written.cut(if written.has('=') { '=' } else { ':' }).0.trim()
-      and (result.body is :variant(_)) == written.has('=')
+    result.name == text.cut(if text.has('=') { '=' } else { ':' }).0.trim()
+      and (result.body is :variant(_)) == text.has('=')
   }
 
   // An original has every letter that's written, so no position shifts, and any list that follows.
   claim if succeeds and result.body is :original(sequence) {
-    content_of(line).cut(':').1 is some(written) and is_whole_original(written, sequence)
+    text.cut(':').1 is some(written) and is_whole_original(written, sequence)
   }
 
   // A variant has all that's written after its =.
   claim if succeeds and result.body is :variant(recipe) {
-    content_of(line).cut('=').1 is some(written) and is_all_of(written, recipe)
+    text.cut('=').1 is some(written) and is_all_of(written, recipe)
   }
 
-  content = content_of(line)
-  if content.cut('=') is (name, some(recipe)) {
-    note = Note { name: parse_name(name), body: :variant(parse_recipe(recipe)) }
-    if has_comment_on_parent(line, note) { fail Mistake.comment_on_parent }
-    return note
+  if text.cut('=') is (name, some(recipe)) {
+    return Note { name: parse_name(name), body: :variant(parse_recipe(recipe)) }
   }
 
-  (name, some(sequence)) = content.cut(':') else fail Mistake.not_a_note
+  (name, some(sequence)) = text.cut(':') else fail Mistake.not_a_note
   Note { name: parse_name(name), body: :original(parse_original(sequence)) }
-}
-
-// The # in `V2 = V1#2 + T3S` may be meant as part of the name, and as a comment it hides the edits.
-fn has_comment_on_parent(line: Str, note: Note) -> Bool {
-  note.body is :variant(recipe)
-    and recipe.edits.is_empty()
-    and line.cut('#') is (before, some(_))
-    and before.ends_with(recipe.parent)
 }
 
 fn parse_name(text: Str) -> Text {
