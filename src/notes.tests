@@ -12,7 +12,7 @@ fn variant(name: Str, parent: Str, changes: Edits, stated: Numbering?) -> Note {
 }
 
 fn unnumbered(name: Str, written: Str) -> Note {
-  Note { name, body: :original(Sequence { letters: letters(written), declared: none }) }
+  Note { name, body: :original(Sequence(letters(written))) }
 }
 
 fn mistakes_in(text: Str) -> List<(Int, Mistake)> {
