@@ -1,3 +1,5 @@
+import ./note_file
+
 const family = """
   WT: MKTAY
   A = WT + K2del
@@ -9,10 +11,10 @@ const family = """
   E = wt
   """
 
-expect parents(notes.parse(family)) == [none, 0, 3, 1, 3, 4, 6, none]
+expect parents(note_file.parse(family)) == [none, 0, 3, 1, 3, 4, 6, none]
 
 test "a position is named for every ancestor of a note that may count from the original" {
-  all_notes = notes.parse(family)
+  all_notes = note_file.parse(family)
   found = parents(all_notes)
   named = positions_named_by_descendants(all_notes, found, parents_first(found))
   expect named.map(each => each.map(position => "{position}").sorted().join(" "))

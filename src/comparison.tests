@@ -1,8 +1,11 @@
 import ./helpers { lines_of, made_up, shuffled }
+import ./note_file
 import ./notes
 import ./old_tool { Entry, OldTool }
 
-fn compared(text: Str) -> Comparison { with_old_reader(text, lineage.follow(notes.parse(text))) }
+fn compared(text: Str) -> Comparison {
+  with_old_reader(text, lineage.follow(note_file.parse(text)))
+}
 
 test "the readers agree however a note is laid out" {
   text = "\u{feff}WT :MK TA\r\n# é\nA=WT+K02R/A4G(parent)\n\tB.1 = A + R2K, G4G + M1L # x\nC = B.1 (original)"

@@ -1,7 +1,7 @@
-import ./notes
+import ./note_file
 
 fn groups(lines: [Str]) -> List<Text> {
-  variants = lineage.follow(notes.parse(lines.join("\n")))
+  variants = lineage.follow(note_file.parse(lines.join("\n")))
   find(variants).map(group => group.map(at => variants[at].name).join(" "))
 }
 

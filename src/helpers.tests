@@ -1,5 +1,6 @@
 import random
 import ./edits { Edits, Letter }
+import ./note_file
 import ./notes { Sequence }
 import ./old_tool { Length, MadeUp, OldTool }
 import ./positions { Position }
@@ -7,7 +8,7 @@ import ./positions { Position }
 pub fn letters(text: Str) -> List<Letter> { edits.parse_letters(text) else panic("bad letters") }
 
 pub fn original(written: Str) -> Sequence {
-  parsed = notes.parse("WT: {written}") catch _ { panic("bad original") }
+  parsed = note_file.parse("WT: {written}") catch _ { panic("bad original") }
   :original(sequence) = parsed[0].body else panic("not an original")
   sequence
 }

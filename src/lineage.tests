@@ -1,6 +1,7 @@
 import tasks
 import ./edits { letters_text }
 import ./helpers { doubtful_pairs, made_up, shuffled }
+import ./note_file
 
 // An outcome's kind, and its sequences in alphabetical order.
 fn summary(outcome: Outcome) -> Text {
@@ -18,7 +19,7 @@ fn summary(outcome: Outcome) -> Text {
 }
 
 fn summaries(lines: [Str]) -> List<Text> {
-  follow(notes.parse(lines.join("\n"))).map(variant => summary(variant.outcome))
+  follow(note_file.parse(lines.join("\n"))).map(variant => summary(variant.outcome))
 }
 
 // Like `summary`, but each sequence comes in the order given, with its numberings and its changes.
@@ -37,7 +38,7 @@ fn shown(candidate: Candidate) -> Text {
 }
 
 fn details(lines: [Str], limit: Limit = max_histories) -> List<Text> {
-  follow(notes.parse(lines.join("\n")), limit).map(variant => detail(variant.outcome))
+  follow(note_file.parse(lines.join("\n")), limit).map(variant => detail(variant.outcome))
 }
 
 test "positions are followed through generations of insertions and deletions" {
@@ -200,7 +201,7 @@ test "a long lineage doesn't keep every generation's histories" {
 test "a made-up variant gets the sequence that Python's writer meant, or no sequence" {
   alphabet = each("AG", "AGKM", "ACDEFGHIKLMNPQRSTVWY")
   written = made_up(each(0..8), each(5, 60), 150, alphabet)
-  for at, variant in follow(notes.parse(written.notes)) {
+  for at, variant in follow(note_file.parse(written.notes)) {
     meant = written.sequences[at]
     match variant.outcome {
       :original(_) | :resolved(_) => expect summary(variant.outcome) == meant
@@ -459,7 +460,7 @@ test "numbering only renames positions" (loose: Steps, labels: Labels) {
     numbered.add("\n{written_step(steps, at, spots)}")
   }
 
-  expect details(numbered.lines()) == follow(notes.parse(plain)).map(variant => {
+  expect details(numbered.lines()) == follow(note_file.parse(plain)).map(variant => {
     :resolved(candidate) = variant.outcome else return detail(variant.outcome)
     renamed = candidate.changes.map((position, change) => (rising[position.number - 1], change))
     shown(Candidate { ..candidate, changes: Map.of_pairs(renamed) })

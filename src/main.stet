@@ -6,7 +6,7 @@ import ./comparison
 import ./encoding
 import ./lineage { Variant }
 import ./mistakes { Unreadable }
-import ./notes
+import ./note_file
 import ./old_tool { Length }
 import ./report
 
@@ -52,7 +52,7 @@ fn as_text(bytes: [u8]) -> Str {
 }
 
 fn read_variants(text: Str) -> List<Variant> {
-  parsed = notes.parse(text) catch e { fail refusal(e) }
+  parsed = note_file.parse(text) catch e { fail refusal(e) }
   lineage.follow(parsed)
 }
 

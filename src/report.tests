@@ -1,7 +1,7 @@
 import ./helpers { all_runs, doubtful_pairs, lines_of, made_up, needs_delins, shuffled }
-import ./notes
+import ./note_file
 
-fn report_on(written: Str) -> Text { text(lineage.follow(notes.parse(written))) }
+fn report_on(written: Str) -> Text { text(lineage.follow(note_file.parse(written))) }
 
 test "changes are counted from each variant's own original" {
   expect report_on("A: MKT\nB: GGMKT\nA1 = A + K2R\nB1 = B + G1del\nB2 = B1 + K3R")
@@ -23,7 +23,7 @@ test "the printed changes, read as a note on the original, give the printed sequ
   for at, line in lines {
     changes = line.strip_prefix("changes from WT: ") else continue
     recipe: Text = if changes == "none" { "WT" } else { "WT + {changes}" }
-    again = lineage.follow(notes.parse("{original}\nAgain = {recipe}{mark}"))
+    again = lineage.follow(note_file.parse("{original}\nAgain = {recipe}{mark}"))
     expect again[1].sequence() is some(letters)
       and lines[at + 1] == "sequence: {letters_text(letters)}"
     checked += 1
@@ -49,7 +49,7 @@ test "changes that spell a word are printed with delins, and read back" {
 // Returns the paragraph on a child of V2, which lost either the original's A4 or its A6.
 fn paragraph_on_child(words: Str) -> Text {
   written = "WT: MKKAAAAAY\nV1 = WT + K2del K3del\nV2 = V1 + A4del\nV3 = V2 + {words}"
-  paragraph(lineage.follow(notes.parse(written))[3])
+  paragraph(lineage.follow(note_file.parse(written))[3])
 }
 
 test "an ambiguous variant shows every sequence, even if there are more than two" {

@@ -1,6 +1,8 @@
 import unicode
-import ./edits { Edit }
+import ./edits { Edit, Edits }
 import ./helpers { all_runs, letters, needs_delins, position, shuffled }
+import ./mistakes { Mistake }
+import ./notes { Numbering, Recipe, Sequence }
 
 const two_edits: Edits = Map.of_pairs([
   (position("2"), Edit { letter: 'K', replacement: [] }),
