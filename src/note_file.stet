@@ -1,18 +1,22 @@
 // Reads a whole file of notes, and makes the checks that need more than one line.
 part proofs/note_file
 
-import ./mistakes { BadLine, Unreadable }
+import ./mistakes { BadLine, Mistake, Unreadable }
 import ./note_line { has_note, parse_line }
 import ./notes { Note, has_unique_names }
 
 spec fn is_bad(lines: [Str], at: Int) -> Bool {
-  is_malformed_or_reused(lines, at) or spells_a_name(lines, at)
+  line = lines.get(at) else return false
+  is_malformed(line) or reuses_a_name(lines, at) or spells_a_name(lines, at)
 }
 
-// Whether a line is malformed, or has a note whose name an earlier one took.
-spec fn is_malformed_or_reused(lines: [Str], at: Int) -> Bool {
+spec fn is_malformed(line: Str) -> Bool {
+  if parse_line(line) returns _ { false } else { true }
+}
+
+// Whether a line has a note whose name an earlier one took.
+spec fn reuses_a_name(lines: [Str], at: Int) -> Bool {
   line = lines.get(at) else return false
-  if parse_line(line) fails { return true }
   note = note_on(line) else return false
   any earlier in lines[..at] { note_on(earlier)?.name == note.name }
 }
@@ -33,6 +37,10 @@ spec fn note_on(line: Str) -> Note? {
   if parse_line(line) returns found { found } else { none }
 }
 
+// A line that isn't blank or just a comment.
+data Line { number: Int, content: Content }
+type Content = note(Note) | malformed(Mistake)
+
 // Fails with every line that has a mistake, so that they can be mended in one pass.
 pub fn parse(text: Str) -> List<Note> {
   // Each line that has a note becomes that note, in order.
@@ -52,103 +60,121 @@ pub fn parse(text: Str) -> List<Note> {
     }
   }
 
-  var notes = List<Note>(), names = Set<Text>(), bad_lines = List<BadLine>()
-  var numbers = List<Int>()  // The line of each note.
-  lines = text.lines()
-  for at, line in lines {
-    invariant notes == lines[..at].filter_map(each => note_on(each))
-    invariant every name: Text {
-      names.has(name) == any earlier in lines[..at] { note_on(earlier)?.name == name }
+  lines = read_lines(text.lines())
+  bad_lines = find_bad_lines(lines)
+  proof just_bad_lines_are_wrong(text.lines(), lines)
+  if not bad_lines.is_empty() {
+    prove is_bad(text.lines(), bad_lines[0].number - 1)
+    fail Unreadable { lines: bad_lines }
+  }
+
+  proof good_lines_have_unique_names(text.lines())
+  notes_of(lines)
+}
+
+fn read_lines(written: [Str]) -> List<Line> {
+  claim are_lines_of(written, result)
+  claim result.filter_map(line => note_in(line)) == written.filter_map(each => note_on(each))
+  claim if every line in result { line.content is :note(_) } {
+    result.size == written.count(each => has_note(each))
+  }
+
+  var lines = List<Line>()
+  for at, each in written {
+    invariant are_lines_of(written[..at], lines)
+    invariant lines.filter_map(line => note_in(line))
+      == written[..at].filter_map(done => note_on(done))
+    invariant if every line in lines { line.content is :note(_) } {
+      lines.size == written[..at].count(done => has_note(done))
     }
 
-    invariant every bad in bad_lines { 1 <= bad.number <= at and is_bad(lines, bad.number - 1) }
-    invariant every done in 0..at {
-      if is_malformed_or_reused(lines, done) {
-        any bad in bad_lines { bad.number == done + 1 }
-      }
-    }
-
-    invariant numbers.size == notes.size and every index, number in numbers {
-      1 <= number <= at and note_on(lines[number - 1]) == notes[index]
-    }
-
-    invariant every done in 0..at { note_on(lines[done]) is none or numbers.has(done + 1) }
-    invariant if bad_lines.is_empty() { notes.size == lines[..at].count(each => has_note(each)) }
-    invariant every note in notes { names.has(note.name) }
-    invariant if bad_lines.is_empty() { has_unique_names(notes) }
-
-    found = parse_line(line) catch mistake {
-      bad_lines.push(BadLine { number: at + 1, mistake })
+    found = parse_line(each) catch mistake {
+      lines.push(Line { number: at + 1, content: :malformed(mistake) })
       continue
     }
 
-    note = found else continue
-    if names.has(note.name) {
-      bad_lines.push(BadLine { number: at + 1, mistake: :name_reused(note.name) })
-    }
-
-    names.add(note.name)
-    notes.push(note)
-    numbers.push(at + 1)
+    if take found is some(note) { lines.push(Line { number: at + 1, content: :note(note) }) }
   }
 
-  // These wait until every name is known, since an original may spell a later one.
-  slips = spelled_names(notes, numbers, names)
-  prove every each in lines {
-    if note_on(each) is some(other) { names.has(other.name) }
-  }
-
-  prove every at in 0..lines.size {
-    every each in lines {
-      if note_on(lines[at]) is some(note)
-          and note_on(each) is some(other)
-          and spells(note, other.name) {
-        any slip in slips { slip.number == at + 1 }
-      }
-    }
-  }
-
-  prove every slip in slips { spells_a_name(lines, slip.number - 1) }
-  bad_lines.append(slips)
-  prove every at in 0..lines.size {
-    is_bad(lines, at) == any bad in bad_lines { bad.number == at + 1 }
-  }
-
-  if not bad_lines.is_empty() {
-    prove is_bad(lines, bad_lines[0].number - 1)
-    fail Unreadable { lines: bad_lines.sorted_by(bad => bad.number) }
-  }
-
-  notes
+  lines
 }
 
-// The line of each original that spells one of the names, other than its own.
-fn spelled_names(notes: [Note], numbers: [Int], names: Set<Text>) -> List<BadLine> {
-  require notes.size == numbers.size
-  claim every slip in result {
-    any at, note in notes {
-      numbers[at] == slip.number and any name in names { spells(note, name) }
+// Lists the mistakes in the order of their lines. A line may both reuse a name and spell one.
+fn find_bad_lines(lines: [Line]) -> List<BadLine> {
+  proved require are_in_order(lines)
+  claim every bad in result {
+    any line in lines { line.number == bad.number and is_wrong(lines, line) }
+  }
+
+  claim every line in lines {
+    if is_wrong(lines, line) {
+      any bad in result { bad.number == line.number }
     }
   }
 
-  claim every at, note in notes {
-    every name in names {
-      if spells(note, name) {
-        any slip in result { slip.number == numbers[at] }
+  taken = first_lines_by_name(lines)
+  var bad_lines = List<BadLine>()
+  for line in lines {
+    number = line.number
+    match line.content {
+      :malformed(mistake) => bad_lines.push(BadLine { number, mistake })
+      :note(note) => {
+        if taken[note.name] < number {
+          bad_lines.push(BadLine { number, mistake: :name_reused(note.name) })
+        }
+
+        if spelled_by(note) is some(name) and taken.has(name) {
+          bad_lines.push(BadLine { number, mistake: :name_as_sequence(name) })
+        }
       }
     }
   }
 
-  var slips = List<BadLine>()
-  for at, note in notes {
-    :original(sequence) = note.body else continue
-    name = Text.of(sequence.letters.map(letter => Ascii(letter)))
-    if name != note.name and names.has(name) {
-      slips.push(BadLine { number: numbers[at], mistake: :name_as_sequence(name) })
+  bad_lines
+}
+
+// The number of the first line that has each name. A malformed line takes none.
+fn first_lines_by_name(lines: [Line]) -> Map<Str, Int> {
+  proved require are_in_order(lines)
+  claim every name, number in result {
+    any line in lines { line.number == number and note_in(line)?.name == name }
+  }
+
+  claim every line in lines {
+    if note_in(line) is some(note) {
+      result.get(note.name) is some(number) and number <= line.number
     }
   }
 
-  slips
+  var taken = Map<Str, Int>()
+  for line in lines {
+    :note(note) = line.content else continue
+    _ = taken.get_or_insert(note.name, line.number)
+  }
+
+  taken
+}
+
+// An original's letters as a name, unless that's its own.
+fn spelled_by(note: Note) -> Text? {
+  claim every name: Text { (result == name) == spells(note, name) }
+
+  :original(sequence) = note.body else return none
+  name = Text.of(sequence.letters.map(letter => Ascii(letter)))
+  if name == note.name { none } else { name }
+}
+
+fn notes_of(take lines: List<Line>) -> List<Note> {
+  proved require every line in lines { line.content is :note(_) }
+  claim result.size == (old lines).size and result == (old lines).filter_map(line => note_in(line))
+
+  var all_notes = List<Note>()
+  for line in take lines {
+    :note(note) = take line.content else panic("a malformed line refuses the file")
+    all_notes.push(note)
+  }
+
+  all_notes
 }
 
 // Whether a file is refused doesn't depend on the order of its lines.
