@@ -1,5 +1,6 @@
 import random
 import ./edits { Edits, Letter }
+import ./mistakes { Mistake }
 import ./note_file
 import ./notes { Sequence }
 import ./old_tool { Length, MadeUp, OldTool }
@@ -68,4 +69,14 @@ pub fn shuffled(take lines: List<Text>, seed: Int) -> List<Text> {
   var rng = random.new(seed), mixed = lines
   rng.shuffle(edit mixed)
   mixed
+}
+
+pub fn mistakes_in(text: Str) -> List<(Int, Mistake)> {
+  _ = note_file.parse(text) catch e { return e.lines.map(line => (line.number, line.mistake)) }
+  []
+}
+
+// The first 65,536 code points, which include every line ending.
+pub fn first_plane() -> List<Char> {
+  List.filled_by(0x10000, code => u32(code)).filter_map(code => Char.of(code))
 }
