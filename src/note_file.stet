@@ -74,7 +74,10 @@ pub fn parse(text: Str) -> List<Note> {
 
 fn read_lines(written: [Str]) -> List<Line> {
   claim are_lines_of(written, result)
-  claim result.filter_map(line => note_in(line)) == written.filter_map(each => note_on(each))
+  claim identical(
+    result.filter_map(line => note_in(line)),
+    written.filter_map(each => note_on(each)),
+  )
   claim if every line in result { line.content is :note(_) } {
     result.size == written.count(each => has_note(each))
   }
@@ -82,11 +85,10 @@ fn read_lines(written: [Str]) -> List<Line> {
   var lines = List<Line>()
   for at, each in written {
     invariant are_lines_of(written[..at], lines)
-    invariant lines.filter_map(line => note_in(line))
-      == written[..at].filter_map(done => note_on(done))
-    invariant if every line in lines { line.content is :note(_) } {
-      lines.size == written[..at].count(done => has_note(done))
-    }
+    invariant identical(
+      lines.filter_map(line => note_in(line)),
+      written[..at].filter_map(done => note_on(done)),
+    )
 
     found = parse_line(each) catch mistake {
       lines.push(Line { number: at + 1, content: :malformed(mistake) })
@@ -166,7 +168,8 @@ fn spelled_by(note: Note) -> Text? {
 
 fn notes_of(take lines: List<Line>) -> List<Note> {
   proved require every line in lines { line.content is :note(_) }
-  claim result.size == (old lines).size and result == (old lines).filter_map(line => note_in(line))
+  claim result.size == (old lines).size
+    and identical(result, (old lines).filter_map(line => note_in(line)))
 
   var all_notes = List<Note>()
   for line in take lines {
@@ -188,6 +191,7 @@ pub proof fn order_decides_no_refusal(a: Str, b: Str) {
       any moved in 0..b.lines().size { is_bad(b.lines(), moved) }
     }
   } by {
+    // This is the lemma that both halves use.
     a_bad_line_stays(a.lines(), b.lines(), at)
   }
 

@@ -56,11 +56,9 @@ proof fn an_original_is_right(
       and hands_down(all_notes, at, variants[at], heritage, named, limit)
   }
 
-  :original(sequence) = all_notes[at].body else return
-  histories.an_original_has_one_history(all_notes, at, limit)
-  if heritage_of_original(all_notes[at].name, sequence) returns heritage {
-    prove is_history(all_notes, at, heritage.chains[0])
-    prove is_certain(all_notes, at, sequence.letters)
+  // So the limit never blocks an original's children.
+  if all_notes[at].body is :original(_) {
+    histories.an_original_has_one_history(all_notes, at, limit)
   }
 }
 

@@ -7,6 +7,8 @@ proof fn trimming_drops_only_spaces(text: [u8]) {
   start = text.find_where(byte => not is_white(byte)) else text.size
   before = text[..start]
   after = text[start + text.trim().size..]
+
+  // Trimming takes a piece off each end, and those are all white space.
   prove text == before + text.trim() + after
   prove without_spaces(before).size == 0 and without_spaces(after).size == 0
 }
