@@ -1,57 +1,77 @@
 # Enzyme variant shorthand reader
 
-`variants` reads notes that describe each variant of an enzyme as a parent and a few edits. It works
-out whether each note counts positions from the original or from the parent, and follows them
-through insertions and deletions. It prints every full sequence, its changes numbered from the
-original, and the variants that are secretly identical. It replaces the reader in
-python/variant_notes.py, which only knows substitutions.
+Engineers who improve an enzyme write each variant down as a parent and a few edits, such as
+`V2 = V1 + Y6F`. Once a letter has been inserted or deleted, that 6 may count from the original enzyme
+or from the parent, and the notes seldom say which.
+
+`variants` reads a file of such notes and works out what each one means. It prints every variant's
+full sequence and its changes numbered from the original, and it finds the variants that are secretly
+identical. If a note could mean more than one sequence, it shows them all and doesn't guess. It
+replaces the reader in python/variant_notes.py, which only knows substitutions.
 
 ## Running it
-Building needs Python 3.11 or later and a C compiler. Keep the files in out/ together.
+You need Stet, Python 3.11 or later and a C compiler. Run these commands in the project's folder, to
+build the program and have it read five notes:
 
-    stet release -o out/variants
+```sh
+stet release -o out/variants
+out/variants read - <<'END'
+WT: MKTAAYW
+V1 = WT + K2del
+V2 = V1 + Y6F    # counts from the original
+V3 = V1 + Y5F    # counts from V1
+V4 = V1 + A4G    # could be either
+END
+```
 
-    out/variants read notes.txt       # sequences, changes and duplicates; - is standard input
-    out/variants compare notes.txt    # checks the substitution-only cases against the Python reader
-    out/variants sample --seed 7 --length 40 --count 10    # the Python writer makes up some notes
+The second command prints this report:
 
-Given this notes.txt:
+```
+WT: original
+  sequence: MKTAAYW
 
-    WT: MKTAAYW
-    V1 = WT + K2del
-    V2 = V1 + Y6F    # counts from the original
-    V3 = V1 + Y5F    # counts from V1
-    V4 = V1 + A4G    # could be either
+V1: resolved, counting from the original or the parent
+  changes from WT: K2del
+  sequence: MTAAYW
 
-`read` prints:
+V2: resolved, counting from the original
+  changes from WT: K2del Y6F
+  sequence: MTAAFW
 
-    WT: original
-      sequence: MKTAAYW
+V3: resolved, counting from the parent
+  changes from WT: K2del Y6F
+  sequence: MTAAFW
 
-    V1: resolved, counting from the original or the parent
-      changes from WT: K2del
-      sequence: MTAAYW
+V4: ambiguous
+  counting from the original
+    changes from WT: K2del A4G
+    sequence: MTGAYW
+  counting from the parent
+    changes from WT: K2del A5G
+    sequence: MTAGYW
 
-    V2: resolved, counting from the original
-      changes from WT: K2del Y6F
-      sequence: MTAAFW
+duplicates: V2 V3
+```
 
-    V3: resolved, counting from the parent
-      changes from WT: K2del Y6F
-      sequence: MTAAFW
+V4 has no single sequence, so the command also prints `variants: no sequence for 1 variant` on
+standard error, and exits with 1. To settle V4, end its note with `(original)` or `(parent)`. A note
+that states its numbering is read only that way, even if only the other would fit.
 
-    V4: ambiguous
-      counting from the original
-        changes from WT: K2del A4G
-        sequence: MTGAYW
-      counting from the parent
-        changes from WT: K2del A5G
-        sequence: MTAGYW
+There are three commands. A FILE of `-` means standard input. If you move the program, keep the files
+in out/ together.
 
-    duplicates: V2 V3
+| Command | What it does |
+|-|-|
+| `variants read FILE` | It prints the sequences, the changes and the duplicates. |
+| `variants compare FILE` | It checks the notes that only substitute letters against the old Python reader. |
+| `variants sample --seed 7 --length 40 --count 10` | It has the Python writer make up some notes. |
 
-To settle V4, end its note with `(original)` or `(parent)`. If several sequences count the same way,
-the doubt is in an ancestor's insertion or deletion, so state that note's numbering too.
+The exit code is 1 if `read` leaves a variant without a sequence or `compare` finds a difference, 2
+if the notes or the options can't be read, and 3 if output was lost or Python gave no usable answer.
+
+## Reading the report
+The report has a paragraph for each original and variant, and then lists the duplicates. Only an
+original or a resolved variant has a sequence.
 
 | A variant is | When |
 |-|-|
@@ -64,16 +84,18 @@ the doubt is in an ancestor's insertion or deletion, so state that note's number
 
 A parent may stand on any line, so the file can be sorted in any way. Paragraphs and duplicates are
 printed in the file's order. Notes that name each other in a circle, as `A = B` and `B = A` do, never
-reach an original, so they're all blocked.
+reach an original, so each is blocked because its parent has no sequence.
 
-A note that inserts or deletes among equal letters may give the same sequence in both numberings.
-Its variant then has two *histories*, and each such note in a lineage can double them. Two histories
-count as different only if they disagree on where an original position is, or whether it survives,
-and a descendant's note that isn't marked `(parent)` names that position. The limit is 256. A variant
-with more is still resolved, but its children are blocked until you state the numbering in its lineage.
+A *history* of a variant is a choice of numbering for each note from its original down to it, such
+that all those notes fit. A note that inserts or deletes among equal letters may give the same sequence
+in both numberings. Its variant then has two histories, and each such note in a lineage can double
+them. So if several of an ambiguous variant's sequences count the same way, the doubt is in an
+ancestor's insertion or deletion, and you need to state that note's numbering too.
 
-The exit code is 1 if `read` leaves a variant without a sequence or `compare` finds a difference, 2
-if the notes or the options can't be read, and 3 if output was lost or Python gave no usable answer.
+Two histories count as different only if they disagree on where an original position is, or whether it
+survives, and a descendant's note that isn't marked `(parent)` names that position. The limit is 256. A
+variant with more is still resolved, but its children are blocked until you state the numbering in its
+lineage.
 
 ## Writing notes
 Notes have to be UTF-8, even in comments. Any other file is refused, with a list of the lines that aren't.
@@ -136,75 +158,87 @@ negative or lettered position.
 
 ## What's proved, and what's only tested
 The proofs cover how sequences are worked out from the notes. **Reading each edit from the file, and
-printing the answers, are only tested.** No proof rules out a crash or running out of memory.
+printing the answers, are only tested.** So are the exit codes, that each command passes its file
+through the proved steps, and all of the Python. No proof rules out a crash or running out of memory.
+A mistaken note that happens to fit is still taken at its word, as with A3S above.
 
-A *history* of a variant is a choice of numbering for each note from its original down to it, such
-that all those notes fit. A note that states its numbering, or gets one from `always numbered`, has
-no other choice. A mistaken note that happens to fit still counts, as with A3S above.
+### An edit is applied only to the letter that it claims
+It's proved that, in either numbering, a note is applied exactly when every letter that it claims is
+there, and that it changes only the letters that it names. Every other letter keeps its position in the
+original, and no position is made up. An edited letter's position goes to the first copy of that letter
+in the replacement, or else to the first new letter.
 
-Proved, for one note and its parent, in either numbering:
-- The note is applied exactly when every letter that it claims is there, and it changes only the
-  letters that it names. If it doesn't fit, the edit that's blamed claims a letter that isn't there.
-- Every other letter keeps its position in the original. An edited letter's position goes to the
-  first copy of it in the replacement, or else to the first new letter. No position is made up.
+If a note doesn't fit, it's proved that the edit that's blamed claims a letter that isn't there. Which
+of those reasons a mismatched variant is given is only tested.
 
-Proved, for a whole file of notes, however many generations it has:
-- Each note gets one outcome, in the file's order. A variant is orphaned exactly when no line has its
-  parent's name, and blocked exactly when that parent has no sequence or too many histories.
-- A note that's in a circle, or descends from one, is blocked, and no circle is followed forever.
-- A variant that's neither orphaned nor blocked gets exactly the sequences that its histories give,
-  with the numberings that give each. It's resolved if there's one sequence, ambiguous if there are
-  more, and mismatched if there's none. So the reader never picks one of several possible sequences.
-  But if a history leaves no letter, they all do, and the variant is empty and has no sequence.
-- Every sequence has at least one letter, even each of an ambiguous variant's.
-- Each of a variant's sequences is what the note makes of its parent's sequence.
-- Each comes with the name of its own original, and a list of changes that turns that original into
-  the sequence. The list counts by the original's declared positions, or else 1, 2, 3.
-- If each note in a lineage states its numbering, you can declare positions for its original and
-  rewrite its `(original)` notes to match. No variant's kind of outcome or sequence changes.
-- Reordering the notes changes no variant's kind of outcome, its sequences, the numberings that give
-  each, or why it's blocked or orphaned.
-- Variants are grouped as duplicates only if their whole sequences are known and equal. Every such
-  pair is in a group, and no sequence has two groups.
+### The reader never guesses
+It's proved that a variant that's neither orphaned nor blocked gets exactly the sequences that its
+histories give, with the numberings that give each, however many generations there are. It's resolved
+if there's one sequence, ambiguous if there are more, and mismatched if there's none. Each sequence is
+what the note makes of its parent's, and has at least one letter. If a history leaves no letter, they
+all do, and the variant is empty.
 
-Proved, on the way in and out:
-- A file is taken as text, unchanged, exactly when it's UTF-8. Otherwise at least one line is listed,
-  and a line is listed exactly when it isn't UTF-8.
-- No line is skipped, unless it's blank or just a comment. Either each line becomes one note, in
-  order, under the name that's written there, or the whole file is refused. A refusal lists exactly
-  the lines that couldn't be read, that reuse a name, or whose original spells another line's name.
-- Whether a file's lines are refused doesn't depend on their order.
-- An accepted original has every letter that's written before its comment, in order.
-- Its declared positions rise strictly, there's one for each letter, and they're exactly those that
-  its list's items cover. If each item can be read, the list is refused only for its order or its count.
-- Nothing before an accepted variant's comment is ignored. It all becomes the parent's name, the
-  edits or the stated numbering, and each word among the edits becomes one edit.
-- Taken alone, a name or a sequence is accepted exactly when it isn't empty and has only the
-  characters that are allowed.
-- The report of `read` has a paragraph for each variant, in order, headed by its name.
-- Given the old reader's answers, `compare` finds exactly the variants on which the two differ, and
-  skips only those that the old reader says are beyond it.
+The order of an ambiguous variant's sequences is only tested, against a model that tries every history.
 
-Only tested:
-- That each edit, and each item in a list of positions, is read as it's written.
-- That a well-formed line is accepted, and that some malformed ones aren't: a replacement that looks
-  like a word, a `#` after a parent's name, a spreadsheet's error value, a badly laid out list, or a
-  comment that could hide a note.
-- That a refused file's lines are listed in order, and what their messages say.
-- That the printed sequences, changes, reasons, positions and duplicates are the ones that were
-  worked out, and that printed changes can be used as a note. For those, it's proved only that a
-  replacement, taken alone, is spelled so that it reads back as the same letters.
-- That each change is listed at the position that was edited, since other lists can give the same
-  sequence. This is compared with a model that tries every history, and so is the order of the
-  changes and of an ambiguous variant's sequences.
-- That declaring positions only renames those in the listed changes.
-- Which reasons a mismatched variant is given, and that `duplicates:` lines come in the file's order.
-- That reordering the lines changes nothing else in a paragraph: its changes, the order of its
-  sequences or the reasons for a mismatch.
-- That the limit on histories is 256, and that their memory is freed when no child needs them.
-- The exit codes, and that each command passes its file through the proved steps.
-- That long runs of tabs or spaces don't slow `compare` down.
-- That the two readers do agree on substitutions in every well-formed file, and all of the Python.
+### No variant goes missing
+It's proved that each note gets one outcome, and a paragraph under its name, in the file's order. A
+variant is orphaned exactly when no line has its parent's name, and blocked exactly when that parent
+has no sequence or too many histories. A note in or below a circle is blocked, and no circle is
+followed forever.
+
+It's only tested that the limit on histories is 256, and that their memory is freed when no child needs
+them.
+
+### The listed changes give the sequence
+It's proved that each sequence comes with the name of its own original, and with changes that turn that
+original into the sequence. They count by the original's declared positions, or else 1, 2, 3. On an
+original that declares none, they mean the same in both numberings, so they need no `(original)`.
+
+Other lists can give the same sequence, and it's only tested that the changes are in order and at the
+positions that were edited. It's also only tested that a printed list can be used as a note, though
+it's proved that each replacement, taken alone, reads back as the same letters.
+
+### Duplicates match exactly
+It's proved that variants are grouped as duplicates only if their whole sequences are known and equal,
+that every such pair is in a group, and that no sequence has two groups. The order of the `duplicates:`
+lines is only tested.
+
+### The order of the lines decides nothing
+It's proved that whether a file's lines are refused doesn't depend on their order. Nor does any
+variant's kind of outcome, its sequences, the numberings that give each, or why it's blocked or orphaned.
+
+It's only tested that the rest of a paragraph stays the same: its changes, the order of its sequences
+and the reasons for a mismatch.
+
+### Declaring positions only renames them
+It's proved that if each note in a lineage states its numbering, you can declare positions for its
+original and rewrite its `(original)` notes to match, and no variant's kind of outcome or sequence
+changes. The declared positions are proved to rise strictly, with one for each letter, and to be exactly
+those that the list's items cover. If each item can be read, the list is refused only for its order or
+its count.
+
+It's only tested that each item is read as it's written, and that the listed changes are just renamed.
+
+### Nothing before a comment is dropped
+It's proved that a file is taken as text, unchanged, exactly when it's UTF-8. Otherwise just the lines
+that aren't UTF-8 are listed, and there's at least one. Then either each line that isn't blank or just
+a comment becomes one note, in order and under the name that's written there, or the whole file is
+refused. A refusal lists exactly the lines that couldn't be read, that reuse a name, or whose original
+spells another line's name.
+
+Within a line, it's proved that an original has every letter that's written, in order. All of a
+variant's note becomes its parent's name, its edits or its stated numbering, and each word among the
+edits becomes one edit. Taken alone, a name or a sequence is accepted exactly when it isn't empty and
+has only the characters that are allowed.
+
+It's only tested that every well-formed line is accepted, and that these are refused: a replacement
+that looks like a word, a `#` after a parent's name, a spreadsheet's error value, a badly laid out list,
+and a comment that could hide a note. The order and the wording of the messages are only tested too.
+
+### `compare` hides no difference
+It's proved that, given the old reader's answers, `compare` finds exactly the variants on which the two
+readers differ, and skips only those that the old reader says are beyond it. It's only tested that the
+two do agree on substitutions in every well-formed file.
 
 ## Time and memory
 `read` takes about a second and 450 MB for 100,000 variants of 275 letters. Two kinds of file cost far
@@ -213,3 +247,6 @@ ancestors are read just before it if they stand further down.
 - In that enzyme, a variant with 256 histories takes about 2 ms for each child, and holds 0.8 MB until
   its last child has been read. So a thousand of them that all have children further down take 800 MB.
 - A single line of 10,000 generations that each name a different position takes 2 GB or more.
+
+`compare` takes about as long with tabs or spaces as with commas, wherever they stand in a line. Time
+and memory are only tested or measured.
