@@ -38,6 +38,8 @@
 - A child never settles an ambiguous parent. But it may settle which of two equal letters went, for
   itself and its descendants. Siblings don't constrain each other, so if V2 lost A4 or A5, one child
   may edit A4 and another A5.
+- A variant is empty even if its note fits in only one numbering. If it fits in neither, the variant
+  is mismatched, whatever the note would delete.
 - Too many histories block every child, even one that's marked `(parent)` or has no edits. The
   positions that a descendant names count even if it ends up with no sequence.
 
